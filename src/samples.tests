@@ -1,0 +1,21 @@
+// A small roster that the tests of several modules share.
+import ./roster { PlayerId, Roster }
+
+pub const roster_csv = """
+  team,number,name
+  HAW,23,Jordan Okafor
+  HAW,3,Luka Marić
+  HAW,33,Sam Johnson
+  HAW,00,Nils Østergaard
+  HAW,0,Theo Bell
+  OWL,23,Mike Jones
+  OWL,7,Dante Hawkins
+  """
+
+pub fn sample_roster() -> Roster {
+  Roster.parse(roster_csv) catch _ { panic("it's valid") }
+}
+
+pub fn jersey(team: Str, number: Str) -> PlayerId {
+  sample_roster().find(team, number) else panic("it's in the sample")
+}
