@@ -1,4 +1,5 @@
 // A small roster that the tests of several modules share.
+import ./desk { Now }
 import ./roster { PlayerId, Roster }
 
 pub const roster_csv = """
@@ -18,4 +19,9 @@ pub fn sample_roster() -> Roster {
 
 pub fn jersey(team: Str, number: Str) -> PlayerId {
   sample_roster().find(team, number) else panic("it's in the sample")
+}
+
+// Returns the time when this long has passed since a test began, which is at the start of 1970.
+pub fn at(elapsed: Duration) -> Now {
+  Now { wall: Moment.epoch() + elapsed, steady: MonotonicTime.distant_past() + elapsed }
 }

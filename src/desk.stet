@@ -1,0 +1,126 @@
+// The rules of the desk: what's queued, what's on air, and why a caption waits. There are no ports
+// here, so the caller says what time it is.
+import ./roster { PlayerId, Roster }
+
+pub type Hold = Duration where it > 0s, "must be more than 0s"
+
+// A hold is measured on the steady clock, so that setting the computer's clock can't shorten it.
+pub data Now { wall: Moment, steady: MonotonicTime }
+
+// A player has one caption, so the player's id stands for it.
+pub data Airing { player: PlayerId, until: MonotonicTime }
+
+// Why a queued caption isn't on air.
+pub type Wait = off_court | behind(PlayerId) | air_is_taken
+
+pub type Refusal = already_queued | already_on_air
+
+// How a caption left the desk.
+pub type Outcome = aired | removed | pulled | cut_by_substitution
+
+pub data Entry { player: PlayerId, outcome: Outcome }
+
+pub type Desk {
+  pub readonly roster: Roster,
+  pub readonly hold: Hold,
+  pub readonly now: Now,
+  pub readonly on_court: Set<PlayerId> = Set(),
+  pub readonly queue: List<PlayerId> = [],
+  pub readonly on_air: Airing? = none,
+  pub readonly history: List<Entry> = [],
+}
+  // Every caption belongs to a player on the roster.
+  claim every player in @queue { @roster.has(player) }
+  claim if @on_air is some(airing) { @roster.has(airing.player) }
+
+  // A caption is never queued twice, or queued while it's on air.
+  claim every player in @queue { @queue.count(other => other == player) == 1 }
+  claim if @on_air is some(airing) { not @queue.has(airing.player) }
+
+  // A caption is on air only while its player is on court.
+  claim if @on_air is some(airing) { @on_court.has(airing.player) }
+
+  // Whatever is done to the desk, a caption comes down early only if it has to.
+  claim every method {
+    if old @on_air is some(airing) and @on_air != airing {
+      @now.steady >= airing.until or not @on_court.has(airing.player)
+    }
+  }
+
+  // A caption that goes up is given its whole hold.
+  claim every method {
+    if @on_air is some(airing) and old @on_air != airing { airing.until == @now.steady + @hold }
+  }
+
+pub fn Desk.new(take roster: Roster, hold: Hold, now: Now) -> Desk { Desk { roster, hold, now } }
+
+// Puts a caption at the end of the queue. A player on the bench may be about to come on, so their
+// caption is accepted, and waits.
+pub fn Desk.enqueue(edit self, player: PlayerId) {
+  require @roster.has(player)
+  claim fails == ((old @queue).has(player) or old @on_air?.player == player)
+  claim @queue == if succeeds { old @queue + [player] } else { old @queue }
+
+  if @on_air?.player == player { fail Refusal.already_on_air }
+  if @queue.has(player) { fail Refusal.already_queued }
+  @queue.push(player)
+}
+
+// Takes a caption out of the queue for the operator, if it's there.
+pub fn Desk.remove(edit self, player: PlayerId) {
+  claim @queue == (old @queue).filter(other => other != player)
+
+  if @queue.has(player) { @history.push(Entry { player, outcome: :removed }) }
+  @queue.retain(other => other != player)
+}
+
+// Records that some players have left the court, and then that some have come on.
+pub fn Desk.substitute(edit self, off: [PlayerId], on: [PlayerId]) {
+  claim every player: PlayerId {
+    @on_court.has(player)
+      == (on.has(player) or ((old @on_court).has(player) and not off.has(player)))
+  }
+
+  // The captions of those who left are pulled, and the others keep their order.
+  claim @queue == (old @queue).filter(player => not off.has(player))
+
+  @on_court = @on_court.difference(Set.of(off)).union(Set.of(on))
+  if @on_air is some(airing) and not @on_court.has(airing.player) {
+    @history.push(Entry { player: airing.player, outcome: :cut_by_substitution })
+    @on_air = none
+  }
+
+  pulled = @queue.filter(player => off.has(player))
+  @history.append(pulled.map(player => Entry { player, outcome: :pulled }))
+  @queue.retain(player => not off.has(player))
+}
+
+// Returns why this queued caption has to wait, or none if it can go on air now. If there are
+// several reasons, it returns the one that's likely to last longest.
+pub fn Desk.wait_of(self, player: PlayerId) -> Wait? {
+  require @queue.has(player)
+
+  if not @on_court.has(player) { return :off_court }
+  if @next_up() is some(next) and next != player { return :behind(next) }
+  if @on_air is not none { :air_is_taken } else { none }
+}
+
+// A caption for a player on the bench doesn't block those behind it.
+fn Desk.next_up(self) -> PlayerId? { @queue.first_where(player => @on_court.has(player)) }
+
+// Moves to a new time, takes down a caption that has had its hold, and puts up the next one.
+pub fn Desk.advance(edit self, now: Now) {
+  // Every caption that's still queued has a reason to wait.
+  claim every player in @queue { @wait_of(player) is not none }
+
+  @now = now
+  if @on_air is some(airing) and now.steady >= airing.until {
+    @history.push(Entry { player: airing.player, outcome: :aired })
+    @on_air = none
+  }
+
+  if @next_up() is some(next) and @wait_of(next) is none {
+    @queue.retain(player => player != next)
+    @on_air = Airing { player: next, until: now.steady + @hold }
+  }
+}

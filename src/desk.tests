@@ -1,0 +1,79 @@
+import ./samples { at, jersey, sample_roster }
+
+const okafor = jersey("HAW", "23")
+const maric = jersey("HAW", "3")
+const johnson = jersey("HAW", "33")
+
+// Okafor and Marić are on court, Johnson is on the bench, and the hold is 4 seconds.
+fn desk_with_queue(players: [PlayerId]) -> Desk {
+  var desk = Desk.new(sample_roster(), 4s, at(0s))
+  desk.substitute([], [okafor, maric])
+  for player in players { desk.enqueue(player) }
+  desk
+}
+
+fn Desk.on_air_at(edit self, elapsed: Duration) -> PlayerId? {
+  @advance(at(elapsed))
+  @on_air?.player
+}
+
+fn Desk.outcomes(self) -> List<Outcome> { @history.map(entry => entry.outcome) }
+
+test "captions air one at a time, in order, each for its hold" {
+  var desk = desk_with_queue([maric, okafor])
+  expect desk.wait_of(okafor) == :behind(maric)
+  expect desk.on_air_at(1s) == maric and desk.wait_of(okafor) == :air_is_taken
+  expect desk.on_air_at(4999ms) == maric
+  expect desk.on_air_at(5s) == okafor
+  expect desk.on_air_at(9s) is none
+  expect desk.outcomes() == [:aired, :aired]
+}
+
+test "a caption can't be queued again until it has come down" {
+  var desk = desk_with_queue([okafor])
+  expect desk.enqueue(okafor) fails :already_queued
+  desk.advance(at(0s))
+  expect desk.enqueue(okafor) fails :already_on_air
+  desk.advance(at(4s))
+  desk.enqueue(okafor)
+  expect desk.queue == [okafor]
+}
+
+test "a caption for the bench waits for its player, and lets others pass" {
+  var desk = desk_with_queue([johnson, okafor])
+  expect desk.on_air_at(0s) == okafor
+  expect desk.on_air_at(60s) is none and desk.wait_of(johnson) == :off_court
+  desk.substitute([maric], [johnson])
+  expect desk.on_air_at(61s) == johnson
+}
+
+test "a pulled caption doesn't return with its player" {
+  var desk = desk_with_queue([okafor, maric])
+  desk.substitute([okafor], [johnson])
+  desk.substitute([johnson], [okafor])
+  expect desk.queue == [maric] and desk.outcomes() == [:pulled]
+}
+
+test "a substitution cuts that player's caption, and nobody else's" {
+  var desk = desk_with_queue([okafor])
+  desk.advance(at(0s))
+  desk.substitute([maric], [johnson])
+  expect desk.on_air?.player == okafor
+  desk.substitute([okafor], [maric])
+  expect desk.on_air is none and desk.outcomes() == [:cut_by_substitution]
+}
+
+test "the operator can remove a queued caption, but not the one on air" {
+  var desk = desk_with_queue([okafor, maric])
+  desk.advance(at(0s))
+  desk.remove(okafor)
+  desk.remove(maric)
+  expect desk.on_air?.player == okafor and desk.queue.is_empty() and desk.outcomes() == [:removed]
+}
+
+test "setting the computer's clock doesn't shorten a hold" {
+  var desk = desk_with_queue([okafor])
+  desk.advance(at(0s))
+  desk.advance(Now { wall: at(1h).wall, steady: at(1s).steady })
+  expect desk.on_air?.player == okafor
+}
