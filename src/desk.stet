@@ -2,6 +2,9 @@
 // here, so the caller says what time it is.
 import ./roster { PlayerId, Roster }
 
+// The screen is redrawn at intervals, so a caption is down this long before a replay starts.
+pub const replay_margin = 250ms
+
 pub type Hold = Duration where it > 0s, "must be more than 0s"
 
 // A hold is measured on the steady clock, so that setting the computer's clock can't shorten it.
@@ -10,13 +13,15 @@ pub data Now { wall: Moment, steady: MonotonicTime }
 // A player has one caption, so the player's id stands for it.
 pub data Airing { player: PlayerId, until: MonotonicTime }
 
+pub data Replay { start: Moment, end: Moment } where start < end
+
 // Why a queued caption isn't on air.
-pub type Wait = off_court | behind(PlayerId) | air_is_taken
+pub type Wait = off_court | replay(Replay) | behind(PlayerId) | air_is_taken
 
 pub type Refusal = already_queued | already_on_air
 
 // How a caption left the desk.
-pub type Outcome = aired | removed | pulled | cut_by_substitution
+pub type Outcome = aired | removed | pulled | cut_by_substitution | cut_by_replay
 
 pub data Entry { player: PlayerId, outcome: Outcome }
 
@@ -25,6 +30,7 @@ pub type Desk {
   pub readonly hold: Hold,
   pub readonly now: Now,
   pub readonly on_court: Set<PlayerId> = Set(),
+  pub readonly replays: List<Replay> = [],
   pub readonly queue: List<PlayerId> = [],
   pub readonly on_air: Airing? = none,
   pub readonly history: List<Entry> = [],
@@ -40,16 +46,27 @@ pub type Desk {
   // A caption is on air only while its player is on court.
   claim if @on_air is some(airing) { @on_court.has(airing.player) }
 
+  // No caption is on air during a replay.
+  claim if @on_air is not none {
+    every replay in @replays { not replay.start <= @now.wall < replay.end }
+  }
+
   // Whatever is done to the desk, a caption comes down early only if it has to.
   claim every method {
     if old @on_air is some(airing) and @on_air != airing {
-      @now.steady >= airing.until or not @on_court.has(airing.player)
+      @now.steady >= airing.until
+        or not @on_court.has(airing.player)
+        or any replay in @replays { replay.start <= @now.wall + 250ms and @now.wall < replay.end }
     }
   }
 
-  // A caption that goes up is given its whole hold.
+  // A caption that goes up is given its whole hold, and no known replay will cut that short.
   claim every method {
-    if @on_air is some(airing) and old @on_air != airing { airing.until == @now.steady + @hold }
+    if @on_air is some(airing) and old @on_air != airing {
+      airing.until == @now.steady + @hold and every replay in @replays {
+        replay.end <= @now.wall or @now.wall + @hold + 250ms < replay.start
+      }
+    }
   }
 
 pub fn Desk.new(take roster: Roster, hold: Hold, now: Now) -> Desk { Desk { roster, hold, now } }
@@ -95,12 +112,49 @@ pub fn Desk.substitute(edit self, off: [PlayerId], on: [PlayerId]) {
   @queue.retain(player => not off.has(player))
 }
 
+// Records a replay. Replays may come in any order, and may overlap.
+pub fn Desk.announce(edit self, replay: Replay) {
+  claim @replays == old @replays + [replay]
+
+  @replays.push(replay)
+  if @on_air is some(airing) and replay.is_in_the_way(@now.wall, 0s) {
+    @history.push(Entry { player: airing.player, outcome: :cut_by_replay })
+    @on_air = none
+  }
+}
+
+// Returns true if a caption that's up from `start` for this long would be too close to the replay.
+fn Replay.is_in_the_way(self, start: Moment, length: Duration) -> Bool {
+  start < @end and @start <= start + length + replay_margin
+}
+
+// Returns the replay that's running, or else the one that starts soonest.
+pub fn Desk.next_replay(self) -> Replay? {
+  @replays.filter(replay => @now.wall < replay.end).min_by(replay => replay.start)
+}
+
 // Returns why this queued caption has to wait, or none if it can go on air now. If there are
 // several reasons, it returns the one that's likely to last longest.
 pub fn Desk.wait_of(self, player: PlayerId) -> Wait? {
   require @queue.has(player)
 
+  // The reason is true.
+  claim match result {
+    some(:off_court) => not @on_court.has(player)
+    some(:replay(replay)) =>
+      @replays.has(replay) and @now.wall < replay.end and replay.start <= @now.wall + @hold + 250ms
+    some(:behind(other)) => @on_court.has(other)
+      and @queue.find(other) is some(ahead)
+      and not @queue[..=ahead].has(player)
+    some(:air_is_taken) => @on_air is not none
+    none => true
+  }
+
   if not @on_court.has(player) { return :off_court }
+  if @next_replay() is some(replay) and replay.is_in_the_way(@now.wall, @hold) {
+    return :replay(replay)
+  }
+
   if @next_up() is some(next) and next != player { return :behind(next) }
   if @on_air is not none { :air_is_taken } else { none }
 }
@@ -108,15 +162,24 @@ pub fn Desk.wait_of(self, player: PlayerId) -> Wait? {
 // A caption for a player on the bench doesn't block those behind it.
 fn Desk.next_up(self) -> PlayerId? { @queue.first_where(player => @on_court.has(player)) }
 
-// Moves to a new time, takes down a caption that has had its hold, and puts up the next one.
+// Moves to a new time, takes down a caption that has had its hold or has met a replay, and puts up
+// the next one.
 pub fn Desk.advance(edit self, now: Now) {
   // Every caption that's still queued has a reason to wait.
   claim every player in @queue { @wait_of(player) is not none }
 
+  // The only caption that leaves the queue is the one that goes on air.
+  claim @queue == (old @queue).filter(player => @on_air?.player != player)
+  claim @now == now
+
   @now = now
-  if @on_air is some(airing) and now.steady >= airing.until {
-    @history.push(Entry { player: airing.player, outcome: :aired })
-    @on_air = none
+  if @on_air is some(airing) {
+    has_had_hold = now.steady >= airing.until
+    if has_had_hold or @replays.any(replay => replay.is_in_the_way(now.wall, 0s)) {
+      outcome: Outcome = if has_had_hold { :aired } else { :cut_by_replay }
+      @history.push(Entry { player: airing.player, outcome })
+      @on_air = none
+    }
   }
 
   if @next_up() is some(next) and @wait_of(next) is none {

@@ -1,4 +1,4 @@
-import ./samples { at, jersey, sample_roster }
+import ./samples { at, jersey, replay_between, sample_roster }
 
 const okafor = jersey("HAW", "23")
 const maric = jersey("HAW", "3")
@@ -76,4 +76,44 @@ test "setting the computer's clock doesn't shorten a hold" {
   desk.advance(at(0s))
   desk.advance(Now { wall: at(1h).wall, steady: at(1s).steady })
   expect desk.on_air?.player == okafor
+}
+
+test "a caption airs before a replay only if its whole hold fits" {
+  var desk = desk_with_queue([okafor, maric])
+  desk.announce(replay_between(4251ms, 10s))
+  expect desk.on_air_at(0s) == okafor and desk.on_air_at(3999ms) == okafor
+  expect desk.on_air_at(4s) is none and desk.outcomes() == [:aired]
+
+  var tight = desk_with_queue([okafor])
+  tight.announce(replay_between(4250ms, 10s))
+  expect tight.on_air_at(0s) is none
+  expect tight.wait_of(okafor) == :replay(replay_between(4250ms, 10s))
+  expect tight.on_air_at(9999ms) is none and tight.on_air_at(10s) == okafor
+}
+
+test "replays may overlap, come in any order, and leave gaps that are too short" {
+  var desk = desk_with_queue([okafor])
+  for (start, end) in [(13s, 15s), (1s, 10s), (2s, 3s), (100_000h, 100_001h)] {
+    desk.announce(replay_between(start, end))
+  }
+
+  expect desk.on_air_at(each(0s, 3s, 10s, 14s)) is none
+  expect desk.on_air_at(15s) == okafor
+}
+
+test "a replay that's announced late cuts a caption just before it starts" {
+  var desk = desk_with_queue([okafor])
+  desk.advance(at(0s))
+  desk.announce(replay_between(2s, 5s))
+  expect desk.on_air_at(1749ms) == okafor
+  expect desk.on_air_at(1750ms) is none and desk.outcomes() == [:cut_by_replay]
+}
+
+test "a replay that has begun cuts a caption at once, and one that's over doesn't" {
+  var desk = desk_with_queue([okafor])
+  desk.advance(at(10s))
+  desk.announce(replay_between(5s, 10s))
+  expect desk.on_air?.player == okafor
+  desk.announce(replay_between(9s, 11s))
+  expect desk.on_air is none and desk.outcomes() == [:cut_by_replay]
 }

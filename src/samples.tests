@@ -1,5 +1,5 @@
 // A small roster that the tests of several modules share.
-import ./desk { Now }
+import ./desk { Now, Replay }
 import ./roster { PlayerId, Roster }
 
 pub const roster_csv = """
@@ -24,4 +24,8 @@ pub fn jersey(team: Str, number: Str) -> PlayerId {
 // Returns the time when this long has passed since a test began, which is at the start of 1970.
 pub fn at(elapsed: Duration) -> Now {
   Now { wall: Moment.epoch() + elapsed, steady: MonotonicTime.distant_past() + elapsed }
+}
+
+pub fn replay_between(start: Duration, end: Duration) -> Replay {
+  Replay { start: at(start).wall, end: at(end).wall }
 }
