@@ -8,6 +8,8 @@ pub data Player { team: Text, number: Text, name: Text }
 
 Player is csv.Csv
 
+pub fn Player.title(self) -> Text { "#{@number} {@name}" }
+
 pub type PlayerId = Id<Player>
 
 // Each player is named by their team and number, which is how the scorer refers to them.

@@ -14,4 +14,4 @@ pub fn show(edit app: App) {
   ui.key_help()
 }
 
-fn caption_text(player: Player) -> Text { "#{player.number} {player.name} · {player.team}" }
+fn caption_text(player: Player) -> Text { "{player.title()} · {player.team}" }

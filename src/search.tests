@@ -1,0 +1,48 @@
+import ./samples { jersey, sample_roster }
+
+fn found(typed: Str, on_court: [PlayerId] = []) -> List<Text> {
+  players = sample_roster()
+  rank(players, Set.of(on_court), typed).map(hit => players.player(hit.player).name)
+}
+
+test "loose fragments match, in any case or order, and without accents" {
+  expect found(each("oka", "okfr", "OKA", "oka jor", "23ok")) == ["Jordan Okafor"]
+  expect found(each("maric", "MARIĆ")) == ["Luka Marić"]
+  expect found("oster") == ["Nils Østergaard"]
+  expect found(each("", "  ", "zzz")).is_empty()
+}
+
+test "an exact number comes first, even from the bench" {
+  on_court = [jersey("HAW", "33"), jersey("HAW", "00")]
+  expect found("3", on_court) == ["Luka Marić", "Sam Johnson", "Jordan Okafor", "Mike Jones"]
+  expect found("#3", on_court).first() == "Luka Marić"
+  expect found("0", on_court) == ["Theo Bell", "Nils Østergaard"]
+  expect found("00") == ["Nils Østergaard"]
+}
+
+test "a tie goes to the player on court" {
+  expect found("23") == ["Jordan Okafor", "Mike Jones"]
+  expect found("23", [jersey("OWL", "23")]) == ["Mike Jones", "Jordan Okafor"]
+}
+
+test "a team narrows a search, but doesn't bury a name" {
+  expect found(each("owl 23", "23 OWL")) == ["Mike Jones"]
+  expect found(each("haw", "dante haw")) == ["Dante Hawkins"]
+}
+
+test "every player comes first for their own team and number" {
+  players = sample_roster()
+  for id in players.ids() {
+    player = players.player(id)
+    expect found("{player.team} {player.number}").first() == player.name
+  }
+}
+
+test "the offsets are in the title, whatever is typed" (typed: Text) {
+  players = sample_roster()
+  for hit in rank(players, Set(), typed) {
+    expect hit.offsets.all(offset => offset < players.player(hit.player).title().size)
+  }
+}
+
+expect rank(sample_roster(), Set(), "oka").map(hit => hit.offsets) == [[11, 12, 13]]
