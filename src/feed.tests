@@ -1,0 +1,66 @@
+import ./samples { at, jersey, replay_between, sample_roster }
+
+fn desk_at_tip_off() -> Desk {
+  var desk = Desk.new(sample_roster(), 4s, at(0s))
+  for line in ["\u{feff}# first half", "lineup HAW 23 3", "", " lineup  owl 23\r"] {
+    expect apply_line(edit desk, line) is none
+  }
+
+  desk
+}
+
+fn court(desk: Desk) -> List<Text> {
+  desk.on_court.map(id => desk.roster.player(id).name).sorted()
+}
+
+test "a sub swaps two players of one team" {
+  var desk = desk_at_tip_off()
+  expect apply_line(edit desk, "sub HAW 23 33") is none
+  expect court(desk) == ["Luka Marić", "Mike Jones", "Sam Johnson"]
+}
+
+test "a lineup pulls the captions of those it takes off, but not of those already on the bench" {
+  var desk = desk_at_tip_off()
+  for number in ["23", "3", "33"] { desk.enqueue(jersey("HAW", number)) }
+  expect apply_line(edit desk, "lineup HAW 3 0") is none
+  expect court(desk) == ["Luka Marić", "Mike Jones", "Theo Bell"]
+  expect desk.queue == [jersey("HAW", "3"), jersey("HAW", "33")]
+}
+
+test "a player goes off even if the one who comes on is unknown" {
+  var desk = desk_at_tip_off()
+  expect apply_line(edit desk, each("sub HAW 23 99", "lineup HAW 3 99"))
+    == :unknown_player("HAW", "99")
+  expect court(desk) == ["Luka Marić", "Mike Jones"]
+}
+
+test "a sub for a player who wasn't on court is reported" {
+  var desk = desk_at_tip_off()
+  expect apply_line(edit desk, "sub OWL 7 23") == :was_not_on_court("OWL", "7")
+}
+
+test "a replay's times may have fractions and offsets" {
+  var desk = desk_at_tip_off()
+  expect apply_line(edit desk, "replay 1970-01-01T00:00:01.5Z 1970-01-01T01:00:09+01:00") is none
+  expect desk.replays == [replay_between(1500ms, 9s)]
+}
+
+test "a line that makes no sense is reported, and changes nothing" {
+  cases: List<(Text, Problem)> = [
+    ("foul HAW 23", :unreadable),
+    ("sub HAW 23", :unreadable),
+    ("lineup", :unreadable),
+    ("lineup ELK", :unknown_team("ELK")),
+    ("replay 20:15:30 20:15:40", :bad_time),
+    ("replay 1970-01-01T00:00:01Z 1970-01-01T00:00:01Z", :ends_too_early),
+  ]
+  var desk = desk_at_tip_off()
+  for (line, problem) in cases { expect apply_line(edit desk, line) == problem }
+  expect apply_line(edit desk, [0xff]) == :unreadable
+  expect desk.on_court == desk_at_tip_off().on_court and desk.replays.is_empty()
+}
+
+test "no line causes a panic" (rest: List<u8>) {
+  var desk = desk_at_tip_off()
+  _ = apply_line(edit desk, concat([each("", "lineup HAW ", "sub HAW 23 ", "replay "), rest]))
+}
