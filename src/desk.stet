@@ -123,6 +123,9 @@ pub fn Desk.announce(edit self, replay: Replay) {
   }
 }
 
+// Forgets every replay, so that a corrected list can be announced.
+pub fn Desk.forget_replays(edit self) { @replays.clear() }
+
 // Returns true if a caption that's up from `start` for this long would be too close to the replay.
 fn Replay.is_in_the_way(self, start: Moment, length: Duration) -> Bool {
   start < @end and @start <= start + length + replay_margin

@@ -22,9 +22,53 @@ pub fn Problem.message(self) -> Text {
   }
 }
 
+pub data BadLine { number: Int, problem: Problem }
+
+// How much of the feed the desk has been told.
+pub type Feed {
+  // This is Frozen because the whole state is copied for every key.
+  applied: Frozen<List<u8>> = Frozen.of([]),
+  pub readonly line_count: Int = 0,
+  pub readonly has_unfinished_line: Bool = false,
+  pub readonly bad_line_count: Int = 0,
+  pub readonly last_bad_line: BadLine? = none,
+}
+
+pub fn Feed.new() -> Feed { Feed {} }
+
+// Brings the desk up to date with `contents`, which is the whole feed.
+pub fn Feed.catch_up(edit self, edit desk: Desk, contents: [u8]) {
+  if contents.starts_with(@applied.value) { return @apply_new_lines(edit desk, contents) }
+
+  // The feed has been rewritten. It's played on a spare desk, because its old substitutions would
+  // pull captions that were queued after them.
+  var spare = Desk.new(desk.roster, desk.hold, desk.now)
+  self = Feed.new()
+  @apply_new_lines(edit spare, contents)
+  desk.substitute(desk.on_court.difference(spare.on_court).keys(), spare.on_court.keys())
+  desk.forget_replays()
+  for replay in spare.replays { desk.announce(replay) }
+}
+
+// A line counts only once it has its newline, since "sub HAW 23 3" may be half of "sub HAW 23 33".
+fn Feed.apply_new_lines(edit self, edit desk: Desk, contents: [u8]) {
+  var rest = contents[@applied.value.size..]
+  while rest.cut('\n') is (line, some(after)) {
+    rest = after
+    @line_count += 1
+    if apply_line(edit desk, line) is some(problem) {
+      @bad_line_count += 1
+      @last_bad_line = BadLine { number: @line_count, problem }
+    }
+  }
+
+  @has_unfinished_line = not rest.is_empty()
+  @applied = Frozen.of(copy contents[..contents.size - rest.size])
+}
+
 // Does what the line says, and returns what was wrong with it, if anything. A line that names an
 // unknown player still counts for the others, because whoever went off mustn't be captioned.
-pub fn apply_line(edit desk: Desk, line: [u8]) -> Problem? {
+fn apply_line(edit desk: Desk, line: [u8]) -> Problem? {
   text = line.utf8() else return :unreadable
   words = text.trim_prefix("\u{feff}").words().list()
   if words.is_empty() or words[0].starts_with("#") { return none }

@@ -64,3 +64,48 @@ test "no line causes a panic" (rest: List<u8>) {
   var desk = desk_at_tip_off()
   _ = apply_line(edit desk, concat([each("", "lineup HAW ", "sub HAW 23 ", "replay "), rest]))
 }
+
+fn empty_desk() -> Desk { Desk.new(sample_roster(), 4s, at(0s)) }
+
+const replay_line = "replay 1970-01-01T00:01:00Z 1970-01-01T00:01:10Z\n"
+const game = "lineup HAW 23 3\r\nsub HAW 23 33\n{replay_line}oops\nsub HAW 3 23\n"
+
+test "the feed has the same effect wherever a write is split" {
+  var desk = empty_desk(), feed = Feed.new()
+  feed.catch_up(edit desk, game[..each(0..=game.size)])
+  feed.catch_up(edit desk, game)
+  feed.catch_up(edit desk, game)
+  expect court(desk) == ["Jordan Okafor", "Sam Johnson"] and desk.replays.size == 1
+  expect feed.line_count == 5 and not feed.has_unfinished_line
+  expect feed.bad_line_count == 1
+    and feed.last_bad_line == BadLine { number: 4, problem: :unreadable }
+}
+
+test "half a line does nothing yet" {
+  var desk = empty_desk(), feed = Feed.new()
+  feed.catch_up(edit desk, "lineup HAW 23\nsub HAW 23 3")
+  expect court(desk) == ["Jordan Okafor"] and feed.has_unfinished_line
+}
+
+test "a player who goes off and on between two reads still loses their caption" {
+  var desk = empty_desk(), feed = Feed.new()
+  feed.catch_up(edit desk, "lineup HAW 23\n")
+  desk.enqueue(jersey("HAW", "23"))
+  feed.catch_up(edit desk, "lineup HAW 23\nsub HAW 23 3\nsub HAW 3 23\n")
+  expect desk.queue.is_empty()
+}
+
+test "correcting the feed disturbs only what was corrected" {
+  var desk = empty_desk(), feed = Feed.new()
+  feed.catch_up(edit desk, game)
+  for number in ["23", "33"] { desk.enqueue(jersey("HAW", number)) }
+  desk.advance(at(0s))
+
+  feed.catch_up(edit desk, game.replace("{replay_line}oops\n", ""))
+  expect desk.on_air?.player == jersey("HAW", "23") and desk.queue == [jersey("HAW", "33")]
+  expect desk.replays.is_empty() and feed.last_bad_line is none and feed.line_count == 3
+
+  feed.catch_up(edit desk, "lineup HAW 3\n{replay_line}")
+  expect desk.on_air is none and desk.queue.is_empty()
+  expect court(desk) == ["Luka Marić"] and desk.replays.size == 1
+}
