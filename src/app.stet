@@ -1,6 +1,59 @@
 // The state of the interface, and what the operator can do to it. There are no ports here.
-import ./roster { Roster }
+import ./desk { Desk }
+import ./roster { PlayerId }
+import ./search { Match }
 
-pub type App { pub readonly roster: Roster }
+pub type App {
+  pub desk: Desk,
+  pub readonly typed: Text = "",
+  // These are ranked only when the search changes, so that a substitution can't move another player
+  // under the selection just as Enter is pressed.
+  pub readonly matches: List<Match> = [],
+  pub selected: Size = 0,
+  // This is a player and not a position, because the queue moves by itself.
+  marked: PlayerId? = none,
+  // Why the last key did nothing.
+  pub readonly notice: Text = "",
+}
 
-pub fn App.new(take roster: Roster) -> App { App { roster } }
+pub fn App.new(take desk: Desk) -> App { App { desk } }
+
+pub fn App.search_for(edit self, typed: Str) {
+  @typed = typed
+  @matches = search.rank(@desk.roster, @desk.on_court, typed)
+  @selected = 0
+  @notice.clear()
+}
+
+// Clears the search even if the caption is refused, so that the next call can be typed at once.
+pub fn App.queue_selected(edit self) {
+  player = @matches.get(@selected)?.player else return
+  @search_for("")
+  @marked = none
+  @desk.enqueue(player) catch refusal {
+    title = @desk.roster.player(player).title()
+    @notice = match refusal {
+      :already_queued => "{title} is already queued."
+      :already_on_air => "{title} is already on air."
+    }
+  }
+}
+
+// Returns the position in the queue of the caption that's marked for removal.
+pub fn App.marked_row(self) -> Size? { @desk.queue.find(try @marked) }
+
+// After the last caption, the mark goes away.
+pub fn App.mark_next(edit self) {
+  @marked = @desk.queue.get(if @marked_row() is some(row) { row + 1 } else { 0 })
+  @notice.clear()
+}
+
+pub fn App.remove_marked(edit self) {
+  if @marked_row() is some(row) {
+    @desk.remove(@desk.queue[row])
+  } else {
+    @notice = "No queued caption is marked. Press Tab to mark one."
+  }
+
+  @marked = none
+}

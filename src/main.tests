@@ -23,7 +23,7 @@ test "Ctrl-Q quits, and the terminal is put back" {
   run_as_written()
   Stdin.after(1s, "\x11")
   expect main() == 0 and Terminal.mode is :normal
-  expect Stdout.out.contains("Okafor")
+  expect Stdout.out.contains("Find a player")
 }
 
 test "Ctrl-C isn't a success" {

@@ -1,17 +1,130 @@
 // What the screen shows, and what each key does.
+import unicode
 import extra/term_ui as ui
+import extra/tui { Run, Style }
 import ./app { App }
-import ./roster { Player }
+import ./desk { Desk, Wait }
+import ./roster { Player, PlayerId }
+import ./search { Match }
 
-// This runs again after every key or timer, so change the state only inside a handler.
+const muted = Style { dim: true }
+const warning = Style { color: :yellow }
+const alarm = Style { color: :red, bold: true }
+
+// This runs again after every key or timer, so change the state only inside a handler. The search
+// is the only control, so typing always goes there.
 pub fn show(edit app: App) {
-  players = app.roster.ids()
-  ui.panel("Players", height: :fill, () => ui.scroll_list("players", players.size, row => {
-    ui.label(caption_text(app.roster.player(players[row])))
-  }))
+  ui.row(height: :fill, () => {
+    search_panel(edit app)
+    queue_panel(edit app)
+  })
 
-  if ui.is_pressed(:char('q'), mods: :ctrl, help: "quit") { ui.quit() }
-  ui.key_help()
+  if not app.notice.is_empty() { ui.label(app.notice, style: alarm) }
+  if ui.is_pressed(:char('q'), mods: :ctrl) { ui.quit() }
+  ui.label(
+    "↑↓ pick  Enter queue  Esc clear  Tab mark  Ctrl-X remove marked  Ctrl-Q quit",
+    style: muted,
+  )
+}
+
+fn search_panel(edit app: App) {
+  ui.panel("Find a player", width: :fill, height: :fill, () => {
+    var typed = copy app.typed
+    is_submitted = ui.text_input("search", edit typed, placeholder: "part of a name or number")
+    if typed != app.typed { app.search_for(typed) }
+    if is_submitted { app.queue_selected() }
+    if ui.is_pressed(:escape) { app.search_for("") }
+
+    ui.separator()
+    if app.typed.is_blank() { return court_list(app.desk) }
+    if app.matches.is_empty() { return ui.label("Nobody matches.", style: muted) }
+    app.selected = ui.list("matches", app.matches.size, app.selected, takes_focus: false, row => {
+      match_row(app.desk, app.matches[row])
+    })
+  })
+}
+
+fn court_list(desk: Desk) {
+  playing = desk.roster.ids().filter(id => desk.on_court.has(id))
+  if playing.is_empty() { return ui.text("Nobody is on court yet.", style: muted) }
+  ui.scroll_list("court", playing.size, takes_focus: false, row => {
+    match_row(desk, Match { player: playing[row], offsets: [] })
+  })
+}
+
+fn match_row(desk: Desk, found: Match) {
+  player = desk.roster.player(found.player)
+  (status, style) = status_of(desk, found.player)
+  ui.row(gap: 1, () => {
+    ui.styled_text(
+      with_matches_underlined(player.title(), found.offsets),
+      wraps: false,
+      width: :fill,
+    )
+    ui.label(player.team)
+    ui.label(status, style: style, width: :fixed(8))
+  })
+}
+
+fn status_of(desk: Desk, player: PlayerId) -> (Text, Style) {
+  if desk.on_air?.player == player { return ("on air", alarm) }
+  if desk.queue.has(player) { return ("queued", warning) }
+  if desk.on_court.has(player) { ("on court", Style { color: :green }) } else { ("bench", muted) }
+}
+
+// It goes by graphemes, so that an accent stays in the same run as its letter.
+fn with_matches_underlined(title: Str, offsets: [Size]) -> List<Run> {
+  var runs = List<Run>(), offset = 0
+  for grapheme in unicode.graphemes(title) {
+    is_matched = offsets.has(offset)
+    runs.push(Run { text: grapheme, style: Style { bold: is_matched, underline: is_matched } })
+    offset += grapheme.size
+  }
+
+  runs
+}
+
+fn queue_panel(edit app: App) {
+  ui.panel("Queue ({app.desk.queue.size})", width: :fill, height: :fill, () => {
+    ui.scroll_list("queue", app.desk.queue.size, takes_focus: false, row => {
+      queue_item(app.desk, row, is_marked: app.marked_row() == row)
+    })
+
+    if ui.is_pressed(:char('x'), mods: :ctrl) { app.remove_marked() }
+    if ui.is_pressed(:tab) {
+      app.mark_next()
+      ui.scroll_to("queue", app.marked_row() else 0)
+    }
+  })
+}
+
+fn queue_item(desk: Desk, row: Size, is_marked: Bool) {
+  player = desk.queue[row]
+  ui.label("{row + 1}. {caption_text(desk.roster.player(player))}", style: Style {
+    reverse: is_marked,
+  })
+
+  reason = if desk.wait_of(player) is some(wait) { wait_text(desk, wait) } else { "going on air" }
+  ui.label("   {reason}", style: warning)
+}
+
+fn wait_text(desk: Desk, wait: Wait) -> Text {
+  match wait {
+    :off_court => "held: not on court"
+    :replay(replay) if replay.start <= desk.now.wall =>
+      "held: replay ends in {countdown(replay.end - desk.now.wall)}"
+    :replay(replay) => "held: won't fit, replay in {countdown(replay.start - desk.now.wall)}"
+    :behind(other) => "held: after {desk.roster.player(other).title()}"
+    :air_is_taken => "held: another caption is on air"
+  }
 }
 
 fn caption_text(player: Player) -> Text { "{player.title()} · {player.team}" }
+
+// Rounds up, so that it shows 0 only when the time has come.
+fn countdown(left: Duration) -> Text {
+  tenths = left.round_up(100ms).ms() / 100
+  if tenths < 600 { return "{tenths / 10}.{tenths % 10}s" }
+  seconds = left.round_up(1s).seconds()
+  "{seconds / 60}m{(seconds % 60).zero_pad(2)}s"
+}

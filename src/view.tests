@@ -1,8 +1,90 @@
 // A Session runs the view with no terminal.
-import ./samples { sample_roster }
+import ./samples { at, jersey, replay_between, sample_roster }
 
-test "the screen lists the players" {
-  var app = App.new(sample_roster()), session = ui.Session.new((80, 24))
-  frame = session.render((edit provider) => with ui.View = edit provider { show(edit app) })
-  expect frame.text().contains("#23 Jordan Okafor · HAW")
+type Rig { app: App, session: ui.Session }
+
+// Okafor, Marić and Jones are on court, and the hold is 4 seconds.
+fn Rig.new(size: (Int, Int) = (80, 24)) -> Rig {
+  var desk = Desk.new(sample_roster(), 4s, at(0s))
+  desk.substitute([], [jersey("HAW", "23"), jersey("HAW", "3"), jersey("OWL", "23")])
+  Rig { app: App.new(desk), session: ui.Session.new(size) }
+}
+
+// Returns the text on the screen after these keys are typed.
+fn Rig.press(edit self, keys: Str) -> Text {
+  @session.send_keys(keys, uses_alt: false)
+  @session.render((edit provider) => with ui.View = edit provider { show(edit @app) }).text()
+}
+
+fn Rig.queued(self) -> List<Text> { @app.desk.queue.map(id => @app.desk.roster.player(id).name) }
+
+const down = "\x1b[B"
+const ctrl_x = "\x18"
+
+test "the list follows each key, and shows the court when nothing is typed" {
+  var rig = Rig()
+  court = rig.press("")
+  expect court.contains("Okafor") and not court.contains("Johnson")
+  found = rig.press("joh")
+  expect found.contains("#33 Sam Johnson")
+    and found.contains("bench")
+    and not found.contains("Okafor")
+  expect rig.press("z").contains("Nobody matches")
+  expect rig.press("\x1b") == court
+}
+
+test "Enter queues the selected player, and a second Enter queues nobody" {
+  var rig = Rig()
+  _ = rig.press("23{down}\r\rzz\r")
+  expect rig.queued() == ["Mike Jones"]
+}
+
+test "a substitution doesn't move the selection to another player" {
+  var rig = Rig()
+  _ = rig.press("23")
+  rig.app.desk.substitute([jersey("HAW", "23")], [])
+  _ = rig.press("\r")
+  expect rig.queued() == ["Jordan Okafor"]
+}
+
+test "the screen says why a caption wasn't queued again" {
+  var rig = Rig()
+  expect rig.press("oka\roka\r").contains("#23 Jordan Okafor is already queued.")
+  rig.app.desk.advance(at(0s))
+  expect rig.press("oka\r").contains("#23 Jordan Okafor is already on air.")
+}
+
+test "the queue says why each caption is held" {
+  var rig = Rig()
+  _ = rig.press("oka\rjohns\rmaric\rjones\r")
+  rig.app.desk.advance(at(0s))
+  reasons = ["not on court", "another caption is on air", "after #3 Luka Marić"]
+  for reason in reasons { expect rig.press("").contains("held: {reason}") }
+
+  rig.app.desk.announce(replay_between(6s, 80s))
+  rig.app.desk.advance(at(4s))
+  expect rig.press("").contains("held: won't fit, replay in 2.0s")
+  rig.app.desk.advance(at(6s))
+  expect rig.press("").contains("held: replay ends in 1m14s")
+}
+
+test "Tab marks a caption, and Ctrl-X removes it" {
+  var rig = Rig()
+  _ = rig.press("oka\rmaric\rjones\r\t\t{ctrl_x}")
+  expect rig.queued() == ["Jordan Okafor", "Mike Jones"]
+}
+
+test "Ctrl-X removes nothing once the marked caption has gone on air" {
+  var rig = Rig()
+  _ = rig.press("oka\rmaric\r\t")
+  rig.app.desk.advance(at(0s))
+  expect rig.press(ctrl_x).contains("No queued caption is marked")
+  expect rig.queued() == ["Luka Marić"]
+}
+
+test "a long queue scrolls to the mark" {
+  var rig = Rig((80, 14))
+  for id in sample_roster().ids() { rig.app.desk.enqueue(id) }
+  expect not rig.press("").contains("Hawkins")
+  expect rig.press("\t".repeat(7)).contains("7. #7 Dante Hawkins")
 }
