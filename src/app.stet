@@ -1,10 +1,13 @@
 // The state of the interface, and what the operator can do to it. There are no ports here.
 import ./desk { Desk }
+import ./feed { Feed }
 import ./roster { PlayerId }
 import ./search { Match }
 
 pub type App {
   pub desk: Desk,
+  pub readonly feed: Feed = Feed.new(),
+  pub readonly feed_error: Text? = none,
   pub readonly typed: Text = "",
   // These are ranked only when the search changes, so that a substitution can't move another player
   // under the selection just as Enter is pressed.
@@ -17,6 +20,18 @@ pub type App {
 }
 
 pub fn App.new(take desk: Desk) -> App { App { desk } }
+
+// Takes the whole of the feed's latest contents.
+pub fn App.receive_feed(edit self, contents: [u8]) {
+  @feed.catch_up(edit @desk, contents)
+  @feed_error = none
+  @desk.set_has_feed(true)
+}
+
+pub fn App.lose_feed(edit self, reason: Str) {
+  @feed_error = reason
+  @desk.set_has_feed(false)
+}
 
 pub fn App.search_for(edit self, typed: Str) {
   @typed = typed

@@ -16,7 +16,7 @@ pub data Airing { player: PlayerId, until: MonotonicTime }
 pub data Replay { start: Moment, end: Moment } where start < end
 
 // Why a queued caption isn't on air.
-pub type Wait = off_court | replay(Replay) | behind(PlayerId) | air_is_taken
+pub type Wait = no_feed | off_court | replay(Replay) | behind(PlayerId) | air_is_taken
 
 pub type Refusal = already_queued | already_on_air
 
@@ -29,6 +29,7 @@ pub type Desk {
   pub readonly roster: Roster,
   pub readonly hold: Hold,
   pub readonly now: Now,
+  pub readonly has_feed: Bool = true,
   pub readonly on_court: Set<PlayerId> = Set(),
   pub readonly replays: List<Replay> = [],
   pub readonly queue: List<PlayerId> = [],
@@ -69,7 +70,14 @@ pub type Desk {
     }
   }
 
+  // Without the feed the desk can't know who is on court, so nothing new goes on air.
+  claim every method {
+    if @on_air is not none and @on_air != old @on_air { @has_feed }
+  }
+
 pub fn Desk.new(take roster: Roster, hold: Hold, now: Now) -> Desk { Desk { roster, hold, now } }
+
+pub fn Desk.set_has_feed(edit self, has_feed: Bool) { @has_feed = has_feed }
 
 // Puts a caption at the end of the queue. A player on the bench may be about to come on, so their
 // caption is accepted, and waits.
@@ -143,6 +151,7 @@ pub fn Desk.wait_of(self, player: PlayerId) -> Wait? {
 
   // The reason is true.
   claim match result {
+    some(:no_feed) => not @has_feed
     some(:off_court) => not @on_court.has(player)
     some(:replay(replay)) =>
       @replays.has(replay) and @now.wall < replay.end and replay.start <= @now.wall + @hold + 250ms
@@ -153,6 +162,7 @@ pub fn Desk.wait_of(self, player: PlayerId) -> Wait? {
     none => true
   }
 
+  if not @has_feed { return :no_feed }
   if not @on_court.has(player) { return :off_court }
   if @next_replay() is some(replay) and replay.is_in_the_way(@now.wall, @hold) {
     return :replay(replay)

@@ -1,4 +1,4 @@
-// cuedesk ROSTER
+// cuedesk ROSTER FEED
 //
 // Runs the cue desk on the terminal until the operator quits.
 import cli
@@ -8,16 +8,18 @@ import terminal
 import extra/term_ui as ui
 import ./app { App }
 import ./desk { Desk, Now }
+import ./feed_file { FeedFile }
 import ./roster { Roster }
 import ./view
 
 // Queues player captions for a live basketball broadcast.
 data Options {
   roster: cli.File,      // a CSV file with the columns team, number and name
+  feed: cli.File,        // the file to which the scorer adds lineups, substitutions and replays
   hold: desk.Hold = 4s,  // how long each caption stays on air
 }
 
-Options is cli.Cli { roster as "ROSTER" }
+Options is cli.Cli { roster as "ROSTER", feed as "FEED" }
 
 // How long the program has to finish after a signal such as SIGTERM.
 const time_to_stop = 5s
@@ -25,13 +27,31 @@ const time_to_stop = 5s
 // With `uses_alt`, Esc and the first letter of the next search would be read as one key.
 const screen_options = ui.Options { uses_mouse: false, uses_alt: false }
 
+// This has to be well under `desk.replay_margin`, or a caption could run into a replay.
+const tick_interval = 50ms
+
+type State { app: App, feed_file: FeedFile }
+
 fn now() -> Now { Now { wall: Clock.now(), steady: Clock.monotonic() } }
 
+// The feed comes first, so that no caption goes up on old news. The time is read after it, so that
+// a slow read isn't counted as part of a hold.
+fn tick(edit state: State, feed_path: Path) {
+  contents = state.feed_file.read_if_changed(feed_path) catch e {
+    state.app.lose_feed("{e}")
+    none
+  }
+
+  if contents is some(bytes) { state.app.receive_feed(bytes) }
+  state.app.desk.advance(now())
+}
+
 // Takes over the terminal, runs the view until it ends, and then puts the terminal back.
-fn run_on_screen(edit app: App) -> ui.Ending {
+fn run_on_screen(edit state: State, feed_path: Path) -> ui.Ending {
   (ending, received) = terminal.full_screen(time_to_stop, screen => with ScreenIo = screen.io() {
-    ui.run(edit app, screen_options, (edit draft, edit provider) => with ui.View = edit provider {
-      view.show(edit draft)
+    ui.run(edit state, screen_options, (edit draft, edit provider) => with ui.View = edit provider {
+      if ui.every("tick", tick_interval) { tick(edit draft, feed_path) }
+      view.show(edit draft.app)
     })
   })
 
@@ -46,8 +66,13 @@ fn main() -> u8 {
     return io.report(1, "cuedesk: can't read the roster: {e}")
   }
 
-  var app = App.new(Desk.new(players, options.hold, now()))
-  ending = run_on_screen(edit app) catch e {
+  var state = State {
+    app: App.new(Desk.new(players, options.hold, now())),
+    feed_file: FeedFile.new(),
+  }
+
+  tick(edit state, options.feed.path())
+  ending = run_on_screen(edit state, options.feed.path()) catch e {
     return io.report(1, "cuedesk: can't use the terminal: {e}")
   }
 

@@ -7,6 +7,7 @@ import ./desk { Desk, Wait }
 import ./roster { Player, PlayerId }
 import ./search { Match }
 
+const lower_third = Style { color: :white, background: :blue, bold: true }
 const muted = Style { dim: true }
 const warning = Style { color: :yellow }
 const alarm = Style { color: :red, bold: true }
@@ -14,17 +15,62 @@ const alarm = Style { color: :red, bold: true }
 // This runs again after every key or timer, so change the state only inside a handler. The search
 // is the only control, so typing always goes there.
 pub fn show(edit app: App) {
+  air_panel(app.desk)
   ui.row(height: :fill, () => {
     search_panel(edit app)
     queue_panel(edit app)
   })
 
+  feed_status(app)
   if not app.notice.is_empty() { ui.label(app.notice, style: alarm) }
   if ui.is_pressed(:char('q'), mods: :ctrl) { ui.quit() }
   ui.label(
     "↑↓ pick  Enter queue  Esc clear  Tab mark  Ctrl-X remove marked  Ctrl-Q quit",
     style: muted,
   )
+}
+
+fn air_panel(desk: Desk) {
+  border = if desk.on_air is none { Style {} } else { alarm }
+  ui.panel("On air", padding: (1, 0), border_style: border, () => {
+    if desk.on_air is some(airing) {
+      left = airing.until - desk.now.steady
+      ui.row(gap: 2, () => {
+        caption = caption_text(desk.roster.player(airing.player))
+        ui.label(" {caption}", style: lower_third, width: :fill)
+        ui.label(countdown(left), align: :right, width: :fixed(6))
+      })
+
+      ui.progress_bar(left.micros(), desk.hold.micros(), style: Style { color: :red })
+    } else {
+      ui.label("No caption", style: muted)
+      ui.label("")
+    }
+
+    replay_status(desk)
+  })
+}
+
+fn replay_status(desk: Desk) {
+  replay = desk.next_replay() else return ui.label("No replay announced", style: muted)
+  if replay.start <= desk.now.wall {
+    ui.label("REPLAY, ends in {countdown(replay.end - desk.now.wall)}", style: alarm)
+  } else {
+    length = countdown(replay.end - replay.start)
+    ui.label("Replay in {countdown(replay.start - desk.now.wall)}, for {length}", style: warning)
+  }
+}
+
+fn feed_status(app: App) {
+  if app.feed_error is some(reason) { return ui.label("Feed lost: {reason}", style: alarm) }
+
+  unfinished = if app.feed.has_unfinished_line { ", and one that has no newline yet" } else { "" }
+  ui.label("Feed: {app.feed.line_count.with_noun("line", "lines")} read{unfinished}", style: muted)
+  if app.feed.last_bad_line is some(bad) {
+    earlier = app.feed.bad_line_count - 1
+    others = if earlier > 0 { " (and {earlier} earlier)" } else { "" }
+    ui.label("Feed line {bad.number}{others}: {bad.problem.message()}", style: alarm)
+  }
 }
 
 fn search_panel(edit app: App) {
@@ -110,6 +156,7 @@ fn queue_item(desk: Desk, row: Size, is_marked: Bool) {
 
 fn wait_text(desk: Desk, wait: Wait) -> Text {
   match wait {
+    :no_feed => "held: the feed can't be read"
     :off_court => "held: not on court"
     :replay(replay) if replay.start <= desk.now.wall =>
       "held: replay ends in {countdown(replay.end - desk.now.wall)}"

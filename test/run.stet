@@ -27,12 +27,17 @@ fn main() {
   }
 
   io.save("roster.csv", "team,number,name\nHAW,23,Jordan Okafor\n")
-  :started(child) = exec.start("{program} roster.csv", options) else panic("it didn't start")
+  :started(child) =
+    exec.start("{program} roster.csv feed.txt", options) else panic("it didn't start")
   terminal = Exec.stream(child, :input) else panic("it has no terminal")
   var screen = tui.Pane.new(80, 24, 0)
-  wait_for(terminal, edit screen, "Find a player")
+  wait_for(terminal, edit screen, "Feed lost")
+  io.append_lines("feed.txt", "lineup HAW\n")
+  wait_for(terminal, edit screen, "Feed: 1 line read")
   terminal.add("oka\r".bytes)
   wait_for(terminal, edit screen, "held: not on court")
+  io.save("feed.txt", "lineup HAW 23\n")
+  wait_for(terminal, edit screen, "on air")
   terminal.add("\x11".bytes)
 
   // Read to the end, since it can't end while the terminal's buffer is full.
