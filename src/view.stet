@@ -3,9 +3,11 @@ import unicode
 import extra/term_ui as ui
 import extra/tui { Run, Style }
 import ./app { App }
-import ./desk { Desk, Wait }
+import ./desk { Desk, Outcome, Wait }
 import ./roster { Player, PlayerId }
 import ./search { Match }
+
+const history_rows = 3
 
 const lower_third = Style { color: :white, background: :blue, bold: true }
 const muted = Style { dim: true }
@@ -18,7 +20,10 @@ pub fn show(edit app: App) {
   air_panel(app.desk)
   ui.row(height: :fill, () => {
     search_panel(edit app)
-    queue_panel(edit app)
+    ui.column(width: :fill, height: :fill, () => {
+      queue_panel(edit app)
+      history_panel(app.desk)
+    })
   })
 
   feed_status(app)
@@ -164,6 +169,28 @@ fn wait_text(desk: Desk, wait: Wait) -> Text {
     :behind(other) => "held: after {desk.roster.player(other).title()}"
     :air_is_taken => "held: another caption is on air"
   }
+}
+
+// Shows what became of the latest captions, with the newest first.
+fn history_panel(desk: Desk) {
+  if desk.history.is_empty() { return }
+  ui.panel("Recent", () => {
+    for entry in reverse desk.history.last_items(history_rows) {
+      (text, style) = outcome_label(entry.outcome)
+      ui.row(gap: 1, () => {
+        ui.label(desk.roster.player(entry.player).title(), width: :fill)
+        ui.label(text, style: style)
+      })
+    }
+  })
+}
+
+table outcome_label(outcome: Outcome) -> (Str, Style) {
+  :aired               => ("aired", muted)
+  :removed             => ("removed", muted)
+  :pulled              => ("pulled: went off", warning)
+  :cut_by_substitution => ("cut: went off", alarm)
+  :cut_by_replay       => ("cut: replay", alarm)
 }
 
 fn caption_text(player: Player) -> Text { "{player.title()} · {player.team}" }

@@ -88,3 +88,20 @@ test "a long queue scrolls to the mark" {
   expect not rig.press("").contains("Hawkins")
   expect rig.press("\t".repeat(7)).contains("7. #7 Dante Hawkins")
 }
+
+test "the screen says why a caption was pulled or cut" {
+  var rig = Rig()
+  _ = rig.press("oka\rmaric\rjones\r")
+  rig.app.desk.advance(at(0s))
+  rig.app.desk.substitute([jersey("HAW", "23"), jersey("HAW", "3")], [])
+  rig.app.desk.advance(at(1s))
+  rig.app.desk.announce(replay_between(1s, 5s))
+
+  rows = rig.press("").lines().map(line => line.words().list().join(" "))
+  expected = [
+    "Mike Jones cut: replay",
+    "Luka Marić pulled: went off",
+    "Jordan Okafor cut: went off",
+  ]
+  for text in expected { expect rows.any(row => row.contains(text)) }
+}
