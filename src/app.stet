@@ -17,6 +17,7 @@ pub type App {
   marked: PlayerId? = none,
   // Why the last key did nothing.
   pub readonly notice: Text = "",
+  pub readonly is_closing: Bool = false,
 }
 
 pub fn App.new(take desk: Desk) -> App { App { desk } }
@@ -42,6 +43,8 @@ pub fn App.search_for(edit self, typed: Str) {
 
 // Clears the search even if the caption is refused, so that the next call can be typed at once.
 pub fn App.queue_selected(edit self) {
+  if @is_closing { return }
+
   player = @matches.get(@selected)?.player else return
   @search_for("")
   @marked = none
@@ -72,3 +75,11 @@ pub fn App.remove_marked(edit self) {
 
   @marked = none
 }
+
+// Empties the queue, so that the program can end once the caption on air has had its hold.
+pub fn App.close(edit self) {
+  @is_closing = true
+  for player in copy @desk.queue { @desk.remove(player) }
+}
+
+pub fn App.has_closed(self) -> Bool { @is_closing and @desk.on_air is none }

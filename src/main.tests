@@ -142,3 +142,14 @@ test "a hold of no time is refused" {
   Env.arguments.append(["--hold", "0s"])
   expect main() == 2
 }
+
+test "Ctrl-Z doesn't suspend the desk" {
+  run_as_written()
+  play(() => {
+    Stdin.after(0s, "\x1a")
+    wait(1s)
+  })
+
+  // It leaves the full screen only at the end.
+  expect Stdout.out.utf8_lossy().count("\x1b[?1049l") == 1
+}

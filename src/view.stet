@@ -28,7 +28,15 @@ pub fn show(edit app: App) {
 
   feed_status(app)
   if not app.notice.is_empty() { ui.label(app.notice, style: alarm) }
-  if ui.is_pressed(:char('q'), mods: :ctrl) { ui.quit() }
+  if app.is_closing {
+    ui.label("Quitting after this caption. Ctrl-C quits now.", style: warning)
+  }
+
+  if ui.is_pressed(:char('q'), mods: :ctrl) { app.close() }
+  if app.has_closed() { ui.quit() }
+
+  // Ctrl-Z is swallowed, since a suspended desk couldn't take its caption down.
+  _ = ui.is_pressed(:char('z'), mods: :ctrl)
   ui.label(
     "↑↓ pick  Enter queue  Esc clear  Tab mark  Ctrl-X remove marked  Ctrl-Q quit",
     style: muted,

@@ -105,3 +105,23 @@ test "the screen says why a caption was pulled or cut" {
   ]
   for text in expected { expect rows.any(row => row.contains(text)) }
 }
+
+test "Ctrl-Q lets the caption on air finish, and airs no more" {
+  var rig = Rig()
+  _ = rig.press("oka\rmaric\r")
+  rig.app.desk.advance(at(0s))
+  expect rig.press("\x11jones\r").contains("Quitting") and not rig.session.has_quit()
+  rig.app.desk.advance(at(4s))
+  _ = rig.press("")
+  expect rig.session.has_quit() and rig.app.desk.on_air is none
+}
+
+test "no keys break the screen, at any size" (choices: List<u8>, columns: u8, rows: u8) {
+  keys = ["o", "a", "2", "3", " ", "ć", "\r", "\t", "\x7f", "\x1b", down, ctrl_x]
+  var rig = Rig((columns, rows))
+  for step, choice in choices {
+    _ = rig.press(keys[choice % keys.size])
+    rig.app.desk.advance(at(step * 300ms))
+    expect rig.app.matches.is_empty() or rig.app.selected < rig.app.matches.size
+  }
+}
