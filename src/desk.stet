@@ -75,9 +75,20 @@ pub type Desk {
     if @on_air is not none and @on_air != old @on_air { @has_feed }
   }
 
+  // The facts that those rules go by change only when the desk is told so.
+  claim every method except [substitute] { @on_court == old @on_court }
+  claim every method except [announce, forget_replays] { @replays == old @replays }
+  claim every method except [set_has_feed] { @has_feed == old @has_feed }
+  claim every method except [advance] { @now == old @now }
+  claim every method { @hold == old @hold }
+
 pub fn Desk.new(take roster: Roster, hold: Hold, now: Now) -> Desk { Desk { roster, hold, now } }
 
-pub fn Desk.set_has_feed(edit self, has_feed: Bool) { @has_feed = has_feed }
+pub fn Desk.set_has_feed(edit self, has_feed: Bool) {
+  claim @has_feed == has_feed
+
+  @has_feed = has_feed
+}
 
 // Puts a caption at the end of the queue. A player on the bench may be about to come on, so their
 // caption is accepted, and waits.
