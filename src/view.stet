@@ -7,8 +7,6 @@ import ./desk { Desk, Outcome, Wait }
 import ./roster { Player, PlayerId }
 import ./search { Match }
 
-const history_rows = 3
-
 const lower_third = Style { color: :white, background: :blue, bold: true }
 const muted = Style { dim: true }
 const warning = Style { color: :yellow }
@@ -20,9 +18,9 @@ pub fn show(edit app: App) {
   air_panel(app.desk)
   ui.row(height: :fill, () => {
     search_panel(edit app)
-    ui.column(width: :fill, height: :fill, () => {
+    ui.with_size((_, rows) => {
       queue_panel(edit app)
-      history_panel(app.desk)
+      history_panel(app.desk, max_entries: max(rows / 5, 1))
     })
   })
 
@@ -180,10 +178,10 @@ fn wait_text(desk: Desk, wait: Wait) -> Text {
 }
 
 // Shows what became of the latest captions, with the newest first.
-fn history_panel(desk: Desk) {
+fn history_panel(desk: Desk, max_entries: Size) {
   if desk.history.is_empty() { return }
   ui.panel("Recent", () => {
-    for entry in reverse desk.history.last_items(history_rows) {
+    for entry in reverse desk.history.last_items(max_entries) {
       (text, style) = outcome_label(entry.outcome)
       ui.row(gap: 1, () => {
         ui.label(desk.roster.player(entry.player).title(), width: :fill)

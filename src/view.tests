@@ -125,3 +125,10 @@ test "no keys break the screen, at any size" (choices: List<u8>, columns: u8, ro
     expect rig.app.matches.is_empty() or rig.app.selected < rig.app.matches.size
   }
 }
+
+test "on a short screen, recent captions leave room for the queue's reason" {
+  var rig = Rig((80, 14))
+  _ = rig.press("oka\rmaric\rjones\rjohns\r")
+  for time in [0s, 4s, 8s, 12s] { rig.app.desk.advance(at(time)) }
+  expect rig.press("").contains("aired") and rig.press("").contains("held: not on court")
+}
