@@ -98,7 +98,7 @@ fn substitute(edit desk: Desk, team: Str, off_number: Str, on_number: Str) -> Pr
 }
 
 fn unknown_name(players: roster.Roster, team: Str, numbers: [Str]) -> Problem? {
-  if not players.teams().any(known => known == team) { return :unknown_team(team) }
+  if not players.has_team(team) { return :unknown_team(team) }
   :unknown_player(team, try numbers.first_where(number => players.find(team, number) is none))
 }
 

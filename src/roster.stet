@@ -13,7 +13,7 @@ pub fn Player.title(self) -> Text { "#{@number} {@name}" }
 pub type PlayerId = Id<Player>
 
 // Each player is named by their team and number, which is how the scorer refers to them.
-pub type Roster { players: NamedIdMap<(Text, Text), Player> }
+pub type Roster { players: NamedIdMap<(Text, Text), Player>, teams: Set<Text> }
 
 pub table Mistake | message: LogLine {
   bad_team        | "a team is one word, such as HAW"
@@ -47,7 +47,8 @@ pub fn Roster.parse(text: Str) -> Roster {
   }
 
   if players.by_id.size() == 0 { fail RosterError.no_players }
-  Roster { players }
+  teams = Set.of(players.by_id.values.map(player => player.team))
+  Roster { players, teams }
 }
 
 fn tidied(row: Player) -> Player {
@@ -87,7 +88,4 @@ pub fn Roster.find(self, team: Str, number: Str) -> PlayerId? {
   @players.find(jersey(team, number))
 }
 
-// Returns the teams, in the order of the file.
-pub fn Roster.teams(self) -> List<Text> {
-  Set.of(@players.by_id.values.map(player => player.team)).keys()
-}
+pub fn Roster.has_team(self, team: Str) -> Bool { @teams.has(team_code(team)) }

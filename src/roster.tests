@@ -6,7 +6,7 @@ fn name_of(roster: Roster, team: Str, number: Str) -> Text? {
 
 test "a player is found by team and number" {
   roster = sample_roster()
-  expect roster.teams() == ["HAW", "OWL"]
+  expect roster.has_team("HAW") and roster.has_team("owl") and not roster.has_team("ELK")
   expect name_of(roster, "HAW", "23") == "Jordan Okafor"
   expect name_of(roster, "owl", "23") == "Mike Jones"
   expect name_of(roster, "OWL", "3") is none

@@ -1,6 +1,4 @@
 // Types into the built program, PROGRAM, on a terminal of its own, and checks what it draws.
-//
-// Keep this to starting, a key or two and quitting. Test whole screens with a ui.Session.
 import exec
 import io
 import net
@@ -10,10 +8,32 @@ import extra/tui
 
 // Plays the program's output on `screen`, which is a terminal emulator, until that shows `text`.
 fn wait_for(terminal: net.Conn, edit screen: tui.Pane, text: Str) {
+  // A countdown keeps the output coming, so a limit on each read isn't enough.
+  deadline = Clock.monotonic() + 30s
   while not screen.frame(0).text().contains(text) {
+    if Clock.monotonic() > deadline { panic("it never showed {text}: {screen.frame(0).text()}") }
     output = tasks.limit_waits(10s, () => terminal.next()) catch _ { none }
     _ = screen.push(output else panic("it didn't show {text}, but {screen.frame(0).text()}"))
   }
+}
+
+// Returns a roster with a whole league after its first player.
+fn large_roster() -> Text {
+  var roster = "team,number,name\nHAW,23,Jordan Okafor\n"
+  for index in 0..2000 { roster.add("T{index / 20},{index % 20},Player {index}\n") }
+  roster
+}
+
+// Returns a season's feed of 100,001 lines, a fifth of which are replays.
+fn large_feed() -> Text {
+  var feed = "lineup T0 0\n"
+  for index in 0..20_000 {
+    start = Moment.epoch() + index * 1m
+    feed.add("sub T0 0 1\nsub T0 1 0\n".repeat(2))
+    feed.add("replay {start} {start + 10s}\n")
+  }
+
+  feed
 }
 
 fn main() {
@@ -26,18 +46,24 @@ fn main() {
     input_permit: exec.any_input(),
   }
 
-  io.save("roster.csv", "team,number,name\nHAW,23,Jordan Okafor\n")
+  io.save("roster.csv", large_roster())
   :started(child) =
     exec.start("{program} roster.csv feed.txt", options) else panic("it didn't start")
   terminal = Exec.stream(child, :input) else panic("it has no terminal")
   var screen = tui.Pane.new(80, 24, 0)
+
+  // The feed is missing at first, then appears, and then grows.
   wait_for(terminal, edit screen, "Feed lost")
-  io.append_lines("feed.txt", "lineup HAW\n")
-  wait_for(terminal, edit screen, "Feed: 1 line read")
+  io.save("feed.txt", large_feed())
+  wait_for(terminal, edit screen, "lines read")
   terminal.add("oka\r".bytes)
   wait_for(terminal, edit screen, "held: not on court")
+  io.append_lines("feed.txt", "replay {Clock.now()} {Clock.now() + 1h}\nlineup HAW 23\n")
+  wait_for(terminal, edit screen, "held: replay ends in")
+
+  // A corrected feed, which has no replay, takes its place.
   io.save("feed.txt", "lineup HAW 23\n")
-  wait_for(terminal, edit screen, "on air")
+  wait_for(terminal, edit screen, "aired")
   terminal.add("\x11".bytes)
 
   // Read to the end, since it can't end while the terminal's buffer is full.
