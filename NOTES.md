@@ -18,3 +18,23 @@ the desk gives up the minimum hold, since a short caption misleads nobody, and t
 5. Two captions are never on air at once.
 6. A caption is never queued twice.
 7. A caption never waits without a true reason that the operator can see.
+
+## Other rules
+- "On air" is the desk's own panel. Nothing is sent to a graphics system, and nothing is saved.
+- A caption comes down as soon as it has had its hold. The operator can't take it down sooner.
+- A caption for a player on the bench can be queued. It waits, however long, and others pass it.
+- A caption that was pulled or cut isn't queued again when its player returns or the replay ends.
+- An exact jersey number ranks first, then a team that was typed, then the closest match. A tie goes
+  to a player on court. The order changes only when the search does.
+- A search ignores case and accents. A team counts only as a whole word beside another word.
+- With nothing typed, the desk lists who is on court, and Enter queues nobody.
+- 0 and 00 are different jerseys. A team's case doesn't matter, and a lineup may have any size.
+- A roster with a mistake, or with no players, stops the program from starting.
+- The feed is read from its top at the start, and a line counts only once it has its newline.
+- A bad feed line is shown until it's corrected, and captions carry on. If it names an unknown
+  player, it still counts for the others.
+- If the feed is edited or replaced, the court and the replays become what it now says. That's how
+  to cancel a replay. Only the captions of players who are then no longer on court are pulled.
+- While the feed is missing or unreadable, the caption on air finishes and the others wait. It has
+  to be an ordinary file. A scorer who has merely stopped writing isn't noticed.
+- Ctrl-Q empties the queue. Ctrl-Z does nothing, since a suspended desk couldn't end a caption.
