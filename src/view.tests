@@ -116,7 +116,10 @@ test "Ctrl-Q lets the caption on air finish, and airs no more" {
   expect rig.session.has_quit() and rig.app.desk.on_air is none
 }
 
-test "no keys break the screen, at any size" (choices: List<u8>, columns: u8, rows: u8) {
+// Each choice draws a whole frame.
+type Choices = List<u8> where it.size <= 100
+
+test "no keys break the screen, at any size" (choices: Choices, columns: u8, rows: u8) {
   keys = ["o", "a", "2", "3", " ", "ć", "\r", "\t", "\x7f", "\x1b", down, ctrl_x]
   var rig = Rig((columns, rows))
   for step, choice in choices {
@@ -131,4 +134,11 @@ test "on a short screen, recent captions leave room for the queue's reason" {
   _ = rig.press("oka\rmaric\rjones\rjohns\r")
   for time in [0s, 4s, 8s, 12s] { rig.app.desk.advance(at(time)) }
   expect rig.press("").contains("aired") and rig.press("").contains("held: not on court")
+}
+
+test "a key that sticks doesn't stall the desk" {
+  var rig = Rig()
+  expect rig.press("a".repeat(2399)).contains("Nobody matches")
+  _ = rig.press("\x1boka\r")
+  expect rig.queued() == ["Jordan Okafor"]
 }
