@@ -63,7 +63,7 @@ fn Feed.apply_new_lines(edit self, edit desk: Desk, contents: [u8]) {
   }
 
   @has_unfinished_line = not rest.is_empty()
-  @applied = Frozen.of(copy contents[..contents.size - rest.size])
+  @applied.edit_value(applied => applied.extend(contents[applied.size..contents.size - rest.size]))
 }
 
 // Does what the line says, and returns what was wrong with it, if anything. A line that names an
