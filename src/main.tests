@@ -153,3 +153,77 @@ test "Ctrl-Z doesn't suspend the desk" {
   // It leaves the full screen only at the end.
   expect Stdout.out.utf8_lossy().count("\x1b[?1049l") == 1
 }
+
+// The tests from here on save over the feed. They use the demo roster, in which Bell is 0, Okafor
+// is 23 and Johnson is 33.
+const demo_roster: [u8] = embed "../demo/roster.csv"
+const lineup = "lineup HAW 0 3 11 23 34\n"
+
+// Starts the desk on this feed, and types these keys just before the steps.
+fn play_demo(feed: Str, keys: Str, steps: concurrent fn() fails io.Error) {
+  Fs.write_file("roster.csv", demo_roster)
+  Fs.write_file("feed.txt", feed)
+  play(() => {
+    Stdin.after(0s, keys)
+    steps()
+  })
+}
+
+// Opens the feed and empties it, as an editor or a shell's redirect does.
+fn begin_save() -> io.File {
+  file = io.open_to_write("feed.txt", durable: false)
+  file.resize(0)
+  file
+}
+
+fn save_slowly(first: Str, rest: Str) {
+  file = begin_save()
+  file.add(first)
+  wait(200ms)
+  file.add(rest)
+}
+
+// The replay has 30 seconds left when the steps of `play` begin.
+fn running_replay() -> Text { "replay {Clock.now()} {Clock.now() + 31s}\n" }
+
+// Returns true if a row has these words, however they're spaced.
+fn shows_row(text: Str) -> Bool {
+  screen().lines().any(line => line.words().list().join(" ").contains(text))
+}
+
+test "a slow save that empties the feed costs no caption" {
+  run_as_written()
+  play_demo(lineup, "okafor\rbell\r", () => {
+    wait(1s)
+    save_slowly("", lineup)
+    wait(2700ms)
+    expect shows_on_air("Okafor")
+    wait(300ms)
+    expect shows_on_air("Bell") and shows_row("Okafor aired")
+  })
+}
+
+test "a slow save puts no caption over a running replay" {
+  run_as_written()
+  replay = running_replay()
+  play_demo(lineup + replay, "okafor\r", () => {
+    wait(1s)
+    save_slowly(lineup, replay)
+    expect shows_on_air("No caption")
+    wait(28700ms)
+    expect shows_on_air("No caption") and shows_row("held: replay ends in")
+    wait(200ms)
+    expect shows_on_air("Okafor")
+  })
+}
+
+test "a slow save doesn't repeat old substitutions" {
+  run_as_written()
+  subs = "sub HAW 23 33\nsub HAW 33 23\n"
+  play_demo(lineup + subs, "bell\rokafor\r", () => {
+    wait(1s)
+    save_slowly(lineup, subs)
+    wait(3s)
+    expect shows_on_air("Okafor") and shows_row("Bell aired")
+  })
+}
