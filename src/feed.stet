@@ -38,6 +38,9 @@ pub fn Feed.new() -> Feed { Feed {} }
 
 // Brings the desk up to date with `contents`, which is the whole feed.
 pub fn Feed.catch_up(edit self, edit desk: Desk, contents: [u8]) {
+  // One look can't tell a correction from a save that's under way, so it mustn't change the desk.
+  claim if not contents.starts_with(old @applied.value) { identical(desk, old desk) }
+
   if contents.starts_with(@applied.value) { return @apply_new_lines(edit desk, contents) }
 
   // The feed has been rewritten. It's played on a spare desk, because its old substitutions would

@@ -4,7 +4,7 @@ import system { FakeDisk, FakeEnv, FakeLog, FakeStdin, FakeStdout }
 import tasks
 import unix { FakeTerminal }
 import extra/tui
-import ./samples { roster_csv }
+import ./samples { jersey, roster_csv, sample_roster }
 
 fn disk_with_game() -> FakeDisk {
   var disk = FakeDisk.new()
@@ -226,4 +226,122 @@ test "a slow save doesn't repeat old substitutions" {
     wait(3s)
     expect shows_on_air("Okafor") and shows_row("Bell aired")
   })
+}
+
+table Shirt | number: Str {
+  okafor    | "23"
+  maric     | "3"
+  johnson   | "33"
+}
+
+fn Shirt.player(self) -> roster.PlayerId { jersey("HAW", @number) }
+
+type Line = lineup(Shirt, Shirt) | sub(off: Shirt, on: Shirt) | endless_replay
+type Lines = List<Line> where it.size <= 4
+
+fn feed_text(lines: [Line]) -> Text {
+  texts = lines.map(line => match line {
+    :lineup(one, other) => "lineup HAW {one.number} {other.number}\n"
+    :sub(off, on) => "sub HAW {off.number} {on.number}\n"
+    :endless_replay => "replay 2000-01-01T00:00:00Z 3000-01-01T00:00:00Z\n"
+  })
+
+  texts.join("")
+}
+
+fn is_on_court(shirt: Shirt, lines: [Line]) -> Bool {
+  var is_on = false
+  for line in lines {
+    match line {
+      :lineup(one, other) => is_on = shirt == one or shirt == other
+      :sub(off, on) => is_on = shirt == on or (is_on and shirt != off)
+      :endless_replay => {}
+    }
+  }
+
+  is_on
+}
+
+// Added lines count one by one, and a correction only by the court that it leaves.
+fn takes_off(shirt: Shirt, before: [Line], after: [Line]) -> Bool {
+  if after.first_items(before.size) != before {
+    return is_on_court(shirt, before) and not is_on_court(shirt, after)
+  }
+
+  for at in before.size..after.size {
+    if after[at] is :sub(off, _) and off == shirt { return true }
+    if is_on_court(shirt, after[..at]) and not is_on_court(shirt, after[..=at]) { return true }
+  }
+
+  false
+}
+
+type Way = empty_first | remove_first | overwrite
+type PauseTicks = Int where 0 <= it <= 9
+type PieceSize = Int where 1 <= it <= 40
+type Pieces = List<(PauseTicks, PieceSize)> where it.size <= 8
+
+// Lets these ticks pass. No caption may go up unless the feed begins with the lines `known`.
+fn run_ticks(edit state: State, count: Int, known: Str) {
+  for _ in 0..count {
+    aired = state.app.desk.on_air
+    wait(tick_interval)
+    tick(edit state, "feed.txt")
+    if state.app.desk.on_air is not none and state.app.desk.on_air != aired {
+      expect Fs.files.get("feed.txt") is some(contents) and contents.starts_with(known)
+    }
+  }
+}
+
+fn save_in_pieces(edit state: State, known: Str, text: [u8], way: Way, pieces: Pieces) {
+  if way is :remove_first {
+    io.remove("feed.txt")
+    run_ticks(edit state, 2, known)
+  }
+
+  file = if way is :overwrite { io.open_to_write("feed.txt") } else { begin_save() }
+  var written = 0
+  for (pause, size) in pieces {
+    if written == text.size { break }
+    run_ticks(edit state, pause, known)
+    piece = text[written..].first_items(size)
+    file.write_at(written, piece)
+    written += piece.size
+  }
+
+  file.write_at(written, text[written..])
+  file.resize(text.size)
+}
+
+test "any save costs just the captions that its finished text calls for" (
+  earlier: Lines,
+  kept: u8,
+  rest: Lines,
+  way: Way,
+  pieces: Pieces,
+) {
+  run_as_written()
+  before = [Line.lineup(:okafor, :maric)] + earlier
+  after = before[..kept % (before.size + 1)] + rest
+  Fs.write_file("feed.txt", feed_text(before))
+  var state = State { app: App.new(Desk.new(sample_roster(), 1h, now())), feed_file: FeedFile() }
+  tick(edit state, "feed.txt")
+  for shirt in Shirt.all { state.app.desk.enqueue(shirt.player()) }
+  tick(edit state, "feed.txt")
+
+  save_in_pieces(edit state, feed_text(before), feed_text(after), way, pieces)
+  run_ticks(edit state, 10, feed_text(before))
+  run_ticks(edit state, 1, "")
+
+  desk = state.app.desk
+  has_replay = after.has(:endless_replay)
+  expect (desk.next_replay() is not none) == has_replay
+  for shirt in Shirt.all {
+    expect desk.on_court.has(shirt.player()) == is_on_court(shirt, after)
+    match desk.history.first_where(entry => entry.player == shirt.player())?.outcome {
+      some(:cut_by_replay) => expect has_replay
+      some(_) => expect takes_off(shirt, before, after)
+      none => expect not takes_off(shirt, before, after)
+    }
+  }
 }
