@@ -18,6 +18,9 @@ the desk gives up the minimum hold, since a short caption misleads nobody, and t
 5. Two captions are never on air at once.
 6. A caption is never queued twice.
 7. A caption never waits without a true reason that the operator can see.
+8. A save of the feed that never pauses for half a second pulls or cuts only the captions that its
+   finished text calls for.
+9. No caption goes up while the desk waits for a save to finish.
 
 ## Other rules
 - "On air" is the desk's own panel. Nothing is sent to a graphics system, and nothing is saved.
@@ -33,8 +36,16 @@ the desk gives up the minimum hold, since a short caption misleads nobody, and t
 - The feed is read from its top at the start, and a line counts only once it has its newline.
 - A bad feed line is shown until it's corrected, and captions carry on. If it names an unknown
   player, it still counts for the others.
-- If the feed is edited or replaced, the court and the replays become what it now says. That's how
-  to cancel a replay. Only the captions of players who are then no longer on court are pulled.
+- Added lines count at once. When the feed no longer begins with the lines already read, the desk
+  waits until it has stayed unchanged for half a second, and takes it as one correction, even if
+  it's empty. The court and the replays become what it now says. Only the captions of players who
+  are then no longer on court are pulled.
+- Any write starts that half second again, even one that leaves the same text. If the feed again
+  begins with the lines already read, the wait ends at once, and further lines count as added.
+- During the wait, the court and the replays stay as last known, and nothing is pulled. The caption
+  on air finishes, unless a known replay cuts it, even one that the save cancels. The keys work as
+  usual, and every queued caption says "held: the feed is being changed".
+- A feed that comes back after being missing follows the same rule, counted from its return.
 - While the feed is missing or unreadable, the caption on air finishes and the others wait. It has
   to be an ordinary file. A scorer who has merely stopped writing isn't noticed.
 - Ctrl-Q empties the queue. Ctrl-Z does nothing, since a suspended desk couldn't end a caption.

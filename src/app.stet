@@ -1,5 +1,5 @@
 // The state of the interface, and what the operator can do to it. There are no ports here.
-import ./desk { Desk }
+import ./desk { Desk, FeedState, Now }
 import ./feed { Feed }
 import ./roster { PlayerId }
 import ./search { Match }
@@ -22,16 +22,30 @@ pub type App {
 
 pub fn App.new(take desk: Desk) -> App { App { desk } }
 
-// Takes the whole of the feed's latest contents.
-pub fn App.receive_feed(edit self, contents: [u8]) {
-  @feed.catch_up(edit @desk, contents)
+// Takes the whole of the feed's latest contents, each time that it has been written to.
+pub fn App.receive_feed(edit self, take contents: List<u8>, read_at: MonotonicTime) {
+  @feed.catch_up(edit @desk, contents, read_at)
   @feed_error = none
-  @desk.set_has_feed(true)
+}
+
+// Records that the feed hadn't been written to again by this time.
+pub fn App.settle_feed(edit self, unchanged_until: MonotonicTime) {
+  @feed.settle(edit @desk, unchanged_until)
 }
 
 pub fn App.lose_feed(edit self, reason: Str) {
+  @feed.forget_rewrite()
   @feed_error = reason
-  @desk.set_has_feed(false)
+}
+
+fn App.feed_state(self) -> FeedState {
+  if @feed_error is not none { :lost } else if @feed.is_changing() { :changing } else { :current }
+}
+
+// Moves the desk to a new time, once it knows how far to trust the feed.
+pub fn App.advance(edit self, now: Now) {
+  @desk.set_feed_state(@feed_state())
+  @desk.advance(now)
 }
 
 pub fn App.search_for(edit self, typed: Str) {

@@ -50,8 +50,9 @@ fn Model.tick(edit self) {
 type Game { app: App, feed: Text = "lineup HAW 23 3\n", model: Model = Model {} }
 
 fn Game.tick_and_compare(edit self) {
-  @app.receive_feed(@feed)
-  @app.desk.advance(at(@model.time * quarter))
+  now = at(@model.time * quarter)
+  @app.receive_feed(copy @feed.bytes, now.steady)
+  @app.advance(now)
   @model.tick()
 
   players = @app.desk.roster

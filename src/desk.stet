@@ -15,8 +15,17 @@ pub data Airing { player: PlayerId, until: MonotonicTime }
 
 pub data Replay { start: Moment, end: Moment } where start < end
 
+// Unless the feed is current, the court and the replays are only as last known.
+pub type FeedState = current | changing | lost
+
 // Why a queued caption isn't on air.
-pub type Wait = no_feed | off_court | replay(Replay) | behind(PlayerId) | air_is_taken
+pub type Wait =
+  | no_feed
+  | feed_is_changing
+  | off_court
+  | replay(Replay)
+  | behind(PlayerId)
+  | air_is_taken
 
 pub type Refusal = already_queued | already_on_air
 
@@ -29,7 +38,7 @@ pub type Desk {
   pub readonly roster: Roster,
   pub readonly hold: Hold,
   pub readonly now: Now,
-  pub readonly has_feed: Bool = true,
+  pub readonly feed_state: FeedState = :current,
   pub readonly on_court: Set<PlayerId> = Set(),
   pub readonly replays: List<Replay> = [],
   pub readonly queue: List<PlayerId> = [],
@@ -70,24 +79,24 @@ pub type Desk {
     }
   }
 
-  // Without the feed the desk can't know who is on court, so nothing new goes on air.
+  // Without a current feed the desk can't know who is on court, so nothing new goes on air.
   claim every method {
-    if @on_air is not none and @on_air != old @on_air { @has_feed }
+    if @on_air is not none and @on_air != old @on_air { @feed_state is :current }
   }
 
   // The facts that those rules go by change only when the desk is told so.
   claim every method except [substitute] { @on_court == old @on_court }
   claim every method except [announce, forget_replays] { @replays == old @replays }
-  claim every method except [set_has_feed] { @has_feed == old @has_feed }
+  claim every method except [set_feed_state] { @feed_state == old @feed_state }
   claim every method except [advance] { @now == old @now }
   claim every method { @hold == old @hold }
 
 pub fn Desk.new(take roster: Roster, hold: Hold, now: Now) -> Desk { Desk { roster, hold, now } }
 
-pub fn Desk.set_has_feed(edit self, has_feed: Bool) {
-  claim @has_feed == has_feed
+pub fn Desk.set_feed_state(edit self, feed_state: FeedState) {
+  claim @feed_state == feed_state
 
-  @has_feed = has_feed
+  @feed_state = feed_state
 }
 
 // Puts a caption at the end of the queue. A player on the bench may be about to come on, so their
@@ -162,7 +171,8 @@ pub fn Desk.wait_of(self, player: PlayerId) -> Wait? {
 
   // The reason is true.
   claim match result {
-    some(:no_feed) => not @has_feed
+    some(:no_feed) => @feed_state is :lost
+    some(:feed_is_changing) => @feed_state is :changing
     some(:off_court) => not @on_court.has(player)
     some(:replay(replay)) =>
       @replays.has(replay) and @now.wall < replay.end and replay.start <= @now.wall + @hold + 250ms
@@ -173,7 +183,12 @@ pub fn Desk.wait_of(self, player: PlayerId) -> Wait? {
     none => true
   }
 
-  if not @has_feed { return :no_feed }
+  match @feed_state {
+    :lost => return :no_feed
+    :changing => return :feed_is_changing
+    :current => {}
+  }
+
   if not @on_court.has(player) { return :off_court }
   if @next_replay() is some(replay) and replay.is_in_the_way(@now.wall, @hold) {
     return :replay(replay)

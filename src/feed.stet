@@ -3,6 +3,9 @@ import time
 import ./desk { Desk, Replay }
 import ./roster
 
+// A save can't be seen to finish, so a rewritten feed counts once it has been left alone this long.
+pub const settle_time = 500ms
+
 pub type Problem =
   | unreadable
   | bad_time
@@ -24,10 +27,14 @@ pub fn Problem.message(self) -> Text {
 
 pub data BadLine { number: Int, problem: Problem }
 
+// A feed that no longer begins with the lines already read. It may be only part of a save.
+pub type Rewrite { contents: Frozen<List<u8>>, pub readonly read_at: MonotonicTime }
+
 // How much of the feed the desk has been told.
 pub type Feed {
   // This is Frozen because the whole state is copied for every key.
   applied: Frozen<List<u8>> = Frozen.of([]),
+  pub readonly rewrite: Rewrite? = none,
   pub readonly line_count: Int = 0,
   pub readonly has_unfinished_line: Bool = false,
   pub readonly bad_line_count: Int = 0,
@@ -36,18 +43,36 @@ pub type Feed {
 
 pub fn Feed.new() -> Feed { Feed {} }
 
-// Brings the desk up to date with `contents`, which is the whole feed.
-pub fn Feed.catch_up(edit self, edit desk: Desk, contents: [u8]) {
+// Returns true while the desk has to wait for a save to finish.
+pub fn Feed.is_changing(self) -> Bool { @rewrite is not none }
+
+// Takes the whole feed, each time that it has been written to. Added lines count at once, and
+// anything else is left for `settle`.
+pub fn Feed.catch_up(edit self, edit desk: Desk, take contents: List<u8>, read_at: MonotonicTime) {
   // One look can't tell a correction from a save that's under way, so it mustn't change the desk.
-  claim if not contents.starts_with(old @applied.value) { identical(desk, old desk) }
+  claim if not (old contents).starts_with(old @applied.value) { identical(desk, old desk) }
 
-  if contents.starts_with(@applied.value) { return @apply_new_lines(edit desk, contents) }
+  if contents.starts_with(@applied.value) {
+    @rewrite = none
+    @apply_new_lines(edit desk, contents)
+  } else {
+    @rewrite = Rewrite { contents: Frozen.of(contents), read_at }
+  }
+}
 
-  // The feed has been rewritten. It's played on a spare desk, because its old substitutions would
-  // pull captions that were queued after them.
+// Forgets a rewrite, for when the file has gone and so can't be seen to stay unchanged.
+pub fn Feed.forget_rewrite(edit self) { @rewrite = none }
+
+// Takes a rewrite as one correction, if it has stayed unchanged for long enough.
+pub fn Feed.settle(edit self, edit desk: Desk, unchanged_until: MonotonicTime) {
+  rewrite = @rewrite else return
+  if unchanged_until - rewrite.read_at < settle_time { return }
+
+  // It's played on a spare desk, because its old substitutions would pull captions that were queued
+  // after them.
   var spare = Desk.new(desk.roster, desk.hold, desk.now)
   self = Feed.new()
-  @apply_new_lines(edit spare, contents)
+  @apply_new_lines(edit spare, rewrite.contents.value)
   desk.substitute(desk.on_court.difference(spare.on_court).keys(), spare.on_court.keys())
   desk.forget_replays()
   for replay in spare.replays { desk.announce(replay) }

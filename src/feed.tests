@@ -67,14 +67,23 @@ test "no line causes a panic" (rest: List<u8>) {
 
 fn empty_desk() -> Desk { Desk.new(sample_roster(), 4s, at(0s)) }
 
+fn Feed.see(edit self, edit desk: Desk, contents: [u8], time: Duration = 0s) {
+  @catch_up(edit desk, copy contents, at(time).steady)
+}
+
+fn Feed.correct(edit self, edit desk: Desk, contents: [u8]) {
+  @see(edit desk, contents)
+  @settle(edit desk, at(500ms).steady)
+}
+
 const replay_line = "replay 1970-01-01T00:01:00Z 1970-01-01T00:01:10Z\n"
 const game = "lineup HAW 23 3\r\nsub HAW 23 33\n{replay_line}oops\nsub HAW 3 23\n"
 
 test "the feed has the same effect wherever a write is split" {
   var desk = empty_desk(), feed = Feed.new()
-  feed.catch_up(edit desk, game[..each(0..=game.size)])
-  feed.catch_up(edit desk, game)
-  feed.catch_up(edit desk, game)
+  feed.see(edit desk, game[..each(0..=game.size)])
+  feed.see(edit desk, game)
+  feed.see(edit desk, game)
   expect court(desk) == ["Jordan Okafor", "Sam Johnson"] and desk.replays.size == 1
   expect feed.line_count == 5 and not feed.has_unfinished_line
   expect feed.bad_line_count == 1
@@ -83,29 +92,40 @@ test "the feed has the same effect wherever a write is split" {
 
 test "half a line does nothing yet" {
   var desk = empty_desk(), feed = Feed.new()
-  feed.catch_up(edit desk, "lineup HAW 23\nsub HAW 23 3")
+  feed.see(edit desk, "lineup HAW 23\nsub HAW 23 3")
   expect court(desk) == ["Jordan Okafor"] and feed.has_unfinished_line
 }
 
 test "a player who goes off and on between two reads still loses their caption" {
   var desk = empty_desk(), feed = Feed.new()
-  feed.catch_up(edit desk, "lineup HAW 23\n")
+  feed.see(edit desk, "lineup HAW 23\n")
   desk.enqueue(jersey("HAW", "23"))
-  feed.catch_up(edit desk, "lineup HAW 23\nsub HAW 23 3\nsub HAW 3 23\n")
+  feed.see(edit desk, "lineup HAW 23\nsub HAW 23 3\nsub HAW 3 23\n")
   expect desk.queue.is_empty()
 }
 
 test "correcting the feed disturbs only what was corrected" {
   var desk = empty_desk(), feed = Feed.new()
-  feed.catch_up(edit desk, game)
+  feed.see(edit desk, game)
   for number in ["23", "33"] { desk.enqueue(jersey("HAW", number)) }
   desk.advance(at(0s))
 
-  feed.catch_up(edit desk, game.replace("{replay_line}oops\n", ""))
+  feed.correct(edit desk, game.replace("{replay_line}oops\n", ""))
   expect desk.on_air?.player == jersey("HAW", "23") and desk.queue == [jersey("HAW", "33")]
   expect desk.replays.is_empty() and feed.last_bad_line is none and feed.line_count == 3
 
-  feed.catch_up(edit desk, "lineup HAW 3\n{replay_line}")
+  feed.correct(edit desk, "lineup HAW 3\n{replay_line}")
   expect desk.on_air is none and desk.queue.is_empty()
   expect court(desk) == ["Luka Marić"] and desk.replays.size == 1
+}
+
+test "a correction counts half a second after the last write, even one that changed no byte" {
+  var desk = empty_desk(), feed = Feed.new()
+  feed.see(edit desk, "lineup HAW 23\n")
+  feed.see(edit desk, each("", "lineup HAW 3\n"), 1s)
+  feed.see(edit desk, "lineup HAW 3\n", 1400ms)
+  feed.settle(edit desk, at(1899ms).steady)
+  expect court(desk) == ["Jordan Okafor"] and feed.is_changing()
+  feed.settle(edit desk, at(1900ms).steady)
+  expect court(desk) == ["Luka Marić"] and not feed.is_changing()
 }

@@ -8,6 +8,7 @@ import terminal
 import extra/term_ui as ui
 import ./app { App }
 import ./desk { Desk, Now }
+import ./feed
 import ./feed_file { FeedFile }
 import ./roster { Roster }
 import ./view
@@ -37,13 +38,27 @@ fn now() -> Now { Now { wall: Clock.now(), steady: Clock.monotonic() } }
 // The feed comes first, so that no caption goes up on old news. The time is read after it, so that
 // a slow read isn't counted as part of a hold.
 fn tick(edit state: State, feed_path: Path) {
+  // A feed counts as unchanged from after one read until before a later look, so that a stall here
+  // can't pass for a pause in a save.
+  before_look = Clock.monotonic()
   contents = state.feed_file.read_if_changed(feed_path) catch e {
     state.app.lose_feed("{e}")
     none
   }
 
-  if contents is some(bytes) { state.app.receive_feed(bytes) }
-  state.app.desk.advance(now())
+  match take contents {
+    some(bytes) => state.app.receive_feed(bytes, read_at: Clock.monotonic())
+    none => state.app.settle_feed(unchanged_until: before_look)
+  }
+
+  state.app.advance(now())
+}
+
+// The wait for a save ends between two ticks, so it has a timer, which each new name starts again.
+fn is_correction_due(app: App) -> Bool {
+  rewrite = app.feed.rewrite else return false
+  stamp = (rewrite.read_at - MonotonicTime.distant_past()).micros()
+  ui.after("correction {stamp}", feed.settle_time)
 }
 
 // Takes over the terminal, runs the view until it ends, and then puts the terminal back.
@@ -51,6 +66,7 @@ fn run_on_screen(edit state: State, feed_path: Path) -> ui.Ending {
   (ending, received) = terminal.full_screen(time_to_stop, screen => with ScreenIo = screen.io() {
     ui.run(edit state, screen_options, (edit draft, edit provider) => with ui.View = edit provider {
       if ui.every("tick", tick_interval) { tick(edit draft, feed_path) }
+      if is_correction_due(draft.app) { tick(edit draft, feed_path) }
       view.show(edit draft.app)
     })
   })

@@ -1,4 +1,5 @@
 // These tests run the real main on a fake terminal. Time is simulated, so waiting takes no time.
+import sim
 import sockets { FakeSignals }
 import system { FakeDisk, FakeEnv, FakeLog, FakeStdin, FakeStdout }
 import tasks
@@ -161,6 +162,7 @@ const lineup = "lineup HAW 0 3 11 23 34\n"
 
 // Starts the desk on this feed, and types these keys just before the steps.
 fn play_demo(feed: Str, keys: Str, steps: concurrent fn() fails io.Error) {
+  sim.set_max_delay(0ms)  // The steps allow one tick, and nothing for a slow disk.
   Fs.write_file("roster.csv", demo_roster)
   Fs.write_file("feed.txt", feed)
   play(() => {
@@ -228,6 +230,83 @@ test "a slow save doesn't repeat old substitutions" {
   })
 }
 
+const being_changed = "held: the feed is being changed"
+
+test "cancelling a replay counts after half a second" {
+  run_as_written()
+  play_demo(lineup + running_replay(), "okafor\r", () => {
+    wait(1s)
+    io.save("feed.txt", lineup)
+    wait(60ms)
+    expect shows_row(being_changed)
+    wait(430ms)
+    expect shows_row(being_changed) and shows_row("REPLAY") and shows_on_air("No caption")
+    wait(70ms)
+    expect shows_on_air("Okafor") and shows_row("No replay announced")
+  })
+}
+
+test "a line that a slow save adds counts as soon as the save ends" {
+  run_as_written()
+  play_demo(lineup, "okafor\rbell\r", () => {
+    wait(1s)
+    save_slowly("", lineup + "sub HAW 0 5\n")
+    expect shows_row("Queue (1)")
+    wait(60ms)
+    expect shows_row("Bell pulled: went off")
+    wait(2700ms)
+    expect shows_on_air("Okafor")
+    wait(200ms)
+    expect shows_row("Okafor aired")
+  })
+}
+
+test "a line that a slow save mends counts half a second after the save ends" {
+  run_as_written()
+  play_demo(lineup + "sub HAW 23 33\n", "bell\rsam johnson\r", () => {
+    wait(1s)
+    save_slowly(lineup, "sub HAW 23 5\n")
+    wait(490ms)
+    expect shows_row("1. #33 Sam Johnson") and shows_row(being_changed)
+    wait(70ms)
+    expect shows_row("Johnson pulled: went off")
+    wait(2200ms)
+    expect shows_on_air("Bell")
+    wait(200ms)
+    expect shows_row("Bell aired")
+  })
+}
+
+test "a feed that's left empty clears the court after half a second" {
+  run_as_written()
+  play_demo(lineup, "okafor\rbell\r", () => {
+    wait(1s)
+    _ = begin_save()
+    wait(490ms)
+    expect shows_on_air("Okafor") and shows_row("Queue (1)")
+    wait(70ms)
+    expect shows_row("Okafor cut: went off") and shows_row("Bell pulled: went off")
+    expect shows_row("Nobody is on court")
+  })
+}
+
+test "the wait starts again when a missing feed comes back" {
+  run_as_written()
+  play_demo(lineup, "okafor\rbell\r", () => {
+    wait(1s)
+    _ = begin_save()
+    wait(200ms)
+    io.rename("feed.txt", "moved.txt")
+    wait(1s)
+    expect shows_on_air("Okafor") and shows_row("held: the feed can't be read")
+    io.rename("moved.txt", "feed.txt")
+    wait(490ms)
+    expect shows_on_air("Okafor") and shows_row(being_changed) and not shows_row("Feed lost")
+    wait(70ms)
+    expect shows_row("Okafor cut: went off")
+  })
+}
+
 table Shirt | number: Str {
   okafor    | "23"
   maric     | "3"
@@ -262,14 +341,18 @@ fn is_on_court(shirt: Shirt, lines: [Line]) -> Bool {
   is_on
 }
 
-// Added lines count one by one, and a correction only by the court that it leaves.
-fn takes_off(shirt: Shirt, before: [Line], after: [Line]) -> Bool {
+// Added lines count one by one, and a correction only by the court that it leaves. A sub of a
+// player for themselves pulls a queued caption, but doesn't cut one on air.
+fn takes_off(shirt: Shirt, is_on_air: Bool, before: [Line], after: [Line]) -> Bool {
   if after.first_items(before.size) != before {
     return is_on_court(shirt, before) and not is_on_court(shirt, after)
   }
 
   for at in before.size..after.size {
-    if after[at] is :sub(off, _) and off == shirt { return true }
+    if after[at] is :sub(off, on) and off == shirt and not (is_on_air and on == shirt) {
+      return true
+    }
+
     if is_on_court(shirt, after[..at]) and not is_on_court(shirt, after[..=at]) { return true }
   }
 
@@ -338,10 +421,11 @@ test "any save costs just the captions that its finished text calls for" (
   expect (desk.next_replay() is not none) == has_replay
   for shirt in Shirt.all {
     expect desk.on_court.has(shirt.player()) == is_on_court(shirt, after)
+    is_taken_off = takes_off(shirt, desk.on_air?.player == shirt.player(), before, after)
     match desk.history.first_where(entry => entry.player == shirt.player())?.outcome {
       some(:cut_by_replay) => expect has_replay
-      some(_) => expect takes_off(shirt, before, after)
-      none => expect not takes_off(shirt, before, after)
+      some(_) => expect is_taken_off
+      none => expect not is_taken_off
     }
   }
 }

@@ -168,6 +168,7 @@ fn queue_item(desk: Desk, row: Size, is_marked: Bool) {
 fn wait_text(desk: Desk, wait: Wait) -> Text {
   match wait {
     :no_feed => "held: the feed can't be read"
+    :feed_is_changing => "held: the feed is being changed"
     :off_court => "held: not on court"
     :replay(replay) if replay.start <= desk.now.wall =>
       "held: replay ends in {countdown(replay.end - desk.now.wall)}"
