@@ -40,8 +40,8 @@ the desk gives up the minimum hold, since a short caption misleads nobody, and t
   waits until it has stayed unchanged for half a second, and takes it as one correction, even if
   it's empty. The court and the replays become what it now says. Only the captions of players who
   are then no longer on court are pulled.
-- Any write starts that half second again, even one that leaves the same text. If the feed again
-  begins with the lines already read, the wait ends at once, and further lines count as added.
+- Any change to the file's text or time starts that half second again. If the feed again begins
+  with the lines already read, the wait ends at once, and further lines count as added.
 - During the wait, the court and the replays stay as last known, and nothing is pulled. The caption
   on air finishes, unless a known replay cuts it, even one that the save cancels. The keys work as
   usual, and every queued caption says "held: the feed is being changed".

@@ -1,22 +1,44 @@
 // Watches the file that holds the scorer's feed.
 import io
 
+// A disk's clock moves in steps, and a second write within one step may leave the Stat as it was.
+// So until that step has passed, it's the contents that are compared.
+data Doubt { contents: List<u8>, until: MonotonicTime }
+
 // `seen` is the file's state when it was last read.
-pub type FeedFile { seen: io.Stat? = none }
+pub type FeedFile { seen: io.Stat? = none, doubt: Frozen<Doubt>? = none }
 
 pub fn FeedFile.new() -> FeedFile { FeedFile {} }
 
 // Returns the whole file, or none if it hasn't changed since the last call. It's opened by name
 // each time, so it may be removed or replaced.
 pub fn FeedFile.read_if_changed(edit self, path: Path) -> List<u8>? {
-  // After a failure this stays none, so the next call reads the file again.
+  // After a failure these stay none, so the next call reads the file again.
   before = @seen.take()
+  earlier_doubt = @doubt.take()
   stat = io.stat(path) else fail io.error(path, :missing)
 
   // Reading a named pipe would freeze the desk with a caption on air.
   if stat.kind is not :file { fail io.error(path, :not_file) }
 
-  contents: List<u8>? = if before == stat { none } else { io.read(path) }
+  if before == stat and earlier_doubt is none {
+    @seen = stat
+    return none
+  }
+
+  now = Clock.monotonic()
+  contents = io.read(path)
   @seen = stat
+  if before == stat and earlier_doubt is some(doubt) and doubt.contents == contents {
+    if now < doubt.until { @doubt = doubt }
+    return none
+  }
+
+  @doubt = Frozen.of(Doubt { contents, until: now + longest_clock_step(stat) })
   contents
+}
+
+// A disk that keeps only whole seconds may be FAT, which keeps only even ones.
+fn longest_clock_step(stat: io.Stat) -> Duration {
+  if stat.modified.subsecond_nanos == 0 { 2s } else { 20ms }
 }
