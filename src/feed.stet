@@ -52,6 +52,10 @@ pub fn Feed.catch_up(edit self, edit desk: Desk, take contents: List<u8>, read_a
   // One look can't tell a correction from a save that's under way, so it mustn't change the desk.
   claim if not (old contents).starts_with(old @applied.value) { identical(desk, old desk) }
 
+  // The wait starts again at each write, unless that brings back the lines already read.
+  claim @is_changing() == not (old contents).starts_with(old @applied.value)
+  claim if @rewrite is some(rewrite) { rewrite.read_at == read_at }
+
   if contents.starts_with(@applied.value) {
     @rewrite = none
     @apply_new_lines(edit desk, contents)
@@ -65,8 +69,15 @@ pub fn Feed.forget_rewrite(edit self) { @rewrite = none }
 
 // Takes a rewrite as one correction, if it has stayed unchanged for long enough.
 pub fn Feed.settle(edit self, edit desk: Desk, unchanged_until: MonotonicTime) {
+  // The wait ends after half a second, and nothing happens before that.
+  claim if old @rewrite is some(waiting) and unchanged_until >= waiting.read_at + 500ms {
+    not @is_changing()
+  } else {
+    identical(self, old self) and identical(desk, old desk)
+  }
+
   rewrite = @rewrite else return
-  if unchanged_until - rewrite.read_at < settle_time { return }
+  if unchanged_until < rewrite.read_at + settle_time { return }
 
   // It's played on a spare desk, because its old substitutions would pull captions that were queued
   // after them.

@@ -38,6 +38,14 @@ fn now() -> Now { Now { wall: Clock.now(), steady: Clock.monotonic() } }
 // The feed comes first, so that no caption goes up on old news. The time is read after it, so that
 // a slow read isn't counted as part of a hold.
 fn tick(edit state: State, feed_path: Path) {
+  // While the desk waits for a save to finish, nothing goes up, is pulled or is learned.
+  claim if state.app.feed.is_changing() {
+    (state.app.desk.on_air is none or state.app.desk.on_air == old state.app.desk.on_air)
+      and state.app.desk.queue == old state.app.desk.queue
+      and state.app.desk.on_court == old state.app.desk.on_court
+      and state.app.desk.replays == old state.app.desk.replays
+  }
+
   // A feed counts as unchanged from after one read until before a later look, so that a stall here
   // can't pass for a pause in a save.
   before_look = Clock.monotonic()
