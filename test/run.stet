@@ -61,8 +61,8 @@ fn main() {
   io.append_lines("feed.txt", "replay {Clock.now()} {Clock.now() + 1h}\nlineup HAW 23\n")
   wait_for(terminal, edit screen, "held: replay ends in")
 
-  // A corrected feed, which has no replay, takes its place.
-  io.save("feed.txt", "lineup HAW 23\n")
+  // A corrected feed, which lacks that replay, takes its place.
+  io.save("feed.txt", large_feed() + "lineup HAW 23\n")
   wait_for(terminal, edit screen, "aired")
   terminal.add("\x11".bytes)
 
