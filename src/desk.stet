@@ -84,12 +84,24 @@ pub type Desk {
     if @on_air is not none and @on_air != old @on_air { @feed_state is :current }
   }
 
+  // Nobody jumps the queue: a caption goes up only if all those ahead of it are for the bench.
+  claim every method {
+    if @on_air is some(airing) and old @on_air != airing {
+      (old @queue).find(airing.player) is some(row)
+        and every ahead in (old @queue)[..row] { not @on_court.has(ahead) }
+    }
+  }
+
+  // Only a tick puts a caption up, and a new method has to say what it does to the queue's order.
+  claim every method except [advance] { @on_air is none or @on_air == old @on_air }
+  claim every method except [enqueue, remove, substitute, advance] { @queue == old @queue }
+
   // The facts that those rules go by change only when the desk is told so.
   claim every method except [substitute] { @on_court == old @on_court }
   claim every method except [announce, forget_replays] { @replays == old @replays }
   claim every method except [set_feed_state] { @feed_state == old @feed_state }
   claim every method except [advance] { @now == old @now }
-  claim every method { @hold == old @hold }
+  claim every method { @hold == old @hold and identical(@roster, old @roster) }
 
 pub fn Desk.new(take roster: Roster, hold: Hold, now: Now) -> Desk { Desk { roster, hold, now } }
 
@@ -210,6 +222,11 @@ pub fn Desk.advance(edit self, now: Now) {
   // The only caption that leaves the queue is the one that goes on air.
   claim @queue == (old @queue).filter(player => @on_air?.player != player)
   claim @now == now
+
+  // No caption outstays its hold, so those behind it get their turn.
+  claim if old @on_air is some(airing) and now.steady >= airing.until {
+    @on_air?.player != airing.player
+  }
 
   @now = now
   if @on_air is some(airing) {
