@@ -96,12 +96,47 @@ pub type Desk {
   claim every method except [advance] { @on_air is none or @on_air == old @on_air }
   claim every method except [enqueue, remove, substitute, advance] { @queue == old @queue }
 
+  // The record is only added to, and only by the methods that say what they add.
+  claim every method except [remove, substitute, announce, advance] { @history == old @history }
+
+  // No caption vanishes without an entry, or has one while it's still on the desk.
+  claim every method {
+    (old @history).is_prefix_of(@history) and every player: PlayerId {
+      @history[old @history.size..].any(entry => entry.player == player)
+        == ((old self).has_caption_for(player) and not @has_caption_for(player))
+    }
+  }
+
+  // The operator is never told that a caption has aired when viewers saw less than its hold.
+  claim every method {
+    every entry in @history.last_items(max(@history.size - old @history.size, 0)) {
+      if entry.outcome is :aired {
+        old @on_air is some(airing)
+          and airing.player == entry.player
+          and @now.steady >= airing.until
+      }
+    }
+  }
+
   // The facts that those rules go by change only when the desk is told so.
   claim every method except [substitute] { @on_court == old @on_court }
   claim every method except [announce, forget_replays] { @replays == old @replays }
   claim every method except [set_feed_state] { @feed_state == old @feed_state }
   claim every method except [advance] { @now == old @now }
   claim every method { @hold == old @hold and identical(@roster, old @roster) }
+
+spec fn Desk.has_caption_for(self, player: PlayerId) -> Bool {
+  @queue.has(player) or @on_air?.player == player
+}
+
+// The entry for the caption that was on air `before`, if it has come down since.
+spec fn Desk.entry_since(self, before: Desk, outcome: Outcome) -> [Entry] {
+  if before.on_air is some(airing) and @on_air != airing {
+    [Entry { player: airing.player, outcome }]
+  } else {
+    []
+  }
+}
 
 pub fn Desk.new(take roster: Roster, hold: Hold, now: Now) -> Desk { Desk { roster, hold, now } }
 
@@ -126,6 +161,9 @@ pub fn Desk.enqueue(edit self, player: PlayerId) {
 // Takes a caption out of the queue for the operator, if it's there.
 pub fn Desk.remove(edit self, player: PlayerId) {
   claim @queue == (old @queue).filter(other => other != player)
+  claim @history
+    == old @history
+      + if (old @queue).has(player) { [Entry { player, outcome: :removed }] } else { [] }
 
   if @queue.has(player) { @history.push(Entry { player, outcome: :removed }) }
   @queue.retain(other => other != player)
@@ -140,6 +178,15 @@ pub fn Desk.substitute(edit self, off: [PlayerId], on: [PlayerId]) {
 
   // The captions of those who left are pulled, and the others keep their order.
   claim @queue == (old @queue).filter(player => not off.has(player))
+  claim @history
+    == old @history
+      + @entry_since(old self, :cut_by_substitution)
+      + (old @queue)
+        .filter(player => off.has(player))
+        .map(player => Entry { player, outcome: :pulled })
+
+  // Nobody else's caption is cut, so the entry is true.
+  claim if old @on_air is some(airing) and @on_court.has(airing.player) { @on_air == airing }
 
   @on_court = @on_court.difference(Set.of(off)).union(Set.of(on))
   if @on_air is some(airing) and not @on_court.has(airing.player) {
@@ -155,6 +202,11 @@ pub fn Desk.substitute(edit self, off: [PlayerId], on: [PlayerId]) {
 // Records a replay. Replays may come in any order, and may overlap.
 pub fn Desk.announce(edit self, replay: Replay) {
   claim @replays == old @replays + [replay]
+  claim @history == old @history + @entry_since(old self, :cut_by_replay)
+
+  // It cuts a caption only if it's running or about to start, so the entry is true.
+  claim @on_air
+    == if replay.start <= @now.wall + 250ms and @now.wall < replay.end { none } else { old @on_air }
 
   @replays.push(replay)
   if @on_air is some(airing) and replay.is_in_the_way(@now.wall, 0s) {
@@ -227,6 +279,11 @@ pub fn Desk.advance(edit self, now: Now) {
   claim if old @on_air is some(airing) and now.steady >= airing.until {
     @on_air?.player != airing.player
   }
+
+  // One that comes down has aired if it has had its hold, and otherwise a replay has cut it.
+  spec has_aired = old @on_air is some(airing) and now.steady >= airing.until
+  claim @history
+    == old @history + @entry_since(old self, if has_aired { :aired } else { :cut_by_replay })
 
   @now = now
   if @on_air is some(airing) {
