@@ -21,6 +21,9 @@ pub fn FeedFile.read_if_changed(edit self, path: Path) -> List<u8>? {
   // Reading a named pipe would freeze the desk with a caption on air.
   if stat.kind is not :file { fail io.error(path, :not_file) }
 
+  // A Stat doesn't change when the right to read the file is taken away.
+  _ = io.open(path)
+
   if before == stat and earlier_doubt is none {
     @seen = stat
     return none

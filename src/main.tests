@@ -1,4 +1,5 @@
 // These tests run the real main on a fake terminal. Time is simulated, so waiting takes no time.
+import file_details
 import sim
 import sockets { FakeSignals }
 import system { FakeDisk, FakeEnv, FakeLog, FakeStdin, FakeStdout }
@@ -115,6 +116,31 @@ test "nothing new goes on air while the feed is lost" {
     io.rename("moved.txt", "feed.txt")
     wait(100ms)
     expect shows_on_air("Marić") and not screen().contains("Feed lost")
+  })
+}
+
+test "a feed that can no longer be opened is lost, though nothing was written to it" {
+  run_as_written()
+  play(() => {
+    file_details.chmod("feed.txt", 0o000)
+    wait(100ms)
+    Stdin.after(0s, "oka\r")
+    wait(1s)
+    expect shows_on_air("No caption") and screen().contains("Feed lost")
+    file_details.chmod("feed.txt", 0o644)
+    wait(100ms)
+    expect shows_on_air("Okafor") and not screen().contains("Feed lost")
+  })
+}
+
+test "a feed that isn't an ordinary file is lost" {
+  run_as_written()
+  play(() => {
+    io.remove("feed.txt")
+    io.make_folders("feed.txt")
+    Stdin.after(100ms, "oka\r")
+    wait(1s)
+    expect shows_on_air("No caption") and screen().contains("held: the feed can't be read")
   })
 }
 
