@@ -1,7 +1,5 @@
 // Plays generated games through the search, the feed and the desk, and compares them with a plain
 // model of the rules. The model counts quarters of a second, and shares no code with the program.
-import ./app { App }
-import ./desk { Desk }
 import ./samples { at, sample_roster }
 
 table Shirt | number: Str {

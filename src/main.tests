@@ -6,6 +6,7 @@ import system { FakeDisk, FakeEnv, FakeLog, FakeStdin, FakeStdout }
 import tasks
 import unix { FakeTerminal }
 import extra/tui
+import ./broadcast { tick, tick_interval }
 import ./samples { jersey, roster_csv, sample_roster }
 
 fn disk_with_game() -> FakeDisk {
@@ -433,8 +434,7 @@ test "any save costs just the captions that its finished text calls for" (
   before = [Line.lineup(:okafor, :maric)] + earlier
   after = before[..kept % (before.size + 1)] + rest
   Fs.write_file("feed.txt", feed_text(before))
-  var state = State { app: App.new(Desk.new(sample_roster(), 1h, now())), feed_file: FeedFile() }
-  tick(edit state, "feed.txt")
+  var state = broadcast.start(sample_roster(), 1h, "feed.txt")
   for shirt in Shirt.all { state.app.desk.enqueue(shirt.player()) }
   tick(edit state, "feed.txt")
 
