@@ -10,7 +10,9 @@ import ./view
 // This has to be well under `desk.replay_margin`, or a caption could run into a replay.
 pub const tick_interval = 50ms
 
-pub type State { pub app: App, feed_file: FeedFile }
+pub type State { pub readonly app: App, feed_file: FeedFile }
+  // A lost feed is read as soon as it's back, even if it looks as it did.
+  claim if @app.feed_error is not none { @feed_file.is_unread() }
 
 fn now() -> Now { Now { wall: Clock.now(), steady: Clock.monotonic() } }
 
@@ -21,16 +23,29 @@ pub fn start(take players: Roster, hold: Hold, feed_path: Path) -> State {
   state
 }
 
+// Nothing has gone up, been pulled or been learned.
+spec fn is_held(before: Desk, after: Desk) -> Bool {
+  (after.on_air is none or after.on_air == before.on_air)
+    and after.queue == before.queue
+    and after.on_court == before.on_court
+    and after.replays == before.replays
+}
+
 // The feed comes first, so that no caption goes up on old news. The time is read after it, so that
 // a slow read isn't counted as part of a hold.
 pub fn tick(edit state: State, feed_path: Path) {
-  // While the desk waits for a save to finish, nothing goes up, is pulled or is learned.
-  claim if state.app.feed.is_changing() {
-    (state.app.desk.on_air is none or state.app.desk.on_air == old state.app.desk.on_air)
-      and state.app.desk.queue == old state.app.desk.queue
-      and state.app.desk.on_court == old state.app.desk.on_court
-      and state.app.desk.replays == old state.app.desk.replays
+  // Each tick looks at the file, and the desk is told that it's lost just when that fails.
+  claim FeedFile.read_if_changed.calls.size == 1
+  claim (state.app.desk.feed_state is :lost) == (FeedFile.read_if_changed failed _)
+  claim (state.app.desk.feed_state is :changing) == state.app.feed.is_changing()
+
+  // While the feed is lost, the screen has a reason to show, and no caption goes up or is pulled.
+  claim if FeedFile.read_if_changed failed _ {
+    state.app.feed_error is not none and is_held(old state.app.desk, state.app.desk)
   }
+
+  // While the desk waits for a save to finish, nothing goes up, is pulled or is learned.
+  claim if state.app.feed.is_changing() { is_held(old state.app.desk, state.app.desk) }
 
   // A feed counts as unchanged from after one read until before a later look, so that a stall here
   // can't pass for a pause in a save.

@@ -10,9 +10,28 @@ pub type FeedFile { seen: io.Stat? = none, doubt: Frozen<Doubt>? = none }
 
 pub fn FeedFile.new() -> FeedFile { FeedFile {} }
 
+// Is true if the next look will return the whole file, whether or not it has changed.
+pub spec fn FeedFile.is_unread(self) -> Bool { @seen is none }
+
 // Returns the whole file, or none if it hasn't changed since the last call. It's opened by name
 // each time, so it may be removed or replaced.
 pub fn FeedFile.read_if_changed(edit self, path: Path) -> List<u8>? {
+  // It fails just when the file is missing, isn't an ordinary file, or can't be opened or read.
+  claim io.stat called and (fails or io.open called)
+  claim succeeds
+    == (last io.stat(_) returned some(stat)
+      and stat.kind is :file
+      and io.open never failed
+      and io.read never failed)
+
+  // What it returns is what it has just read, and after a failure it always reads.
+  claim if succeeds and result is some(contents) {
+    last io.read(_, _) returned bytes and bytes == contents
+  }
+
+  claim if fails { @is_unread() }
+  claim if succeeds and (old self).is_unread() { result is not none }
+
   // After a failure these stay none, so the next call reads the file again.
   before = @seen.take()
   earlier_doubt = @doubt.take()

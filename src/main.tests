@@ -423,6 +423,16 @@ fn save_in_pieces(edit state: State, known: Str, text: [u8], way: Way, pieces: P
   file.resize(text.size)
 }
 
+fn queue_every_shirt(edit state: State) {
+  var session = ui.Session.new((80, 24))
+  for shirt in Shirt.all { session.send_keys("haw {shirt.number}\r") }
+  _ = session.render((edit provider) => with ui.View = edit provider {
+    broadcast.handle_event(edit state, "feed.txt")
+  })
+
+  expect state.app.desk.queue == Shirt.all.map(shirt => shirt.player())
+}
+
 test "any save costs just the captions that its finished text calls for" (
   earlier: Lines,
   kept: u8,
@@ -435,7 +445,7 @@ test "any save costs just the captions that its finished text calls for" (
   after = before[..kept % (before.size + 1)] + rest
   Fs.write_file("feed.txt", feed_text(before))
   var state = broadcast.start(sample_roster(), 1h, "feed.txt")
-  for shirt in Shirt.all { state.app.desk.enqueue(shirt.player()) }
+  queue_every_shirt(edit state)
   tick(edit state, "feed.txt")
 
   save_in_pieces(edit state, feed_text(before), feed_text(after), way, pieces)
