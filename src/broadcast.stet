@@ -7,7 +7,6 @@ import ./feed_file { FeedFile }
 import ./roster { Roster }
 import ./view
 
-// This has to be well under `desk.replay_margin`, or a caption could run into a replay.
 pub const tick_interval = 50ms
 
 pub type State { pub readonly app: App, feed_file: FeedFile }
@@ -38,6 +37,11 @@ pub fn tick(edit state: State, feed_path: Path) {
   claim FeedFile.read_if_changed.calls.size == 1
   claim (state.app.desk.feed_state is :lost) == (FeedFile.read_if_changed failed _)
   claim (state.app.desk.feed_state is :changing) == state.app.feed.is_changing()
+
+  // The desk goes by the clock as it was after that look.
+  claim before Clock.now() { FeedFile.read_if_changed called }
+  claim last Clock.now() returned wall and state.app.desk.now.wall == wall
+  claim last Clock.monotonic() returned steady and state.app.desk.now.steady == steady
 
   // While the feed is lost, the screen has a reason to show, and no caption goes up or is pulled.
   claim if FeedFile.read_if_changed failed _ {
@@ -72,6 +76,23 @@ fn is_correction_due(app: App) -> Bool {
 
 // Runs a tick if one is due, and then takes any key and draws the screen.
 pub fn handle_event(edit state: State, feed_path: Path) {
+  // A caption that's drawn is clear of every known replay for five ticks, so it's down in time
+  // even if the next tick is four late.
+  claim before view.show(app) {
+    last ui.every(_, period) returned _
+      and if app.desk.on_air is not none {
+        every replay in app.desk.replays {
+          replay.end <= app.desk.now.wall or app.desk.now.wall + 5 * period < replay.start
+        }
+      }
+  }
+
+  // No tick is skipped, and the screen is drawn after it.
+  claim view.show called
+  claim before view.show(_) {
+    if ui.every returned true { tick returned _ }
+  }
+
   if ui.every("tick", tick_interval) { tick(edit state, feed_path) }
   if is_correction_due(state.app) { tick(edit state, feed_path) }
   view.show(edit state.app)

@@ -61,6 +61,11 @@ pub type Desk {
     every replay in @replays { not replay.start <= @now.wall < replay.end }
   }
 
+  // Nor is one on air just before a replay, when the next tick might come too late.
+  claim if @on_air is not none {
+    every replay in @replays { replay.end <= @now.wall or @now.wall + 250ms < replay.start }
+  }
+
   // Whatever is done to the desk, a caption comes down early only if it has to.
   claim every method {
     if old @on_air is some(airing) and @on_air != airing {

@@ -104,6 +104,33 @@ test "the operator, the scorer and the replays act together" {
   })
 }
 
+// A replay starts at any moment between two ticks, and may be over before the next one.
+type NoticeMs = Int where 100 <= it <= 600
+type LengthMs = Int where 1 <= it <= 200
+
+test "the screen is clear all through a replay that's announced late" (
+  notice: NoticeMs,
+  length: LengthMs,
+) {
+  run_as_written()
+  play(() => {
+    Stdin.after(0s, "oka\rmaric\r")
+    wait(100ms)
+    expect shows_on_air("Okafor")
+    start = Clock.now() + notice * 1ms
+    end = start + length * 1ms
+    add_to_feed("replay {start} {end}")
+    wait(notice * 1ms)
+    while Clock.now() < end {
+      expect shows_on_air("No caption")
+      wait(25ms)
+    }
+
+    wait(100ms)
+    expect shows_on_air("Marić") and shows_row("Okafor cut: replay")
+  })
+}
+
 test "nothing new goes on air while the feed is lost" {
   run_as_written()
   play(() => {
