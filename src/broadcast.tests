@@ -9,43 +9,85 @@ import ./samples { sample_roster }
 
 with Fs, Disk, FileInfo, FileControl = FakeDisk.new()
 
-table Shirt | number: Str {
-  okafor    | "23"
-  maric     | "3"
-  johnson   | "33"
+table Team | code: Str {
+  hawks    | "HAW"
+  owls     | "OWL"
+}
+
+// Both teams have a 23. Only the Hawks have a 3 and a 33, and only the Owls have a 7.
+table Jersey   | number: Str {
+  twenty_three | "23"
+  three        | "3"
+  thirty_three | "33"
+  seven        | "7"
+}
+
+table Shirt | team: Team | jersey: Jersey | name: Str {
+  okafor    | :hawks     | :twenty_three  | "Jordan Okafor"
+  maric     | :hawks     | :three         | "Luka Marić"
+  johnson   | :hawks     | :thirty_three  | "Sam Johnson"
+  jones     | :owls      | :twenty_three  | "Mike Jones"
+  hawkins   | :owls      | :seven         | "Dante Hawkins"
+}
+
+fn Shirt.title(self) -> Text { "#{@jersey.number} {@name}" }
+
+fn shirts_of(team: Team, jerseys: [Jersey]) -> List<Shirt> {
+  Shirt.all.filter(shirt => shirt.team == team and jerseys.has(shirt.jersey))
 }
 
 type Quarters = Int where 0 <= it <= 12
+type Jerseys = List<Jersey> where it.size <= 5
 
 type Step =
   | call(Shirt)
-  | remove_first
-  | sub(off: Shirt, on: Shirt)
+  | call_everyone
+  | remove(row: u8)
+  | lineup(Team, Jerseys)
+  | sub(Team, off: Jersey, on: Jersey)
   | replay(delay: Quarters, length: Quarters)
-  | erase_last_line
+  | nonsense
+  | erase_line(from_end: u8)
   | undo_erase
   | hide_or_show_feed
 
 // Each step is followed by a wait. If that's 0, the next step comes before the same tick.
 type Steps = List<(Step, Quarters)> where it.size <= 40
 
-type Line = lineup | sub(off: Shirt, on: Shirt) | replay(start: Int, end: Int)
+type Line =
+  | lineup(Team, Jerseys)
+  | sub(Team, off: Jersey, on: Jersey)
+  | replay(start: Int, end: Int)
+  | nonsense
 
 fn Line.written(self, tip_off: Moment) -> Text {
   match self {
-    :lineup => "lineup HAW 23 3\n"
-    :sub(off, on) => "sub HAW {off.number} {on.number}\n"
+    :lineup(team, jerseys) =>
+      "lineup {team.code} {jerseys.map(jersey => jersey.number).join(" ")}\n"
+    :sub(team, off, on) => "sub {team.code} {off.number} {on.number}\n"
     :replay(start, end) => "replay {tip_off + start * quarter} {tip_off + end * quarter}\n"
+    :nonsense => "foul HAW 23 3\n"
   }
+}
+
+fn feed_text(lines: [Line], tip_off: Moment) -> Text {
+  lines.map(line => line.written(tip_off)).join("")
 }
 
 const quarter = 250ms
 const hold_quarters = 6
 
+const starters: List<Line> = [
+  :lineup(:hawks, [:twenty_three, :three]),
+  :lineup(:owls, [:twenty_three]),
+]
+
 type Model {
   time: Int = 0,
-  file: List<Line> = [:lineup],
+  file: List<Line> = starters,
   is_missing: Bool = false,
+  was_missing: Bool = false,
+  was_changing: Bool = false,
   changed_at: Int = 0,
   known: List<Line> = [],
   court: Set<Shirt> = Set(),
@@ -53,6 +95,7 @@ type Model {
   queue: List<Shirt> = [],
   on_air: Shirt? = none,
   since: Int = 0,
+  recent: List<Text> = [],
   is_closing: Bool = false,
 }
 
@@ -60,26 +103,42 @@ fn Model.is_clear_for(self, quarters: Int) -> Bool {
   not @replay_quarters.any(time => @time <= time <= @time + quarters + 1)
 }
 
-fn Model.cut_if_needed(edit self) {
-  if @on_air is some(shirt) and (not @court.has(shirt) or not @is_clear_for(0)) { @on_air = none }
+fn Model.take_down(edit self, outcome: Str) {
+  if @on_air.take() is some(shirt) { @recent.push("{shirt.title()} {outcome}") }
+}
+
+fn Model.take_from_queue(edit self, shirts: [Shirt], outcome: Str) {
+  for shirt in @queue.filter(shirt => shirts.has(shirt)) {
+    @recent.push("{shirt.title()} {outcome}")
+  }
+
+  @queue.retain(shirt => not shirts.has(shirt))
+}
+
+fn Model.change_court(edit self, off: [Shirt], on: [Shirt]) {
+  @court.retain(shirt => not off.has(shirt))
+  @court.extend(on)
+  if @on_air is some(shirt) and not @court.has(shirt) { @take_down("cut: went off") }
+  @take_from_queue(off, "pulled: went off")
+}
+
+fn Model.cut_for_replay(edit self) {
+  if not @is_clear_for(0) { @take_down("cut: replay") }
 }
 
 fn Model.add_line(edit self, line: Line) {
   @known.push(line)
   match line {
-    :lineup => {
-      if @court.has(:johnson) { @queue.retain(shirt => shirt != :johnson) }
-      @court = Set.of([Shirt.okafor, Shirt.maric])
+    :lineup(team, jerseys) => {
+      on = shirts_of(team, jerseys)
+      @change_court(@court.keys().filter(shirt => shirt.team == team and not on.has(shirt)), on)
     }
-    :sub(off, on) => {
-      @court.retain(shirt => shirt != off)
-      @court.add(on)
-      @queue.retain(shirt => shirt != off)
-    }
+    :sub(team, off, on) => @change_court(shirts_of(team, [off]), shirts_of(team, [on]))
     :replay(start, end) => for time in start..end { @replay_quarters.add(time) }
+    :nonsense => {}
   }
 
-  @cut_if_needed()
+  @cut_for_replay()
 }
 
 fn Model.read_file(edit self, time: Int) {
@@ -88,31 +147,62 @@ fn Model.read_file(edit self, time: Int) {
   } else if time - @changed_at >= 2 {
     var fresh = Model {}
     for line in @file { fresh.add_line(line) }
-    @queue = @queue.filter(shirt => fresh.court.has(shirt) or not @court.has(shirt))
+    @change_court(@court.keys().filter(shirt => not fresh.court.has(shirt)), fresh.court.keys())
     @known = fresh.known
-    @court = fresh.court
     @replay_quarters = fresh.replay_quarters
-    @cut_if_needed()
+    @cut_for_replay()
   }
 }
 
 fn Model.tick(edit self, time: Int) {
   if not @is_missing { @read_file(time) }
+  @was_missing = @is_missing
+  @was_changing = @known != @file
   @time = time
-  @cut_if_needed()
-  if @time - @since >= hold_quarters { @on_air = none }
+  if @time - @since >= hold_quarters { @take_down("aired") }
+  @cut_for_replay()
 
-  if @is_missing or @known != @file { return }
+  if @was_missing or @was_changing { return }
   if @on_air is not none or not @is_clear_for(hold_quarters) { return }
   row = @queue.find_where(shirt => @court.has(shirt)) else return
   @on_air = @queue.remove(row)
   @since = @time
 }
 
+// Returns how the reason that's shown for a queued caption begins.
+fn Model.reason_for(self, shirt: Shirt) -> Text {
+  if @was_missing { return "held: the feed can't be read" }
+  if @was_changing { return "held: the feed is being changed" }
+  if not @court.has(shirt) { return "held: not on court" }
+  if @replay_quarters.has(@time) { return "held: replay ends in" }
+  if not @is_clear_for(hold_quarters) { return "held: won't fit" }
+  if @queue.first_where(other => @court.has(other)) is some(next) and next != shirt {
+    return "held: after {next.title()}"
+  }
+
+  if @on_air is none { "going on air" } else { "held: another caption is on air" }
+}
+
+// Returns how each row begins in the Queue panel, and then in the Recent panel.
+fn Model.right_rows(self) -> List<Text> {
+  var rows = List<Text>()
+  for row, shirt in @queue {
+    rows.append(["{row + 1}. {shirt.title()} · {shirt.team.code}", @reason_for(shirt)])
+  }
+
+  rows + @recent.last_items(4).reversed()
+}
+
+// Returns the rows of the panels on the right that aren't blank, with single spaces.
+fn right_rows(screen: Str) -> List<Text> {
+  rows = screen.lines().filter_map(line => line.cut_text("││").1)
+  rows.map(row => row.trim_suffix("│").words().list().join(" ")).filter(row => not row.is_empty())
+}
+
 type Game {
   state: State,
   tip_off: Moment,
-  session: ui.Session = ui.Session.new((72, 28)),
+  session: ui.Session = ui.Session.new((80, 30)),
   model: Model = Model {},
   erased: List<Line> = [],
 }
@@ -122,7 +212,7 @@ fn Game.new() -> Game {
   run_as_written()
   sim.set_max_delay(0ms)  // The model allows nothing for a slow disk.
   tip_off = Clock.now()
-  io.save("feed.txt", Line.lineup.written(tip_off))
+  io.save("feed.txt", feed_text(starters, tip_off))
   var game = Game { state: start(sample_roster(), hold_quarters * quarter, "feed.txt"), tip_off }
   game.model.tick(0)
   game.press("")
@@ -134,22 +224,33 @@ fn Game.write(edit self, take file: List<Line>) {
   @model.file = file
   @model.changed_at = @model.time + 1
   if @model.is_missing { return io.remove("feed.txt") }
-  io.save("feed.txt", @model.file.map(line => line.written(@tip_off)).join(""), durable: false)
+  io.save("feed.txt", feed_text(@model.file, @tip_off), durable: false)
 }
 
-// Handles these keys and any timer that's due, and compares the desk with the model.
-fn Game.press(edit self, keys: Str) {
-  @session.send_keys(keys, uses_alt: false)
-  _ = @session.render((edit provider) => with ui.View = edit provider {
+// Handles any keys and timers that are due, and returns the text on the screen.
+fn Game.draw(edit self) -> Text {
+  frame = @session.render((edit provider) => with ui.View = edit provider {
     handle_event(edit @state, "feed.txt")
   })
 
+  frame.text()
+}
+
+// Types these keys, and compares the desk and its screen with the model.
+fn Game.press(edit self, keys: Str) {
+  @session.send_keys(keys, uses_alt: false)
+  screen = @draw()
   desk = @state.app.desk
-  expect desk.queue.map(id => desk.roster.player(id).number).join(" ")
-    == @model.queue.map(shirt => shirt.number).join(" ")
-  expect desk.on_air.map(airing => "{desk.roster.player(airing.player).number}")
-    == @model.on_air.map(shirt => "{shirt.number}")
+  expect desk.on_court.map(id => desk.roster.player(id).title()).sorted()
+    == @model.court.map(shirt => shirt.title()).sorted()
+  expect desk.history.size == @model.recent.size
   expect @session.has_quit() == (@model.is_closing and @model.on_air is none)
+
+  expect screen.lines()[1].contains(@model.on_air.map(shirt => shirt.title()) else "No caption")
+  shown = right_rows(screen)
+  expected = @model.right_rows()
+  expect shown.size == expected.size
+  for row, text in expected { expect shown[row].first_bytes(text.size) == text }
 }
 
 fn Game.wait(edit self, quarters: Int) {
@@ -167,19 +268,24 @@ fn Game.play(edit self, step: Step) {
   match step {
     :call(shirt) => {
       if @model.on_air != shirt and not @model.is_closing { @model.queue.push_unique(shirt) }
-      @press("haw {shirt.number}\r")
+      @press("{shirt.team.code} {shirt.jersey.number}\r")
     }
-    :remove_first => {
-      if not @model.queue.is_empty() { _ = @model.queue.remove(0) }
-      @press("\t\x18")
+    :call_everyone => for shirt in Shirt.all { @play(:call(shirt)) }
+    :remove(row) => {
+      // One Tab more than there are rows marks nothing.
+      tabs = row % (@model.queue.size + 1) + 1
+      if @model.queue.get(tabs - 1) is some(shirt) { @model.take_from_queue([shirt], "removed") }
+      @press("\t".repeat(tabs) + "\x18")
     }
-    :sub(off, on) => @write(@model.file + [Line.sub(off, on)])
+    :lineup(team, jerseys) => @write(@model.file + [Line.lineup(team, jerseys)])
+    :sub(team, off, on) => @write(@model.file + [Line.sub(team, off, on)])
     :replay(delay, length) => {
       start = @model.time + delay - 2  // Some are announced after they've begun.
       @write(@model.file + [Line.replay(start, start + length)])
     }
-    :erase_last_line => if @model.file.pop() is some(line) {
-      @erased.push(line)
+    :nonsense => @write(@model.file + [Line.nonsense])
+    :erase_line(from_end) => if not @model.file.is_empty() {
+      @erased.push(@model.file.remove(@model.file.size - 1 - from_end % @model.file.size))
       @write(@model.file)
     }
     :undo_erase => if @erased.pop() is some(line) { @write(@model.file + [line]) }
@@ -200,7 +306,7 @@ fn Game.play_all(edit self, steps: Steps) {
 
 fn Game.quit(edit self) {
   @model.is_closing = true
-  @model.queue.clear()
+  @model.take_from_queue(Shirt.all, "removed")
   @press("\x11")
 }
 
@@ -218,11 +324,10 @@ test "a correction counts when its half second is up, even between two ticks" {
   game.write([])
   game.session.advance(20ms)
   tick(edit game.state, "feed.txt")
-  game.press("")
-  for (pause, is_changing) in [(499ms, true), (1ms, false)] {
+  for (pause, is_changing) in [(0ms, true), (499ms, true), (1ms, false)] {
     _ = tasks.sleep(pause)
     game.session.advance(pause)
-    game.press("")
+    _ = game.draw()
     expect game.state.app.feed.is_changing() == is_changing
   }
 }
