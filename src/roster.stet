@@ -10,10 +10,25 @@ Player is csv.Csv
 
 pub fn Player.title(self) -> Text { "#{@number} {@name}" }
 
+// Is true if this word names the player's team. A proof's words can be of any size, unlike code's.
+pub spec fn Player.plays_for(self, team: [u8]) -> Bool {
+  team.size <= 1 << 48 and is_utf8(team) and team_code(team) == @team
+}
+
 pub type PlayerId = Id<Player>
 
 // Each player is named by their team and number, which is how the scorer refers to them.
 pub type Roster { players: NamedIdMap<(Text, Text), Player>, teams: Set<Text> }
+  claim is_named_by_jersey(@players)
+
+spec fn is_named_by_jersey(players: NamedIdMap<(Text, Text), Player>) -> Bool {
+  every jersey: (Text, Text) {
+    every id: PlayerId {
+      (players.find(jersey) == id)
+        == (players.get(id) is some(player) and (player.team, player.number) == jersey)
+    }
+  }
+}
 
 pub table Mistake | message: LogLine {
   bad_team        | "a team is one word, such as HAW"
@@ -38,11 +53,13 @@ pub fn Roster.parse(text: Str) -> Roster {
   var players = NamedIdMap.new<(Text, Text), Player>(), rows = csv.named_reader(text, ',')
   rows.rename_columns(heading => heading.trim().lower_ascii())
   while rows.next() {
+    invariant is_named_by_jersey(players)
+
     if rows.row.all(cell => cell.is_blank()) { continue }  // A spreadsheet saves `,,` for a gap.
 
     player = tidied(rows.decode<Player>())
     if mistake_in(player) is some(mistake) { fail RosterError.bad_row(rows.line, mistake) }
-    _ = players.add(jersey(player.team, player.number), player)
+    _ = players.add((player.team, player.number), player)
       else fail RosterError.bad_row(rows.line, :number_taken)
   }
 
@@ -69,9 +86,11 @@ fn mistake_in(player: Player) -> Mistake? {
 }
 
 // Teams are shown and compared in capitals, however they were written.
-pub fn team_code(team: Str) -> Text { unicode.upper(team) }
+pub fn team_code(team: Str) -> Text {
+  claim if team.is_ascii() { result == team.upper_ascii() }
 
-fn jersey(team: Str, number: Str) -> (Text, Text) { (team_code(team), number) }
+  unicode.upper(team)
+}
 
 pub inline fn Roster.has(self, id: PlayerId) -> Bool { @players.has(id) }
 
@@ -85,7 +104,13 @@ pub fn Roster.player(self, id: PlayerId) -> read Player {
 pub fn Roster.ids(self) -> List<PlayerId> { @players.by_id.ids() }
 
 pub fn Roster.find(self, team: Str, number: Str) -> PlayerId? {
-  @players.find(jersey(team, number))
+  // It finds the one player who has this team and number, if there is one.
+  claim every id: PlayerId {
+    (result == id) == (@has(id) and @player(id).plays_for(team) and @player(id).number == number)
+  }
+
+  jersey: (Text, Text) = (team_code(team), number)
+  @players.find(jersey)
 }
 
 pub fn Roster.has_team(self, team: Str) -> Bool { @teams.has(team_code(team)) }
