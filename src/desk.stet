@@ -49,6 +49,10 @@ pub type Desk {
   claim every player in @queue { @roster.has(player) }
   claim if @on_air is some(airing) { @roster.has(airing.player) }
 
+  // So does everyone who is on court or in the record, so their names can always be shown.
+  claim every player in @on_court { @roster.has(player) }
+  claim every entry in @history { @roster.has(entry.player) }
+
   // A caption is never queued twice, or queued while it's on air.
   claim every player in @queue { @queue.count(other => other == player) == 1 }
   claim if @on_air is some(airing) { not @queue.has(airing.player) }
@@ -143,6 +147,20 @@ spec fn Desk.entry_since(self, before: Desk, outcome: Outcome) -> [Entry] {
   }
 }
 
+// The caption that was on air `before` still is, unless its player is off or a replay is near.
+pub spec fn Desk.is_cut_only_if_needed(self, before: Desk) -> Bool {
+  @on_air
+    == if before.on_air is some(airing) and @on_court.has(airing.player) and not @is_near_replay() {
+      before.on_air
+    } else {
+      none
+    }
+}
+
+pub spec fn Desk.is_near_replay(self) -> Bool {
+  any replay in @replays { replay.start <= @now.wall + 250ms and @now.wall < replay.end }
+}
+
 pub fn Desk.new(take roster: Roster, hold: Hold, now: Now) -> Desk { Desk { roster, hold, now } }
 
 pub fn Desk.set_feed_state(edit self, feed_state: FeedState) {
@@ -176,6 +194,7 @@ pub fn Desk.remove(edit self, player: PlayerId) {
 
 // Records that some players have left the court, and then that some have come on.
 pub fn Desk.substitute(edit self, off: [PlayerId], on: [PlayerId]) {
+  proved require every player in on { @roster.has(player) }
   claim every player: PlayerId {
     @on_court.has(player)
       == (on.has(player) or ((old @on_court).has(player) and not off.has(player)))

@@ -1,7 +1,8 @@
 // The lines of the scorer's feed, and what each does to the desk.
 import time
 import ./desk { Desk, Replay }
-import ./roster
+import ./feed_meaning as meaning
+import ./roster { PlayerId }
 
 // A save can't be seen to finish, so a rewritten feed counts once it has been left alone this long.
 pub const settle_time = 500ms
@@ -108,37 +109,86 @@ fn Feed.apply_new_lines(edit self, edit desk: Desk, contents: [u8]) {
 // Does what the line says, and returns what was wrong with it, if anything. A line that names an
 // unknown player still counts for the others, because whoever went off mustn't be captioned.
 fn apply_line(edit desk: Desk, line: [u8]) -> Problem? {
+  spec said = meaning.words_in(line)
+  claim every id: PlayerId {
+    if (old desk).roster.has(id) {
+      desk.on_court.has(id) == meaning.is_on_court_after(
+        said,
+        (old desk).roster.player(id),
+        (old desk).on_court.has(id),
+      )
+    }
+  }
+
+  claim desk.queue == (old desk).queue.filter(
+    id => not meaning.takes_off(said, (old desk).roster.player(id), (old desk).on_court.has(id))
+  )
+  claim meaning.spans_of(desk.replays)
+    == meaning.spans_of(old desk.replays) + meaning.announced_by(said)
+  claim desk.is_cut_only_if_needed(old desk)
+
   text = line.utf8() else return :unreadable
   words = text.trim_prefix("\u{feff}").words().list()
+  prove words == said
   if words.is_empty() or words[0].starts_with("#") { return none }
 
   match words {
-    ["lineup", team, ..] => set_lineup(edit desk, roster.team_code(team), words[2..])
-    ["sub", team, off, on] => substitute(edit desk, roster.team_code(team), off, on)
+    ["lineup", team, ..] => set_lineup(edit desk, team, words[2..])
+    ["sub", team, off, on] => substitute(edit desk, team, off, on)
     ["replay", start, end] => announce(edit desk, start, end)
     else => :unreadable
   }
 }
 
 fn set_lineup(edit desk: Desk, team: Str, numbers: [Str]) -> Problem? {
+  spec players = old desk.roster
+  claim every id: PlayerId {
+    if players.has(id) {
+      desk.on_court.has(id)
+        == if players.player(id).plays_for(team) {
+          numbers.has(players.player(id).number)
+        } else {
+          (old desk.on_court).has(id)
+        }
+    }
+  }
+
+  claim desk.queue
+    == (old desk.queue).filter(id => desk.on_court.has(id) or not (old desk.on_court).has(id))
+  claim desk.replays == old desk.replays and desk.is_cut_only_if_needed(old desk)
+
   on = numbers.filter_map(number => desk.roster.find(team, number))
-  off = desk.on_court.keys().filter(id => desk.roster.player(id).team == team and not on.has(id))
+  code = roster.team_code(team)
+  off = desk.on_court.keys().filter(id => desk.roster.player(id).team == code and not on.has(id))
   desk.substitute(off, on)
   unknown_name(desk.roster, team, numbers)
 }
 
 fn substitute(edit desk: Desk, team: Str, off_number: Str, on_number: Str) -> Problem? {
+  spec players = old desk.roster
+  claim every id: PlayerId {
+    if players.has(id) {
+      desk.on_court.has(id)
+        == (players.player(id).wears(team, on_number)
+          or ((old desk.on_court).has(id) and not players.player(id).wears(team, off_number)))
+    }
+  }
+
+  claim desk.queue == (old desk.queue).filter(id => not players.player(id).wears(team, off_number))
+  claim desk.replays == old desk.replays and desk.is_cut_only_if_needed(old desk)
+
   off = [off_number].filter_map(number => desk.roster.find(team, number))
   on = [on_number].filter_map(number => desk.roster.find(team, number))
   was_on_court = off.all(id => desk.on_court.has(id))
   desk.substitute(off, on)
-  if not was_on_court { return :was_not_on_court(team, off_number) }
+  if not was_on_court { return :was_not_on_court(roster.team_code(team), off_number) }
   unknown_name(desk.roster, team, [off_number, on_number])
 }
 
 fn unknown_name(players: roster.Roster, team: Str, numbers: [Str]) -> Problem? {
-  if not players.has_team(team) { return :unknown_team(team) }
-  :unknown_player(team, try numbers.first_where(number => players.find(team, number) is none))
+  if not players.has_team(team) { return :unknown_team(roster.team_code(team)) }
+  unknown = try numbers.first_where(number => players.find(team, number) is none)
+  :unknown_player(roster.team_code(team), unknown)
 }
 
 fn announce(edit desk: Desk, start_text: Str, end_text: Str) -> Problem? {

@@ -15,6 +15,10 @@ pub spec fn Player.plays_for(self, team: [u8]) -> Bool {
   team.size <= 1 << 48 and is_utf8(team) and team_code(team) == @team
 }
 
+pub spec fn Player.wears(self, team: [u8], number: [u8]) -> Bool {
+  @plays_for(team) and @number == number
+}
+
 pub type PlayerId = Id<Player>
 
 // Each player is named by their team and number, which is how the scorer refers to them.
@@ -106,7 +110,7 @@ pub fn Roster.ids(self) -> List<PlayerId> { @players.by_id.ids() }
 pub fn Roster.find(self, team: Str, number: Str) -> PlayerId? {
   // It finds the one player who has this team and number, if there is one.
   claim every id: PlayerId {
-    (result == id) == (@has(id) and @player(id).plays_for(team) and @player(id).number == number)
+    (result == id) == (@has(id) and @player(id).wears(team, number))
   }
 
   jersey: (Text, Text) = (team_code(team), number)
