@@ -1,11 +1,11 @@
 // The state of the interface, and what the operator can do to it. There are no ports here.
-import ./desk { Desk, FeedState, Now }
+import ./desk { Desk, FeedState, Hold, Now }
 import ./feed { Feed }
-import ./roster { PlayerId }
+import ./roster { PlayerId, Roster }
 import ./search { Match }
 
 pub type App {
-  pub desk: Desk,
+  pub readonly desk: Desk,
   pub readonly feed: Feed = Feed.new(),
   pub readonly feed_error: Text? = none,
   pub readonly typed: Text = "",
@@ -19,8 +19,28 @@ pub type App {
   pub readonly notice: Text = "",
   pub readonly is_closing: Bool = false,
 }
+  // After Ctrl-Q nothing is queued, so nothing more can go on air.
+  claim if @is_closing { @desk.queue.is_empty() }
+  claim every method except [close] { @is_closing == old @is_closing }
 
-pub fn App.new(take desk: Desk) -> App { App { desk } }
+  // No key puts a caption up or takes one down.
+  claim every method except [receive_feed, settle_feed, advance] {
+    @desk.on_air == old @desk.on_air
+  }
+
+  // Typing and marking leave the queue alone.
+  claim every method except [
+    receive_feed,
+    settle_feed,
+    advance,
+    queue_selected,
+    remove_marked,
+    close,
+  ] { identical(@desk, old @desk) }
+
+pub fn App.new(take players: Roster, hold: Hold, now: Now) -> App {
+  App { desk: Desk.new(players, hold, now) }
+}
 
 // Takes the whole of the feed's latest contents, each time that it has been written to.
 pub fn App.receive_feed(edit self, take contents: List<u8>, read_at: MonotonicTime) {
@@ -57,6 +77,15 @@ pub fn App.search_for(edit self, typed: Str) {
 
 // Clears the search even if the caption is refused, so that the next call can be typed at once.
 pub fn App.queue_selected(edit self) {
+  claim @desk.queue
+    == if not @is_closing
+        and (old @matches).get(old @selected) is some(picked)
+        and not (old @desk).has_caption_for(picked.player) {
+          old @desk.queue + [picked.player]
+        } else {
+          old @desk.queue
+        }
+
   if @is_closing { return }
 
   player = @matches.get(@selected)?.player else return
@@ -81,6 +110,8 @@ pub fn App.mark_next(edit self) {
 }
 
 pub fn App.remove_marked(edit self) {
+  claim @desk.queue == (old @desk.queue).filter(player => old @marked != player)
+
   if @marked_row() is some(row) {
     @desk.remove(@desk.queue[row])
   } else {
@@ -92,8 +123,16 @@ pub fn App.remove_marked(edit self) {
 
 // Empties the queue, so that the program can end once the caption on air has had its hold.
 pub fn App.close(edit self) {
+  claim @is_closing
+
+  queued = copy @desk.queue
+  for row, player in queued {
+    invariant every left in @desk.queue { queued[row..].has(left) }
+
+    @desk.remove(player)
+  }
+
   @is_closing = true
-  for player in copy @desk.queue { @desk.remove(player) }
 }
 
 pub fn App.has_closed(self) -> Bool { @is_closing and @desk.on_air is none }

@@ -17,7 +17,7 @@ fn now() -> Now { Now { wall: Clock.now(), steady: Clock.monotonic() } }
 
 // Returns a desk that has had its first look at the feed.
 pub fn start(take players: Roster, hold: Hold, feed_path: Path) -> State {
-  var state = State { app: App.new(Desk.new(players, hold, now())), feed_file: FeedFile.new() }
+  var state = State { app: App.new(players, hold, now()), feed_file: FeedFile.new() }
   tick(edit state, feed_path)
   state
 }

@@ -134,7 +134,7 @@ pub type Desk {
   claim every method except [advance] { @now == old @now }
   claim every method { @hold == old @hold and identical(@roster, old @roster) }
 
-spec fn Desk.has_caption_for(self, player: PlayerId) -> Bool {
+pub spec fn Desk.has_caption_for(self, player: PlayerId) -> Bool {
   @queue.has(player) or @on_air?.player == player
 }
 

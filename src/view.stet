@@ -15,6 +15,10 @@ const alarm = Style { color: :red, bold: true }
 // This runs again after every key or timer, so change the state only inside a handler. The search
 // is the only control, so typing always goes there.
 pub fn show(edit app: App) {
+  // Quitting never cuts a caption short.
+  claim if ui.quit called { app.is_closing and app.desk.on_air is none }
+  claim app.desk.on_air == old app.desk.on_air
+
   air_panel(app.desk)
   ui.row(height: :fill, () => {
     search_panel(edit app)

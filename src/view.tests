@@ -1,13 +1,22 @@
 // A Session runs the view with no terminal.
-import ./samples { at, jersey, replay_between, sample_roster }
+import ./samples { at, sample_roster }
 
-type Rig { app: App, session: ui.Session }
+type Rig { app: App, session: ui.Session, feed: Text = "" }
 
 // Okafor, Marić and Jones are on court, and the hold is 4 seconds.
 fn Rig.new(size: (Int, Int) = (80, 24)) -> Rig {
-  var desk = Desk.new(sample_roster(), 4s, at(0s))
-  desk.substitute([], [jersey("HAW", "23"), jersey("HAW", "3"), jersey("OWL", "23")])
-  Rig { app: App.new(desk), session: ui.Session.new(size) }
+  var rig = Rig { app: App.new(sample_roster(), 4s, at(0s)), session: ui.Session.new(size) }
+  rig.add_to_feed("lineup HAW 23 3\nlineup OWL 23\n")
+  rig
+}
+
+fn Rig.add_to_feed(edit self, text: Str) {
+  @feed.add(text)
+  @app.receive_feed(copy @feed.bytes, @app.desk.now.steady)
+}
+
+fn Rig.announce(edit self, start: Duration, end: Duration) {
+  @add_to_feed("replay {at(start).wall} {at(end).wall}\n")
 }
 
 // Returns the text on the screen after these keys are typed.
@@ -42,7 +51,7 @@ test "Enter queues the selected player, and a second Enter queues nobody" {
 test "a substitution doesn't move the selection to another player" {
   var rig = Rig()
   _ = rig.press("23")
-  rig.app.desk.substitute([jersey("HAW", "23")], [])
+  rig.add_to_feed("lineup HAW 3\n")
   _ = rig.press("\r")
   expect rig.queued() == ["Jordan Okafor"]
 }
@@ -50,21 +59,21 @@ test "a substitution doesn't move the selection to another player" {
 test "the screen says why a caption wasn't queued again" {
   var rig = Rig()
   expect rig.press("oka\roka\r").contains("#23 Jordan Okafor is already queued.")
-  rig.app.desk.advance(at(0s))
+  rig.app.advance(at(0s))
   expect rig.press("oka\r").contains("#23 Jordan Okafor is already on air.")
 }
 
 test "the queue says why each caption is held" {
   var rig = Rig()
   _ = rig.press("oka\rjohns\rmaric\rjones\r")
-  rig.app.desk.advance(at(0s))
+  rig.app.advance(at(0s))
   reasons = ["not on court", "another caption is on air", "after #3 Luka Marić"]
   for reason in reasons { expect rig.press("").contains("held: {reason}") }
 
-  rig.app.desk.announce(replay_between(6s, 80s))
-  rig.app.desk.advance(at(4s))
+  rig.announce(6s, 80s)
+  rig.app.advance(at(4s))
   expect rig.press("").contains("held: won't fit, replay in 2.0s")
-  rig.app.desk.advance(at(6s))
+  rig.app.advance(at(6s))
   expect rig.press("").contains("held: replay ends in 1m14s")
 }
 
@@ -77,14 +86,14 @@ test "Tab marks a caption, and Ctrl-X removes it" {
 test "Ctrl-X removes nothing once the marked caption has gone on air" {
   var rig = Rig()
   _ = rig.press("oka\rmaric\r\t")
-  rig.app.desk.advance(at(0s))
+  rig.app.advance(at(0s))
   expect rig.press(ctrl_x).contains("No queued caption is marked")
   expect rig.queued() == ["Luka Marić"]
 }
 
 test "a long queue scrolls to the mark" {
   var rig = Rig((80, 14))
-  for id in sample_roster().ids() { rig.app.desk.enqueue(id) }
+  _ = rig.press("oka\rmaric\rjohns\roster\rbell\rjones\rdante\r")
   expect not rig.press("").contains("Hawkins")
   expect rig.press("\t".repeat(7)).contains("7. #7 Dante Hawkins")
 }
@@ -92,10 +101,10 @@ test "a long queue scrolls to the mark" {
 test "the screen says why a caption was pulled or cut" {
   var rig = Rig()
   _ = rig.press("oka\rmaric\rjones\r")
-  rig.app.desk.advance(at(0s))
-  rig.app.desk.substitute([jersey("HAW", "23"), jersey("HAW", "3")], [])
-  rig.app.desk.advance(at(1s))
-  rig.app.desk.announce(replay_between(1s, 5s))
+  rig.app.advance(at(0s))
+  rig.add_to_feed("lineup HAW\n")
+  rig.app.advance(at(1s))
+  rig.announce(1s, 5s)
 
   rows = rig.press("").lines().map(line => line.words().list().join(" "))
   expected = [
@@ -109,9 +118,9 @@ test "the screen says why a caption was pulled or cut" {
 test "Ctrl-Q lets the caption on air finish, and airs no more" {
   var rig = Rig()
   _ = rig.press("oka\rmaric\r")
-  rig.app.desk.advance(at(0s))
+  rig.app.advance(at(0s))
   expect rig.press("\x11jones\r").contains("Quitting") and not rig.session.has_quit()
-  rig.app.desk.advance(at(4s))
+  rig.app.advance(at(4s))
   _ = rig.press("")
   expect rig.session.has_quit() and rig.app.desk.on_air is none
 }
@@ -124,7 +133,7 @@ test "no keys break the screen, at any size" (choices: Choices, columns: u8, row
   var rig = Rig((columns, rows))
   for step, choice in choices {
     _ = rig.press(keys[choice % keys.size])
-    rig.app.desk.advance(at(step * 300ms))
+    rig.app.advance(at(step * 300ms))
     expect rig.app.matches.is_empty() or rig.app.selected < rig.app.matches.size
   }
 }
@@ -132,7 +141,7 @@ test "no keys break the screen, at any size" (choices: Choices, columns: u8, row
 test "on a short screen, recent captions leave room for the queue's reason" {
   var rig = Rig((80, 14))
   _ = rig.press("oka\rmaric\rjones\rjohns\r")
-  for time in [0s, 4s, 8s, 12s] { rig.app.desk.advance(at(time)) }
+  for time in [0s, 4s, 8s, 12s] { rig.app.advance(at(time)) }
   expect rig.press("").contains("aired") and rig.press("").contains("held: not on court")
 }
 
