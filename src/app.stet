@@ -1,6 +1,7 @@
 // The state of the interface, and what the operator can do to it. There are no ports here.
 import ./desk { Desk, FeedState, Hold, Now }
 import ./feed { Feed }
+import ./feed_meaning
 import ./roster { PlayerId, Roster }
 import ./search { Match }
 
@@ -19,6 +20,9 @@ pub type App {
   pub readonly notice: Text = "",
   pub readonly is_closing: Bool = false,
 }
+  // The court and the replays are always just what the feed's lines say.
+  claim feed_meaning.is_true_to(@desk, @feed.lines())
+
   // After Ctrl-Q nothing is queued, so nothing more can go on air.
   claim if @is_closing { @desk.queue.is_empty() }
   claim every method except [close] { @is_closing == old @is_closing }

@@ -157,6 +157,11 @@ pub spec fn Desk.is_cut_only_if_needed(self, before: Desk) -> Bool {
     }
 }
 
+// The queue is as it was `before`, without the players who have left the court since.
+pub spec fn Desk.has_pulled_those_who_left(self, before: Desk) -> Bool {
+  @queue == before.queue.filter(player => @on_court.has(player) or not before.on_court.has(player))
+}
+
 pub spec fn Desk.is_near_replay(self) -> Bool {
   any replay in @replays { replay.start <= @now.wall + 250ms and @now.wall < replay.end }
 }
@@ -240,7 +245,11 @@ pub fn Desk.announce(edit self, replay: Replay) {
 }
 
 // Forgets every replay, so that a corrected list can be announced.
-pub fn Desk.forget_replays(edit self) { @replays.clear() }
+pub fn Desk.forget_replays(edit self) {
+  claim @replays.is_empty() and @on_air == old @on_air
+
+  @replays.clear()
+}
 
 // Returns true if a caption that's up from `start` for this long would be too close to the replay.
 fn Replay.is_in_the_way(self, start: Moment, length: Duration) -> Bool {

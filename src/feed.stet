@@ -41,6 +41,10 @@ pub type Feed {
   pub readonly bad_line_count: Int = 0,
   pub readonly last_bad_line: BadLine? = none,
 }
+  claim @applied.value.is_empty() or @applied.value.last() == '\n'
+
+// Returns the lines that the desk has been told.
+pub spec fn Feed.lines(self) -> [[u8]] { meaning.finished_lines(@applied.value) }
 
 pub fn Feed.new() -> Feed { Feed {} }
 
@@ -50,12 +54,25 @@ pub fn Feed.is_changing(self) -> Bool { @rewrite is not none }
 // Takes the whole feed, each time that it has been written to. Added lines count at once, and
 // anything else is left for `settle`.
 pub fn Feed.catch_up(edit self, edit desk: Desk, take contents: List<u8>, read_at: MonotonicTime) {
+  proved require meaning.is_true_to(desk, @lines())
+  claim meaning.is_true_to(desk, @lines())
+
+  // Added lines all count, and cost just the captions that they call for.
+  spec known = (old self).lines().size
+  claim if not @is_changing() {
+    @lines() == meaning.finished_lines(old contents)
+      and meaning.are_pulls_right(old desk, desk, @lines(), known)
+      and meaning.is_cut_right(old desk, desk, @lines(), known)
+  }
+
   // One look can't tell a correction from a save that's under way, so it mustn't change the desk.
   claim if not (old contents).starts_with(old @applied.value) { identical(desk, old desk) }
 
   // The wait starts again at each write, unless that brings back the lines already read.
   claim @is_changing() == not (old contents).starts_with(old @applied.value)
-  claim if @rewrite is some(rewrite) { rewrite.read_at == read_at }
+  claim if @rewrite is some(rewrite) {
+    rewrite.read_at == read_at and rewrite.contents.value == old contents
+  }
 
   if contents.starts_with(@applied.value) {
     @rewrite = none
@@ -70,6 +87,17 @@ pub fn Feed.forget_rewrite(edit self) { @rewrite = none }
 
 // Takes a rewrite as one correction, if it has stayed unchanged for long enough.
 pub fn Feed.settle(edit self, edit desk: Desk, unchanged_until: MonotonicTime) {
+  proved require meaning.is_true_to(desk, @lines())
+  claim meaning.is_true_to(desk, @lines())
+
+  // The court and the replays become what the finished text says. It costs only the captions of
+  // those who are then no longer on court, and one that's on air when a replay is near.
+  claim if old @rewrite is some(waiting) and not @is_changing() {
+    @lines() == meaning.finished_lines(waiting.contents.value)
+  }
+
+  claim desk.has_pulled_those_who_left(old desk) and desk.is_cut_only_if_needed(old desk)
+
   // The wait ends after half a second, and nothing happens before that.
   claim if old @rewrite is some(waiting) and unchanged_until >= waiting.read_at + 500ms {
     not @is_changing()
@@ -85,23 +113,63 @@ pub fn Feed.settle(edit self, edit desk: Desk, unchanged_until: MonotonicTime) {
   var spare = Desk.new(desk.roster, desk.hold, desk.now)
   self = Feed.new()
   @apply_new_lines(edit spare, rewrite.contents.value)
-  desk.substitute(desk.on_court.difference(spare.on_court).keys(), spare.on_court.keys())
+  off = desk.on_court.difference(spare.on_court).keys()
+  desk.substitute(off, spare.on_court.keys())
+  prove every id: PlayerId { desk.on_court.has(id) == spare.on_court.has(id) }
+  proof meaning.pulls_those_who_left(old desk, desk, off)
   desk.forget_replays()
-  for replay in spare.replays { desk.announce(replay) }
+  spec cleared = desk
+  for at, replay in spare.replays {
+    invariant desk.replays == spare.replays[..at] and desk.is_cut_only_if_needed(cleared)
+
+    invariant desk.queue == cleared.queue and identical(desk.on_court, cleared.on_court)
+
+    desk.announce(replay)
+  }
 }
 
 // A line counts only once it has its newline, since "sub HAW 23 3" may be half of "sub HAW 23 33".
 fn Feed.apply_new_lines(edit self, edit desk: Desk, contents: [u8]) {
+  proved require contents.starts_with(@applied.value) and meaning.is_true_to(desk, @lines())
+  claim @lines() == meaning.finished_lines(contents)
+  claim meaning.is_true_to(desk, @lines())
+  spec known = (old self).lines().size
+  claim meaning.are_pulls_right(old desk, desk, @lines(), known)
+  claim meaning.is_cut_right(old desk, desk, @lines(), known)
+
+  spec var done = @lines()
   var rest = contents[@applied.value.size..]
+  proof meaning.lines_of_joined(@applied.value, rest)
   while rest.cut('\n') is (line, some(after)) {
+    invariant @applied == old @applied and done.size >= known
+    invariant @applied.value.size <= contents.size - rest.size
+      and rest == contents[contents.size - rest.size..]
+    invariant rest.size == contents.size or contents[contents.size - rest.size - 1] == '\n'
+    invariant contents.parts('\n') == done + rest.parts('\n')
+    invariant identical(desk.roster, old desk.roster) and desk.now == old desk.now
+    invariant meaning.is_true_to(desk, done)
+    invariant meaning.are_pulls_right(old desk, desk, done, known)
+    invariant meaning.is_cut_right(old desk, desk, done, known)
+
+    proof parts_join(line, '\n', after)
+    prove rest == line + ['\n'] + after
+    spec before = desk
+    spec earlier = done
+    spec done = done + [line]
+    prove done[..done.size - 1] == earlier
     rest = after
     @line_count += 1
     if apply_line(edit desk, line) is some(problem) {
       @bad_line_count += 1
       @last_bad_line = BadLine { number: @line_count, problem }
     }
+
+    proof meaning.pulls_add_up(old desk, before, desk, earlier, line, known)
+    proof meaning.cuts_add_up(old desk, before, desk, earlier, line, known)
   }
 
+  proof parts_one(rest, '\n')
+  proof meaning.lines_of_joined(contents[..contents.size - rest.size], rest)
   @has_unfinished_line = not rest.is_empty()
   @applied.edit_value(applied => applied.extend(contents[applied.size..contents.size - rest.size]))
 }
@@ -126,6 +194,7 @@ fn apply_line(edit desk: Desk, line: [u8]) -> Problem? {
   claim meaning.spans_of(desk.replays)
     == meaning.spans_of(old desk.replays) + meaning.announced_by(said)
   claim desk.is_cut_only_if_needed(old desk)
+  claim if (old desk).is_near_replay() { desk.is_near_replay() }
 
   text = line.utf8() else return :unreadable
   words = text.trim_prefix("\u{feff}").words().list()
@@ -153,14 +222,14 @@ fn set_lineup(edit desk: Desk, team: Str, numbers: [Str]) -> Problem? {
     }
   }
 
-  claim desk.queue
-    == (old desk.queue).filter(id => desk.on_court.has(id) or not (old desk.on_court).has(id))
+  claim desk.has_pulled_those_who_left(old desk)
   claim desk.replays == old desk.replays and desk.is_cut_only_if_needed(old desk)
 
   on = numbers.filter_map(number => desk.roster.find(team, number))
   code = roster.team_code(team)
   off = desk.on_court.keys().filter(id => desk.roster.player(id).team == code and not on.has(id))
   desk.substitute(off, on)
+  proof meaning.pulls_those_who_left(old desk, desk, off)
   unknown_name(desk.roster, team, numbers)
 }
 

@@ -1,8 +1,10 @@
 // What the scorer's lines mean, as README.md describes them. The claims about the feed are stated
 // in these terms. Nothing here runs, so it's written to be obvious and not to be fast.
+part proofs/feed_meaning
+
 import time
-import ./desk { Replay }
-import ./roster { Player }
+import ./desk { Desk, Replay }
+import ./roster { Player, PlayerId }
 
 // A line that isn't UTF-8 says nothing, and an editor's byte-order mark is ignored.
 pub spec fn words_in(line: [u8]) -> [[u8]] {
@@ -51,4 +53,49 @@ pub spec fn announced_by(words: [[u8]]) -> [Span] {
   start = micros_in(words[1]) else return []
   end = micros_in(words[2]) else return []
   if start < end { [Span { start, end }] } else { [] }
+}
+
+// Returns the lines that have their newline.
+pub spec fn finished_lines(text: [u8]) -> [[u8]] {
+  parts = text.parts('\n')
+  parts[..parts.size - 1]
+}
+
+pub spec fn is_on_court(lines: [[u8]], player: Player) -> Bool {
+  last = lines.last() else return false
+  is_on_court_after(words_in(last), player, is_on_court(lines[..lines.size - 1], player))
+}
+
+// Is true if one of the lines after the first `known` takes the player off, even for a moment.
+pub spec fn is_taken_off(lines: [[u8]], known: Int, player: Player) -> Bool {
+  if lines.size <= known { return false }
+  last = lines.last() else return false
+  earlier = lines[..lines.size - 1]
+  takes_off(words_in(last), player, is_on_court(earlier, player))
+    or is_taken_off(earlier, known, player)
+}
+
+pub spec fn replays_in(lines: [[u8]]) -> [Span] {
+  lines.flat_map(line => announced_by(words_in(line)))
+}
+
+// The desk's court and replays are just what these lines say.
+pub spec fn is_true_to(desk: Desk, lines: [[u8]]) -> Bool {
+  spans_of(desk.replays) == replays_in(lines) and every id: PlayerId {
+    if desk.roster.has(id) {
+      desk.on_court.has(id) == is_on_court(lines, desk.roster.player(id))
+    }
+  }
+}
+
+// The lines after the first `known` have pulled the captions of those they take off, and no others.
+pub spec fn are_pulls_right(before: Desk, after: Desk, lines: [[u8]], known: Int) -> Bool {
+  after.queue == before.queue.filter(id => not is_taken_off(lines, known, before.roster.player(id)))
+}
+
+// They've left the caption on air alone, unless they take its player off or a replay is near.
+pub spec fn is_cut_right(before: Desk, after: Desk, lines: [[u8]], known: Int) -> Bool {
+  airing = before.on_air else return after.on_air is none
+  is_due = is_taken_off(lines, known, before.roster.player(airing.player)) or after.is_near_replay()
+  after.on_air == airing or (after.on_air is none and is_due)
 }

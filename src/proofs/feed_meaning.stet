@@ -1,0 +1,83 @@
+// Lemmas that take a proof from one line of the feed to all of them.
+part of feed_meaning
+
+// Adding text doesn't change the lines that were already finished.
+pub proof fn lines_of_joined(whole_lines: [u8], rest: [u8]) {
+  require whole_lines.size == 0 or whole_lines.last() == '\n'
+  claim (whole_lines + rest).parts('\n') == finished_lines(whole_lines) + rest.parts('\n')
+
+  if whole_lines.size > 0 {
+    front = whole_lines[..whole_lines.size - 1]
+    prove whole_lines == front + ['\n'] + []
+    prove whole_lines + rest == front + ['\n'] + rest
+    parts_join(front, '\n', [])
+    parts_join(front, '\n', rest)
+  }
+}
+
+// If the lines so far have pulled the right captions, and so does one more, then all of them have.
+pub proof fn pulls_add_up(
+  first: Desk,
+  before: Desk,
+  after: Desk,
+  lines: [[u8]],
+  line: [u8],
+  known: Int,
+) {
+  require known <= lines.size and identical(before.roster, first.roster)
+  require is_true_to(before, lines) and are_pulls_right(first, before, lines, known)
+  require after.queue == before.queue.filter(
+    id => not takes_off(words_in(line), before.roster.player(id), before.on_court.has(id))
+  )
+  claim are_pulls_right(first, after, lines + [line], known)
+
+  all = lines + [line]
+  prove all[..all.size - 1] == lines
+  prove every id in first.queue {
+    is_taken_off(all, known, first.roster.player(id))
+      == (is_taken_off(lines, known, first.roster.player(id))
+        or takes_off(words_in(line), first.roster.player(id), before.on_court.has(id)))
+  }
+
+  filter_twice(
+    first.queue,
+    id => first.roster.has(id) and not is_taken_off(lines, known, first.roster.player(id)),
+    id => first.roster.has(id)
+      and not takes_off(words_in(line), first.roster.player(id), before.on_court.has(id)),
+    id => first.roster.has(id) and not is_taken_off(all, known, first.roster.player(id)),
+  )
+}
+
+proof fn filter_twice<T: Exact>(xs: [T], f: fn(T) -> Bool, g: fn(T) -> Bool, both: fn(T) -> Bool) {
+  require every x in xs { both(x) == (f(x) and g(x)) }
+  claim identical(xs.filter(f).filter(g), xs.filter(both))
+}
+
+// The same holds for the caption on air.
+pub proof fn cuts_add_up(
+  first: Desk,
+  before: Desk,
+  after: Desk,
+  lines: [[u8]],
+  line: [u8],
+  known: Int,
+) {
+  require known <= lines.size
+    and identical(before.roster, first.roster)
+    and identical(after.roster, first.roster)
+  require is_true_to(before, lines) and is_true_to(after, lines + [line])
+  require is_cut_right(first, before, lines, known) and after.is_cut_only_if_needed(before)
+  require if before.is_near_replay() { after.is_near_replay() }
+  claim is_cut_right(first, after, lines + [line], known)
+
+  prove (lines + [line])[..lines.size] == lines
+}
+
+pub proof fn pulls_those_who_left(before: Desk, after: Desk, off: [PlayerId]) {
+  require after.queue == before.queue.filter(id => not off.has(id))
+  require every id: PlayerId {
+    off.has(id) == (before.on_court.has(id) and not after.on_court.has(id))
+  }
+
+  claim after.has_pulled_those_who_left(before)
+}
