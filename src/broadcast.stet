@@ -4,7 +4,8 @@ import ./app { App }
 import ./desk { Desk, Hold, Now }
 import ./feed
 import ./feed_file { FeedFile }
-import ./roster { Roster }
+import ./feed_meaning as meaning
+import ./roster { PlayerId, Roster }
 import ./view
 
 pub const tick_interval = 50ms
@@ -30,6 +31,13 @@ spec fn is_held(before: Desk, after: Desk) -> Bool {
     and after.replays == before.replays
 }
 
+// A new line has taken the player off, or a correction has left them off.
+spec fn has_gone_off(id: PlayerId, before: App, after: App) -> Bool {
+  player = before.desk.roster.player(id)
+  meaning.is_taken_off(after.feed.lines(), before.feed.lines().size, player)
+    or (before.desk.on_court.has(id) and not after.desk.on_court.has(id))
+}
+
 // The feed comes first, so that no caption goes up on old news. The time is read after it, so that
 // a slow read isn't counted as part of a hold.
 pub fn tick(edit state: State, feed_path: Path) {
@@ -48,11 +56,40 @@ pub fn tick(edit state: State, feed_path: Path) {
     state.app.feed_error is not none and is_held(old state.app.desk, state.app.desk)
   }
 
+  // Whatever was read is taken in at once, or else is what the desk now waits on.
+  claim if last FeedFile.read_if_changed returned some(contents) {
+    if state.app.feed.rewrite is some(rewrite) {
+      rewrite.contents.value == contents
+    } else {
+      state.app.feed.lines() == meaning.finished_lines(contents)
+    }
+  }
+
+  // If nothing new was read, the lines change only to those of a save that has been waited for.
+  claim if last FeedFile.read_if_changed returned none {
+    if (old state).app.feed.rewrite is some(waiting) and not state.app.feed.is_changing() {
+      state.app.feed.lines() == meaning.finished_lines(waiting.contents.value)
+    } else {
+      identical(state.app.feed, old state.app.feed)
+    }
+  }
+
+  // A queued caption is never lost unless the feed has taken its player off.
+  claim every id in old state.app.desk.queue {
+    state.app.desk.has_caption_for(id) or has_gone_off(id, old state.app, state.app)
+  }
+
   // While the desk waits for a save to finish, nothing goes up, is pulled or is learned.
   claim if state.app.feed.is_changing() { is_held(old state.app.desk, state.app.desk) }
 
   // A feed counts as unchanged from after one read until before a later look, so that a stall here
   // can't pass for a pause in a save.
+  claim before FeedFile.read_if_changed(_, _) { Clock.monotonic called }
+  claim before App.settle_feed(_, until) { Clock.monotonic.calls.first()?.result == until }
+  claim after FeedFile.read_if_changed(_, _) returned some(_) {
+    any Clock.monotonic() returned time { App.receive_feed(read_at: time) called }
+  }
+
   before_look = Clock.monotonic()
   contents = state.feed_file.read_if_changed(feed_path) catch e {
     state.app.lose_feed("{e}")

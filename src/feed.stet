@@ -29,7 +29,7 @@ pub fn Problem.message(self) -> Text {
 pub data BadLine { number: Int, problem: Problem }
 
 // A feed that no longer begins with the lines already read. It may be only part of a save.
-pub type Rewrite { contents: Frozen<List<u8>>, pub readonly read_at: MonotonicTime }
+pub type Rewrite { pub readonly contents: Frozen<List<u8>>, pub readonly read_at: MonotonicTime }
 
 // How much of the feed the desk has been told.
 pub type Feed {

@@ -19,6 +19,10 @@ pub fn show(edit app: App) {
   claim if ui.quit called { app.is_closing and app.desk.on_air is none }
   claim app.desk.on_air == old app.desk.on_air
 
+  // The time and the feed move only in a tick, so its claims cover all that they do.
+  claim app.desk.now == old app.desk.now and app.desk.feed_state == old app.desk.feed_state
+  claim identical(app.feed, old app.feed)
+
   air_panel(app.desk)
   ui.row(height: :fill, () => {
     search_panel(edit app)
