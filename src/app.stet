@@ -23,6 +23,9 @@ pub type App {
   // The court and the replays are always just what the feed's lines say.
   claim feed_meaning.is_true_to(@desk, @feed.lines())
 
+  // Only a player on the roster can be picked.
+  claim every found in @matches { @desk.roster.has(found.player) }
+
   // After Ctrl-Q nothing is queued, so nothing more can go on air.
   claim if @is_closing { @desk.queue.is_empty() }
   claim every method except [close] { @is_closing == old @is_closing }

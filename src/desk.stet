@@ -60,6 +60,9 @@ pub type Desk {
   // A caption is on air only while its player is on court.
   claim if @on_air is some(airing) { @on_court.has(airing.player) }
 
+  // Its hold hasn't run out.
+  claim if @on_air is some(airing) { @now.steady <= airing.until }
+
   // No caption is on air during a replay.
   claim if @on_air is not none {
     every replay in @replays { not replay.start <= @now.wall < replay.end }

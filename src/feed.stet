@@ -38,7 +38,7 @@ pub type Feed {
   pub readonly rewrite: Rewrite? = none,
   pub readonly line_count: Int = 0,
   pub readonly has_unfinished_line: Bool = false,
-  pub readonly bad_line_count: Int = 0,
+  pub readonly bad_line_count: Size = 0,
   pub readonly last_bad_line: BadLine? = none,
 }
   claim @applied.value.is_empty() or @applied.value.last() == '\n'

@@ -1,6 +1,10 @@
 // cuedesk ROSTER FEED
 //
 // Runs the cue desk on the terminal until the operator quits.
+
+// A panic would undo the tick that it's in, and so could leave a caption on air.
+must only panic explicitly
+
 import cli
 import io
 import screen_io { ScreenIo }

@@ -193,6 +193,16 @@ test "--hold sets how long a caption stays" {
   })
 }
 
+test "a hold of thousands of years doesn't break the screen" {
+  run_as_written()
+  Env.arguments.append(["--hold", "100000000h"])
+  play(() => {
+    Stdin.after(0s, "oka\r")
+    wait(1s)
+    expect shows_on_air("Okafor")
+  })
+}
+
 test "a hold of no time is refused" {
   Env.arguments.append(["--hold", "0s"])
   expect main() == 2

@@ -13,6 +13,8 @@ type Fit { has_number: Bool, has_team: Bool, score: Int, offsets: List<Size> }
 
 // Returns the players that match every typed word, with the best first. Nobody matches a blank.
 pub fn rank(players: Roster, on_court: Set<PlayerId>, typed: Str) -> List<Match> {
+  claim every found in result { players.has(found.player) }
+
   // A capital would make the match case-sensitive, and Caps Lock mustn't hide a player.
   lowered = unicode.lower(typed)
   words = lowered.words().list()
@@ -34,7 +36,7 @@ pub fn rank(players: Roster, on_court: Set<PlayerId>, typed: Str) -> List<Match>
   })
 
   fits.sort_by(
-    ((id, fit)) => (not fit.has_number, not fit.has_team, -fit.score, not on_court.has(id))
+    ((id, fit)) => (not fit.has_number, not fit.has_team, -i128(fit.score), not on_court.has(id))
   )
   fits.map(((player, fit)) => Match { player, offsets: fit.offsets })
 }

@@ -60,7 +60,7 @@ fn air_panel(desk: Desk) {
         ui.label(countdown(left), align: :right, width: :fixed(6))
       })
 
-      ui.progress_bar(left.micros(), desk.hold.micros(), style: Style { color: :red })
+      ui.progress_bar(left.ms(), desk.hold.ms(), style: Style { color: :red })
     } else {
       ui.label("No caption", style: muted)
       ui.label("")
@@ -118,6 +118,8 @@ fn court_list(desk: Desk) {
 }
 
 fn match_row(desk: Desk, found: Match) {
+  require desk.roster.has(found.player)
+
   player = desk.roster.player(found.player)
   (status, style) = status_of(desk, found.player)
   ui.row(gap: 1, () => {
@@ -164,6 +166,8 @@ fn queue_panel(edit app: App) {
 }
 
 fn queue_item(desk: Desk, row: Size, is_marked: Bool) {
+  require row < desk.queue.size
+
   player = desk.queue[row]
   ui.label("{row + 1}. {caption_text(desk.roster.player(player))}", style: Style {
     reverse: is_marked,
@@ -174,6 +178,8 @@ fn queue_item(desk: Desk, row: Size, is_marked: Bool) {
 }
 
 fn wait_text(desk: Desk, wait: Wait) -> Text {
+  require if wait is :behind(other) { desk.roster.has(other) }
+
   match wait {
     :no_feed => "held: the feed can't be read"
     :feed_is_changing => "held: the feed is being changed"
