@@ -57,6 +57,12 @@ test "a mistake in the roster is reported with its line" {
   expect Log.lines == ["cuedesk: can't read the roster: line 2: a jersey number has only digits"]
 }
 
+test "a roster with no players is refused" {
+  run_as_written()
+  Fs.write_file("roster.csv", "team,number,name\n")
+  expect main() == 1 and Log.lines == ["cuedesk: can't read the roster: it has no players"]
+}
+
 fn screen() -> Text {
   var pane = tui.Pane.new(80, 24, 0)
   _ = pane.push(Stdout.out)

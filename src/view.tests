@@ -115,6 +115,40 @@ test "the screen says why a caption was pulled or cut" {
   for text in expected { expect rows.any(row => row.contains(text)) }
 }
 
+test "the screen says what's wrong with a line of the feed" {
+  time = "1970-01-01T00:00:01Z"
+  cases: List<(Text, Text)> = [
+    ("foul HAW 23", "expected lineup TEAM N..., sub TEAM OFF ON or replay START END"),
+    ("replay 20:15 {time}", "a replay's times look like 2027-01-07T20:15:30Z"),
+    ("replay {time} 20:15", "a replay's times look like 2027-01-07T20:15:30Z"),
+    ("replay {time} {time}", "a replay has to end after it starts"),
+    ("lineup elk 1", "the roster has no team ELK"),
+    ("lineup owl 23 3", "the roster has no #3 for OWL"),
+    ("sub owl 99 7", "the roster has no #99 for OWL"),
+    ("sub owl 7 23", "#7 of OWL wasn't on court"),
+  ]
+  for (line, message) in cases {
+    var rig = Rig()
+    rig.add_to_feed(line)
+    unfinished = rig.press("")
+    expect unfinished.contains("Feed: 2 lines read, and one that has no newline yet")
+    expect not unfinished.contains("Feed line")
+    rig.add_to_feed("\n")
+    expect rig.press("").contains("Feed line 3: {message}")
+  }
+}
+
+test "a replay that's thousands of years long or away doesn't break the screen" {
+  var rig = Rig()
+  _ = rig.press("oka\r")
+  rig.add_to_feed("replay 9999-12-31T23:59:58Z 9999-12-31T23:59:59Z\n")
+  rig.app.advance(at(0s))
+  expect rig.press("").contains("Replay in 4223371679m58s, for 1.0s")
+  expect rig.app.desk.on_air is not none
+  rig.add_to_feed("replay 0000-01-01T00:00:00Z 9999-12-31T23:59:59Z\n")
+  expect rig.press("").contains("REPLAY, ends in 4223371679m59s") and rig.app.desk.on_air is none
+}
+
 test "Ctrl-Q lets the caption on air finish, and airs no more" {
   var rig = Rig()
   _ = rig.press("oka\rmaric\r")
