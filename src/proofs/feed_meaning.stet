@@ -5,14 +5,6 @@ part of feed_meaning
 pub proof fn lines_of_joined(whole_lines: [u8], rest: [u8]) {
   require whole_lines.size == 0 or whole_lines.last() == '\n'
   claim (whole_lines + rest).parts('\n') == finished_lines(whole_lines) + rest.parts('\n')
-
-  if whole_lines.size > 0 {
-    front = whole_lines[..whole_lines.size - 1]
-    prove whole_lines == front + ['\n'] + []
-    prove whole_lines + rest == front + ['\n'] + rest
-    parts_join(front, '\n', [])
-    parts_join(front, '\n', rest)
-  }
 }
 
 // If the lines so far have pulled the right captions, and so does one more, then all of them have.
@@ -69,8 +61,6 @@ pub proof fn cuts_add_up(
   require is_cut_right(first, before, lines, known) and after.is_cut_only_if_needed(before)
   require if before.is_near_replay() { after.is_near_replay() }
   claim is_cut_right(first, after, lines + [line], known)
-
-  prove (lines + [line])[..lines.size] == lines
 }
 
 pub proof fn pulls_those_who_left(before: Desk, after: Desk, off: [PlayerId]) {
