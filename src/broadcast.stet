@@ -79,6 +79,27 @@ pub fn tick(edit state: State, feed_path: Path) {
     state.app.desk.has_caption_for(id) or has_gone_off(id, old state.app, state.app)
   }
 
+  // Nor is one cut short, unless that happens or a replay is near now or was at the last tick.
+  claim if old state.app.desk.on_air is some(airing) and state.app.desk.on_air != airing {
+    state.app.desk.now.steady >= airing.until
+      or has_gone_off(airing.player, old state.app, state.app)
+      or state.app.desk.is_near_replay()
+      or state.app.desk.was_near_replay(old state.app.desk.now.wall)
+  }
+
+  // No caption stays queued once an added line has taken its player off, or without a reason.
+  claim if last FeedFile.read_if_changed returned some(_) and not state.app.feed.is_changing() {
+    every id in state.app.desk.queue {
+      not meaning.is_taken_off(
+        state.app.feed.lines(),
+        (old state).app.feed.lines().size,
+        state.app.desk.roster.player(id),
+      )
+    }
+  }
+
+  claim every id in state.app.desk.queue { state.app.desk.wait_of(id) is not none }
+
   // While the desk waits for a save to finish, nothing goes up, is pulled or is learned.
   claim if state.app.feed.is_changing() { is_held(old state.app.desk, state.app.desk) }
 

@@ -165,8 +165,10 @@ pub spec fn Desk.has_pulled_those_who_left(self, before: Desk) -> Bool {
   @queue == before.queue.filter(player => @on_court.has(player) or not before.on_court.has(player))
 }
 
-pub spec fn Desk.is_near_replay(self) -> Bool {
-  any replay in @replays { replay.start <= @now.wall + 250ms and @now.wall < replay.end }
+pub spec fn Desk.is_near_replay(self) -> Bool { @was_near_replay(@now.wall) }
+
+pub spec fn Desk.was_near_replay(self, time: Moment) -> Bool {
+  any replay in @replays { replay.start <= time + 250ms and time < replay.end }
 }
 
 pub fn Desk.new(take roster: Roster, hold: Hold, now: Now) -> Desk { Desk { roster, hold, now } }
