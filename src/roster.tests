@@ -25,6 +25,11 @@ test "a file from a spreadsheet is read" {
 
 fn parse_rows(rows: Str) -> Roster { Roster.parse("team,number,name\n{rows}") }
 
+test "a team's case doesn't matter beyond A to Z either" {
+  roster = parse_rows("Göß,4,Ann")
+  expect name_of(roster, each("göß", "GÖSS"), "4") == "Ann" and not roster.has_team("GOSS")
+}
+
 expect parse_rows("") fails :no_players
 expect parse_rows("Bay Hawks,4,Ann") fails :bad_row(2, :bad_team)
 expect parse_rows(",4,Ann") fails :bad_row(2, :bad_team)
