@@ -137,6 +137,30 @@ test "the screen is clear all through a replay that's announced late" (
   })
 }
 
+test "a replay that's over when it's first read cuts no caption" {
+  run_as_written()
+  play(() => {
+    Stdin.after(0s, "oka\r")
+    wait(1025ms)
+    add_to_feed("replay {Clock.now() - 8s} {Clock.now()}")
+    wait(2900ms)
+    expect shows_on_air("Okafor")
+    wait(300ms)
+    expect shows_row("Okafor aired")
+  })
+}
+
+test "a caption that has had its hold has aired, even if its player goes off before the tick" {
+  run_as_written()
+  var state = broadcast.start(sample_roster(), 4s, "feed.txt")
+  queue_every_shirt(edit state)
+  tick(edit state, "feed.txt")
+  wait(4010ms)
+  add_to_feed("sub HAW 23 33")
+  tick(edit state, "feed.txt")
+  expect state.app.desk.history == [desk.Entry { player: jersey("HAW", "23"), outcome: :aired }]
+}
+
 test "nothing new goes on air while the feed is lost" {
   run_as_written()
   play(() => {
