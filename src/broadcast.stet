@@ -1,7 +1,7 @@
 // Runs the desk in real time. At each tick, it looks at the feed's file and the clock.
 import extra/term_ui as ui
 import ./app { App }
-import ./desk { Desk, Hold, Now }
+import ./desk { Desk, Entry, Hold, Now }
 import ./feed
 import ./feed_file { FeedFile }
 import ./feed_meaning as meaning
@@ -79,12 +79,20 @@ pub fn tick(edit state: State, feed_path: Path) {
     state.app.desk.has_caption_for(id) or has_gone_off(id, old state.app, state.app)
   }
 
-  // Nor is one cut short, unless that happens or a replay is near now or was at the last tick.
+  // Nor is one cut short, unless that happens or a replay is near by the clock in this tick.
   claim if old state.app.desk.on_air is some(airing) and state.app.desk.on_air != airing {
     state.app.desk.now.steady >= airing.until
       or has_gone_off(airing.player, old state.app, state.app)
-      or state.app.desk.is_near_replay()
-      or state.app.desk.was_near_replay(old state.app.desk.now.wall)
+      or any Clock.now() returned time {
+        (old state).app.desk.was_near_replay(time) or state.app.desk.was_near_replay(time)
+      }
+  }
+
+  // One whose hold was over before this tick has aired, whatever the feed now says.
+  claim if old state.app.desk.on_air is some(airing)
+      and not (any Clock.monotonic() returned time { time < airing.until }) {
+    state.app.desk.history.get(old state.app.desk.history.size)
+      == Entry { player: airing.player, outcome: :aired }
   }
 
   // No caption stays queued once an added line has taken its player off, or without a reason.

@@ -141,10 +141,10 @@ fn Model.add_line(edit self, line: Line) {
   @cut_for_replay()
 }
 
-fn Model.read_file(edit self, time: Int) {
+fn Model.read_file(edit self) {
   if @file.first_items(@known.size) == @known {
     for line in copy @file[@known.size..] { @add_line(line) }
-  } else if time - @changed_at >= 2 {
+  } else if @time - @changed_at >= 2 {
     var fresh = Model {}
     for line in @file { fresh.add_line(line) }
     @change_court(@court.keys().filter(shirt => not fresh.court.has(shirt)), fresh.court.keys())
@@ -155,12 +155,13 @@ fn Model.read_file(edit self, time: Int) {
 }
 
 fn Model.tick(edit self, time: Int) {
-  if not @is_missing { @read_file(time) }
-  @was_missing = @is_missing
-  @was_changing = @known != @file
   @time = time
   if @time - @since >= hold_quarters { @take_down("aired") }
   @cut_for_replay()
+
+  if not @is_missing { @read_file() }
+  @was_missing = @is_missing
+  @was_changing = @known != @file
 
   if @was_missing or @was_changing { return }
   if @on_air is not none or not @is_clear_for(hold_quarters) { return }
