@@ -31,12 +31,13 @@ pub type App {
   claim every method except [close] { @is_closing == old @is_closing }
 
   // No key puts a caption up or takes one down.
-  claim every method except [receive_feed, settle_feed, advance] {
+  claim every method except [pass_time, receive_feed, settle_feed, advance] {
     @desk.on_air == old @desk.on_air
   }
 
   // Typing and marking leave the queue alone.
   claim every method except [
+    pass_time,
     receive_feed,
     settle_feed,
     advance,
@@ -48,6 +49,9 @@ pub type App {
 pub fn App.new(take players: Roster, hold: Hold, now: Now) -> App {
   App { desk: Desk.new(players, hold, now) }
 }
+
+// Moves the desk to a new time, but puts no caption up.
+pub fn App.pass_time(edit self, now: Now) { @desk.pass_time(now) }
 
 // Takes the whole of the feed's latest contents, each time that it has been written to.
 pub fn App.receive_feed(edit self, take contents: List<u8>, read_at: MonotonicTime) {

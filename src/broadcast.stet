@@ -38,8 +38,8 @@ spec fn has_gone_off(id: PlayerId, before: App, after: App) -> Bool {
     or (before.desk.on_court.has(id) and not after.desk.on_court.has(id))
 }
 
-// The feed comes first, so that no caption goes up on old news. The time is read after it, so that
-// a slow read isn't counted as part of a hold.
+// Time passes before the feed is taken in, so that its lines are judged by the present. A caption
+// goes up last, by a fresh reading of the clock, so that a long feed doesn't use up its hold.
 pub fn tick(edit state: State, feed_path: Path) {
   // Each tick looks at the file, and the desk is told that it's lost just when that fails.
   claim FeedFile.read_if_changed.calls.size == 1
@@ -81,7 +81,7 @@ pub fn tick(edit state: State, feed_path: Path) {
 
   // Nor is one cut short, unless that happens or a replay is near by the clock in this tick.
   claim if old state.app.desk.on_air is some(airing) and state.app.desk.on_air != airing {
-    state.app.desk.now.steady >= airing.until
+    (any Clock.monotonic() returned time { time >= airing.until })
       or has_gone_off(airing.player, old state.app, state.app)
       or any Clock.now() returned time {
         (old state).app.desk.was_near_replay(time) or state.app.desk.was_near_replay(time)
@@ -125,8 +125,10 @@ pub fn tick(edit state: State, feed_path: Path) {
     none
   }
 
+  after_look = now()
+  state.app.pass_time(after_look)
   match take contents {
-    some(bytes) => state.app.receive_feed(bytes, read_at: Clock.monotonic())
+    some(bytes) => state.app.receive_feed(bytes, read_at: after_look.steady)
     none => state.app.settle_feed(unchanged_until: before_look)
   }
 

@@ -109,7 +109,9 @@ pub type Desk {
   claim every method except [enqueue, remove, substitute, advance] { @queue == old @queue }
 
   // The record is only added to, and only by the methods that say what they add.
-  claim every method except [remove, substitute, announce, advance] { @history == old @history }
+  claim every method except [remove, substitute, announce, pass_time, advance] {
+    @history == old @history
+  }
 
   // No caption vanishes without an entry, or has one while it's still on the desk.
   claim every method {
@@ -134,7 +136,7 @@ pub type Desk {
   claim every method except [substitute] { @on_court == old @on_court }
   claim every method except [announce, forget_replays] { @replays == old @replays }
   claim every method except [set_feed_state] { @feed_state == old @feed_state }
-  claim every method except [advance] { @now == old @now }
+  claim every method except [pass_time, advance] { @now == old @now }
   claim every method { @hold == old @hold and identical(@roster, old @roster) }
 
 pub spec fn Desk.has_caption_for(self, player: PlayerId) -> Bool {
@@ -303,8 +305,27 @@ pub fn Desk.wait_of(self, player: PlayerId) -> Wait? {
 // A caption for a player on the bench doesn't block those behind it.
 fn Desk.next_up(self) -> PlayerId? { @queue.first_where(player => @on_court.has(player)) }
 
-// Moves to a new time, takes down a caption that has had its hold or has met a replay, and puts up
-// the next one.
+// Moves to a new time, and takes down a caption that has had its hold or has met a replay.
+pub fn Desk.pass_time(edit self, now: Now) {
+  claim @now == now
+
+  spec has_aired = old @on_air is some(airing) and now.steady >= airing.until
+  claim @on_air == if has_aired or @is_near_replay() { none } else { old @on_air }
+  claim @history
+    == old @history + @entry_since(old self, if has_aired { :aired } else { :cut_by_replay })
+
+  @now = now
+  if @on_air is some(airing) {
+    has_had_hold = now.steady >= airing.until
+    if has_had_hold or @replays.any(replay => replay.is_in_the_way(now.wall, 0s)) {
+      outcome: Outcome = if has_had_hold { :aired } else { :cut_by_replay }
+      @history.push(Entry { player: airing.player, outcome })
+      @on_air = none
+    }
+  }
+}
+
+// Moves to a new time, and puts up the next caption if nothing holds it back.
 pub fn Desk.advance(edit self, now: Now) {
   // Every caption that's still queued has a reason to wait.
   claim every player in @queue { @wait_of(player) is not none }
@@ -323,16 +344,7 @@ pub fn Desk.advance(edit self, now: Now) {
   claim @history
     == old @history + @entry_since(old self, if has_aired { :aired } else { :cut_by_replay })
 
-  @now = now
-  if @on_air is some(airing) {
-    has_had_hold = now.steady >= airing.until
-    if has_had_hold or @replays.any(replay => replay.is_in_the_way(now.wall, 0s)) {
-      outcome: Outcome = if has_had_hold { :aired } else { :cut_by_replay }
-      @history.push(Entry { player: airing.player, outcome })
-      @on_air = none
-    }
-  }
-
+  @pass_time(now)
   if @next_up() is some(next) and @wait_of(next) is none {
     @queue.retain(player => player != next)
     @on_air = Airing { player: next, until: now.steady + @hold }
