@@ -38,6 +38,30 @@ test "every player comes first for their own team and number" {
   }
 }
 
+const abroad_csv = """
+  team,number,name
+  HAW,34,Nils Østergaard
+  HAW,5,De’Aaron Fox
+  ŽAL,9,Dovydas Giedraitis
+  İST,4,Ersan İlyasova
+  MÜN,12,Niels Weiß
+  """
+
+fn found_abroad(typed: Str) -> List<Text> {
+  players = Roster.parse(abroad_csv)
+  rank(players, Set(), typed).map(hit => players.player(hit.player).name)
+}
+
+test "a team is found with or without its accents" {
+  expect found_abroad(each("ŽAL 9", "zal 9")) == ["Dovydas Giedraitis"]
+  expect found_abroad(each("İST 4", "ist 4")) == ["Ersan İlyasova", "Nils Østergaard"]
+}
+
+test "a name is found as an English keyboard spells it" {
+  expect found_abroad(each("de'aaron", "De’Aaron")) == ["De’Aaron Fox"]
+  expect found_abroad(each("weiss", "WEISS", "Weiß")) == ["Niels Weiß"]
+}
+
 test "the offsets are in the title, whatever is typed" (typed: Text) {
   players = sample_roster()
   for hit in rank(players, Set(), typed) {
