@@ -62,6 +62,44 @@ test "a name is found as an English keyboard spells it" {
   expect found_abroad(each("weiss", "WEISS", "Weiß")) == ["Niels Weiß"]
 }
 
+table Letter | written: Str | plain: Str {
+  ascii      | "k"          | "k"
+  capital    | "G"          | "g"
+  caron      | "Ž"          | "z"
+  combining  | "e\u{301}"   | "e"
+  stroke     | "ł"          | "l"
+  dotted     | "İ"          | "i"
+  dotless    | "ı"          | "i"
+  sharp_s    | "ß"          | "ss"
+  ligature   | "Æ"          | "ae"
+  apostrophe | "’"          | "'"
+  sigma      | "ς"          | "σ"
+  kanji      | "村"         | "村"
+}
+
+type Word = List<Letter> where 1 <= it.size <= 6
+
+fn written(word: Word) -> Text { word.map(letter => letter.written).join("") }
+
+fn spellings(word: Word) -> List<Text> {
+  plain = word.map(letter => letter.plain).join("")
+  [written(word), unicode.lower(written(word)), unicode.upper(written(word)), plain]
+}
+
+test "any spelling of a team or a name finds its player" (team: Word, name: Word) {
+  players = Roster.parse("team,number,name\nOWL,7,Bob\n{written(team)},7,{written(name)}\n")
+  player = players.ids()[1]
+  for typed in spellings(team) {
+    expect rank(players, Set(), "{typed} 7").map(hit => hit.player) == [player]
+  }
+
+  // Each letter of the name is underlined once.
+  offsets = List.filled_by(name.size, at => Size(3 + name[..at].sum(letter => letter.written.size)))
+  for typed in spellings(name) {
+    expect rank(players, Set(), typed) == [Match { player, offsets }]
+  }
+}
+
 test "the offsets are in the title, whatever is typed" (typed: Text) {
   players = sample_roster()
   for hit in rank(players, Set(), typed) {
