@@ -22,7 +22,7 @@ pub spec fn Player.wears(self, team: [u8], number: [u8]) -> Bool {
 pub type PlayerId = Id<Player>
 
 // Each player is named by their team and number, which is how the scorer refers to them.
-pub type Roster { players: NamedIdMap<(Text, Text), Player>, teams: Set<Text> }
+pub type Roster { players: NamedIdMap<(Text, Text), Player>, pub readonly teams: Set<Text> }
   claim is_named_by_jersey(@players)
 
 spec fn is_named_by_jersey(players: NamedIdMap<(Text, Text), Player>) -> Bool {
