@@ -56,8 +56,14 @@ fn main() {
   wait_for(terminal, edit screen, "Feed lost")
   io.save("feed.txt", large_feed())
   wait_for(terminal, edit screen, "lines read")
-  terminal.add("oka\r".bytes)
-  wait_for(terminal, edit screen, "held: not on court")
+
+  // Ten pages are pasted by mistake, as keys, and then cleared with Ctrl-U.
+  keys = "the quick brown fox ".repeat(1500) + "\x15oka\r"
+  _ = tasks.all(
+    () => wait_for(terminal, edit screen, "held: not on court"),
+    () => terminal.add(keys.bytes),
+  )
+
   io.append_lines("feed.txt", "replay {Clock.now()} {Clock.now() + 1h}\nlineup HAW 23\n")
   wait_for(terminal, edit screen, "held: replay ends in")
 
