@@ -5,6 +5,9 @@ import ./feed_meaning
 import ./roster { PlayerId, Roster }
 import ./search { Match }
 
+// This is room for any player's whole name.
+pub const max_search_bytes = 100
+
 pub type App {
   pub readonly desk: Desk,
   pub readonly feed: Feed = Feed.new(),
@@ -25,6 +28,9 @@ pub type App {
 
   // Only a player on the roster can be picked.
   claim every found in @matches { @desk.roster.has(found.player) }
+
+  // Every key works through the whole search, so a long one would hold up the ticks.
+  claim @typed.size <= max_search_bytes
 
   // After Ctrl-Q nothing is queued, so nothing more can go on air.
   claim if @is_closing { @desk.queue.is_empty() }
