@@ -24,6 +24,7 @@
   to a player on court. The order changes only when the search does.
 - A search ignores case and accents, in a team too, and takes ss for ß, ae for æ and ' for ’. A team
   counts only as a whole word beside another word.
+- A search holds 100 bytes. More typing, or the rest of a paste, is dropped.
 - With nothing typed, the desk lists who is on court, and Enter queues nobody.
 - 0 and 00 are different jerseys. A team's case doesn't matter, and a lineup may have any size.
 - A roster with a mistake, or with no players, stops the program from starting.

@@ -5,7 +5,7 @@ import ./feed_meaning
 import ./roster { PlayerId, Roster }
 import ./search { Match }
 
-// This is room for any player's whole name.
+// A search is a few loose characters, so this leaves room for a whole name.
 pub const max_search_bytes = 100
 
 pub type App {
@@ -86,6 +86,8 @@ pub fn App.advance(edit self, now: Now) {
 }
 
 pub fn App.search_for(edit self, typed: Str) {
+  require typed.size <= max_search_bytes
+
   @typed = typed
   @matches = search.rank(@desk.roster, @desk.on_court, typed)
   @selected = 0

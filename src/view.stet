@@ -2,7 +2,7 @@
 import unicode
 import extra/term_ui as ui
 import extra/tui { Run, Style }
-import ./app { App }
+import ./app { App, max_search_bytes }
 import ./desk { Desk, Outcome, Wait }
 import ./roster { Player, PlayerId }
 import ./search { Match }
@@ -96,7 +96,8 @@ fn search_panel(edit app: App) {
   ui.panel("Find a player", width: :fill, height: :fill, () => {
     var typed = copy app.typed
     is_submitted = ui.text_input("search", edit typed, placeholder: "part of a name or number")
-    if typed != app.typed { app.search_for(typed) }
+    kept = typed.first_bytes(max_search_bytes)
+    if kept != app.typed { app.search_for(kept) }
     if is_submitted { app.queue_selected() }
     if ui.is_pressed(:escape) { app.search_for("") }
 

@@ -179,6 +179,15 @@ test "on a short screen, recent captions leave room for the queue's reason" {
   expect rig.press("").contains("aired") and rig.press("").contains("held: not on court")
 }
 
+test "a full search takes no more, whether it's typed or pasted" {
+  var rig = Rig()
+  text = "a" + "ć".repeat(60)
+  _ = rig.press(each(text, "\x1b[200~{text}\x1b[201~"))
+  expect rig.app.typed == "a" + "ć".repeat(49)
+  _ = rig.press("\x7fxyzw")
+  expect rig.app.typed == "a" + "ć".repeat(48) + "xyz"
+}
+
 test "a key that sticks doesn't stall the desk" {
   var rig = Rig()
   expect rig.press("a".repeat(2399)).contains("Nobody matches")

@@ -36,7 +36,8 @@ fn large_feed() -> Text {
   feed
 }
 
-fn main() {
+// Runs the program on this roster and feed.txt, takes the steps, and quits it.
+fn with_desk<E>(roster: Str, steps: fn(net.Conn, edit tui.Pane) fails E) {
   program = settings.program("PROGRAM") else panic("PROGRAM isn't set")
   options = exec.Start {
     input: :terminal,
@@ -46,33 +47,45 @@ fn main() {
     input_permit: exec.any_input(),
   }
 
-  io.save("roster.csv", large_roster())
+  io.save("roster.csv", roster)
   :started(child) =
     exec.start("{program} roster.csv feed.txt", options) else panic("it didn't start")
   terminal = Exec.stream(child, :input) else panic("it has no terminal")
   var screen = tui.Pane.new(80, 24, 0)
+  steps(terminal, edit screen)
+  terminal.add("\x11".bytes)
 
+  // Read to the end, since it can't end while the terminal's buffer is full.
+  while tasks.limit_waits(10s, () => terminal.next()) is not none {}
+  if not exec.wait_for_end(child) is :exited(0) { panic("it didn't end cleanly") }
+}
+
+fn play_season(terminal: net.Conn, edit screen: tui.Pane) {
   // The feed is missing at first, then appears, and then grows.
   wait_for(terminal, edit screen, "Feed lost")
   io.save("feed.txt", large_feed())
   wait_for(terminal, edit screen, "lines read")
-
-  // Ten pages are pasted by mistake, as keys, and then cleared with Ctrl-U.
-  keys = "the quick brown fox ".repeat(1500) + "\x15oka\r"
-  _ = tasks.all(
-    () => wait_for(terminal, edit screen, "held: not on court"),
-    () => terminal.add(keys.bytes),
-  )
-
+  terminal.add("oka\r".bytes)
+  wait_for(terminal, edit screen, "held: not on court")
   io.append_lines("feed.txt", "replay {Clock.now()} {Clock.now() + 1h}\nlineup HAW 23\n")
   wait_for(terminal, edit screen, "held: replay ends in")
 
   // A corrected feed, which lacks that replay, takes its place.
   io.save("feed.txt", large_feed() + "lineup HAW 23\n")
   wait_for(terminal, edit screen, "aired")
-  terminal.add("\x11".bytes)
+}
 
-  // Read to the end, since it can't end while the terminal's buffer is full.
-  while tasks.limit_waits(10s, () => terminal.next()) is not none {}
-  if not exec.wait_for_end(child) is :exited(0) { panic("it didn't end cleanly") }
+// Ten pages are pasted by mistake, as keys, and then cleared with Ctrl-U.
+fn paste_pages(terminal: net.Conn, edit screen: tui.Pane) {
+  wait_for(terminal, edit screen, "Feed lost")
+  keys = "the quick brown fox ".repeat(1500) + "\x15oka\r"
+  _ = tasks.all(
+    () => wait_for(terminal, edit screen, "held: the feed can't be read"),
+    () => terminal.add(keys.bytes),
+  )
+}
+
+fn main() {
+  with_desk("team,number,name\nHAW,23,Jordan Okafor\n", paste_pages)
+  with_desk(large_roster(), play_season)
 }
