@@ -1,5 +1,20 @@
 # Notes
 
+## Open questions
+In each of these cases, a caption can air for a player who is off, or over a replay.
+
+1. **Should a bad line hold the queue?** Today it's shown in red, and captions carry on. A comment
+   can't follow a line: `sub HAW 23 33 # fouls` is ignored, and `lineup HAW 0 3 # 23 is out` puts 23
+   on court. The desk could instead hold the queue until the line is mended, or allow such comments.
+2. **Should a last line without its newline hold the queue?** Today it doesn't count, and only a dim
+   note says so. So an editor that drops the final newline cancels the last sub or replay.
+3. **Should the wait for a save have a limit?** A scorer who writes more often than every half
+   second keeps it going. No new caption goes up, but the one on air stays through subs and replays.
+4. **Should the desk warn of a scorer who is silent, or whose clock is wrong?** Today it goes by the
+   last court that it read, and takes a replay that's stamped an hour ago as over, without a word.
+5. **Should the whole feed be compared at every tick?** Today an edit that keeps the file's size and
+   puts its time back isn't seen until the next write. Comparing would cost 20 reads a second.
+
 ## Rules that must always hold
 1. A caption is on air only while its player is on court.
 2. When a player is substituted off, their caption leaves the queue.
@@ -18,6 +33,7 @@
 ## Other rules
 - "On air" is the desk's own panel. Nothing is sent to a graphics system, and nothing is saved.
 - A caption comes down as soon as it has had its hold. The operator can't take it down sooner.
+- A replay that's already over when the desk reads it cuts no caption.
 - A caption for a player on the bench can be queued. It waits, however long, and others pass it.
 - A caption that was pulled or cut isn't queued again when its player returns or the replay ends.
 - An exact jersey number ranks first, then a team that was typed, then the closest match. A tie goes
@@ -29,8 +45,8 @@
 - 0 and 00 are different jerseys. A team's case doesn't matter, and a lineup may have any size.
 - A roster with a mistake, or with no players, stops the program from starting.
 - The feed is read from its top at the start, and a line counts only once it has its newline.
-- A bad feed line is shown until it's corrected, and captions carry on. If it names an unknown
-  player, it still counts for the others.
+- The latest bad feed line is shown until it's corrected, with a count of earlier ones, and captions
+  carry on. If it names an unknown player, it still counts for the others.
 - Added lines count at once. When the feed no longer begins with the lines already read, the desk
   waits until it has stayed unchanged for half a second, and takes it as one correction, even if
   it's empty. The court and the replays become what it now says. Only the captions of players who
