@@ -401,6 +401,30 @@ test "the wait starts again when a missing feed comes back" {
   })
 }
 
+test "a number in a lineup's comment isn't on court" {
+  run_as_written()
+  play_demo("lineup HAW 0 3 11 33 34 # 23 is out\n", "okafor\r", () => {
+    wait(1s)
+    expect shows_on_air("No caption") and shows_row("held: not on court")
+    expect not shows_row("Feed line")
+  })
+}
+
+test "a sub and a replay count with a comment, but #7 doesn't start one" {
+  run_as_written()
+  play_demo(lineup, "bell\rokafor\r", () => {
+    wait(1s)
+    add_to_feed("sub HAW 23 33 #fouls")
+    add_to_feed("replay {Clock.now() + 20s} {Clock.now() + 25s} # dunk")
+    wait(60ms)
+    expect shows_row("Okafor pulled: went off") and shows_row("for 5.0s")
+    expect not shows_row("Feed line")
+    add_to_feed("lineup OWL #00 #7")
+    wait(60ms)
+    expect shows_row("Feed line 4: the roster has no ##00 for OWL")
+  })
+}
+
 table Shirt | number: Str {
   okafor    | "23"
   maric     | "3"
