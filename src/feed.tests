@@ -65,6 +65,47 @@ test "no line causes a panic" (rest: List<u8>) {
   _ = apply_line(edit desk, concat([each("", "lineup HAW ", "sub HAW 23 ", "replay "), rest]))
 }
 
+table Word | written: Str {
+  team     | "HAW"
+  on_court | "23"
+  on_bench | "33"
+  hash     | "#"
+  numbered | "#3"
+  inner    | "3#"
+  early    | "1970-01-01T00:00:01Z"
+  late     | "1970-01-01T00:00:09Z"
+}
+
+fn spaced(words: [Word]) -> Text { words.map(word => " {word.written}").join("") }
+
+test "a comment changes neither what a line does nor what's wrong with it" (
+  words: List<Word>,
+  remark: List<Word>,
+  bytes: List<u8>,
+) {
+  line = each("", "lineup HAW", "sub HAW 23 33", "sub", "replay{spaced([:early, :late])}")
+    + spaced(words.first_items(each(0, 4)))
+  comment = concat([each(" # ", "\t#x", " ##"), bytes.filter(b => b != '\n'), spaced(remark)])
+  var plain = desk_at_tip_off(), commented = desk_at_tip_off()
+  expect apply_line(edit commented, concat([line, comment])) == apply_line(edit plain, line)
+  expect court(commented) == court(plain) and commented.replays == plain.replays
+}
+
+test "a comment needn't be UTF-8" {
+  var desk = desk_at_tip_off()
+  expect apply_line(edit desk, concat(["sub HAW 23 33 # for Pe", [0xf1], "a"])) is none
+  expect court(desk) == ["Luka Marić", "Mike Jones", "Sam Johnson"]
+}
+
+test "a # before a digit or inside a word is a mistake, unless it begins the line" {
+  var desk = desk_at_tip_off()
+  expect apply_line(edit desk, "sub HAW #23 #33") == :unknown_player("HAW", "#23")
+  expect apply_line(edit desk, "sub HAW 23 33 #5 fouls") == :unreadable
+  expect apply_line(edit desk, "lineup HAW 23 3 33#") == :unknown_player("HAW", "33#")
+  expect apply_line(edit desk, each("#23 is out", " #sub HAW 23 33", "\u{feff}#1")) is none
+  expect court(desk) == court(desk_at_tip_off())
+}
+
 fn empty_desk() -> Desk { Desk.new(sample_roster(), 4s, at(0s)) }
 
 fn Feed.see(edit self, edit desk: Desk, contents: [u8], time: Duration = 0s) {

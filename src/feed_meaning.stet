@@ -6,9 +6,20 @@ import time
 import ./desk { Desk, Replay }
 import ./roster { Player, PlayerId }
 
-// A line that isn't UTF-8 says nothing, and an editor's byte-order mark is ignored.
+// A word such as #23 isn't a comment, unless it's the first in its line.
+pub spec fn starts_comment(word: [u8]) -> Bool {
+  word.size >= 1 and word[0] == '#' and not (word.size >= 2 and '0' <= word[1] <= '9')
+}
+
+pub spec fn before_comment(words: [[u8]]) -> [[u8]] {
+  if words.size >= 1 and words[0].starts_with("#") { return [] }
+  words[..words.find_where(word => starts_comment(word)) else words.size]
+}
+
+// An editor's byte-order mark is ignored. A line says nothing unless it's UTF-8 up to its comment.
 pub spec fn words_in(line: [u8]) -> [[u8]] {
-  if is_utf8(line) { (line.strip_prefix("\u{feff}") else line).word_list() } else { [] }
+  words = before_comment((line.strip_prefix("\u{feff}") else line).word_list())
+  if every word in words { is_utf8(word) } { words } else { [] }
 }
 
 pub spec fn is_lineup_for(words: [[u8]], player: Player) -> Bool {
