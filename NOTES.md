@@ -3,9 +3,7 @@
 ## Open questions
 In each of these cases, a caption can air for a player who is off, or over a replay.
 
-1. **Should a bad line hold the queue?** Today it's shown in red, and captions carry on. A comment
-   can't follow a line: `sub HAW 23 33 # fouls` is ignored, and `lineup HAW 0 3 # 23 is out` puts 23
-   on court. The desk could instead hold the queue until the line is mended, or allow such comments.
+1. **Should a bad line hold the queue?** Today it's shown in red, and captions carry on.
 2. **Should a last line without its newline hold the queue?** Today it doesn't count, and only a dim
    note says so. So an editor that drops the final newline cancels the last sub or replay.
 3. **Should the wait for a save have a limit?** A scorer who writes more often than every half
@@ -29,6 +27,7 @@ In each of these cases, a caption can air for a player who is off, or over a rep
 8. A save of the feed that never pauses for half a second pulls or cuts only the captions that its
    finished text calls for.
 9. No caption goes up while the desk waits for a save to finish.
+10. A comment never changes what its line means.
 
 ## Other rules
 - "On air" is the desk's own panel. Nothing is sent to a graphics system, and nothing is saved.
@@ -45,6 +44,7 @@ In each of these cases, a caption can air for a player who is off, or over a rep
 - 0 and 00 are different jerseys. A team's case doesn't matter, and a lineup may have any size.
 - A roster with a mistake, or with no players, stops the program from starting.
 - The feed is read from its top at the start, and a line counts only once it has its newline.
+- A line has to be UTF-8, but its comment needn't be.
 - The latest bad feed line is shown until it's corrected, with a count of earlier ones, and captions
   carry on. If it names an unknown player, it still counts for the others.
 - Added lines count at once. When the feed no longer begins with the lines already read, the desk

@@ -196,10 +196,8 @@ fn apply_line(edit desk: Desk, line: [u8]) -> Problem? {
   claim desk.is_cut_only_if_needed(old desk)
   claim if (old desk).is_near_replay() { desk.is_near_replay() }
 
-  text = line.utf8() else return :unreadable
-  words = text.trim_prefix("\u{feff}").words().list()
-  prove words == said
-  if words.is_empty() or words[0].starts_with("#") { return none }
+  words = words_of(line) else return :unreadable
+  if words.is_empty() { return none }
 
   match words {
     ["lineup", team, ..] => set_lineup(edit desk, team, words[2..])
@@ -207,6 +205,29 @@ fn apply_line(edit desk: Desk, line: [u8]) -> Problem? {
     ["replay", start, end] => announce(edit desk, start, end)
     else => :unreadable
   }
+}
+
+// Returns the words before any comment, or none if they aren't UTF-8. The comment needn't be.
+fn words_of(line: [u8]) -> List<Str>? {
+  claim if result is some(words) {
+    words == meaning.words_in(line)
+  } else {
+    meaning.words_in(line).is_empty()
+  }
+
+  text = line.strip_prefix("\u{feff}") else line
+  var words = List<Str>()
+  for word in text.words() {
+    invariant text.word_list() == words + _rest.remaining()
+    invariant every taken in words { is_utf8(taken) and not meaning.starts_comment(taken) }
+    invariant words.is_empty() or not words[0].starts_with("#")
+
+    is_number = word.get(1) is some(second) and second.is_digit()
+    if word.starts_with("#") and (words.is_empty() or not is_number) { break }
+    words.push(try word.utf8())
+  }
+
+  words
 }
 
 fn set_lineup(edit desk: Desk, team: Str, numbers: [Str]) -> Problem? {

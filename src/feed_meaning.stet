@@ -11,15 +11,26 @@ pub spec fn starts_comment(word: [u8]) -> Bool {
   word.size >= 1 and word[0] == '#' and not (word.size >= 2 and '0' <= word[1] <= '9')
 }
 
-pub spec fn before_comment(words: [[u8]]) -> [[u8]] {
+spec fn before_comment(words: [[u8]]) -> [[u8]] {
   if words.size >= 1 and words[0].starts_with("#") { return [] }
   words[..words.find_where(word => starts_comment(word)) else words.size]
 }
 
-// An editor's byte-order mark is ignored. A line says nothing unless it's UTF-8 up to its comment.
+// An editor's byte-order mark is ignored.
+spec fn without_mark(line: [u8]) -> [u8] { line.strip_prefix("\u{feff}") else line }
+
+// A line says nothing unless it's UTF-8 up to its comment.
 pub spec fn words_in(line: [u8]) -> [[u8]] {
-  words = before_comment((line.strip_prefix("\u{feff}") else line).word_list())
+  words = before_comment(without_mark(line).word_list())
   if every word in words { is_utf8(word) } { words } else { [] }
+}
+
+// Whatever a comment has in it, its line says the same without it.
+pub proof fn comment_changes_nothing(line: [u8], comment: [u8]) {
+  require starts_comment(comment)
+  claim words_in(line + [' '] + comment) == words_in(line)
+
+  words_after_space(line, ' ', comment)
 }
 
 pub spec fn is_lineup_for(words: [[u8]], player: Player) -> Bool {
