@@ -401,6 +401,100 @@ test "the wait starts again when a missing feed comes back" {
   })
 }
 
+fn type_into_feed(text: Str) { io.open_to_write("feed.txt", durable: false).add(text) }
+
+test "a sub without its newline counts after half a second, and only once" {
+  run_as_written()
+  play_demo(lineup, "bell\rokafor\r", () => {
+    wait(1s)
+    type_into_feed("sub HAW 23 33")
+    wait(60ms)
+    expect shows_row(being_changed) and shows_row("1 line read, and one that has no newline yet")
+    wait(430ms)
+    expect shows_row(being_changed)
+    wait(70ms)
+    expect shows_row("Okafor pulled: went off") and not shows_row("no newline")
+    wait(2400ms)
+    expect shows_on_air("Bell")
+    wait(200ms)
+    expect shows_row("Bell aired") and shows_on_air("No caption")
+
+    Stdin.after(0s, "okafor\r")
+    wait(100ms)
+    type_into_feed(each("\n", "\r\n"))
+    for pause in [60ms, 1s] {
+      wait(pause)
+      expect shows_row("1. #23 Jordan Okafor") and shows_row("held: not on court")
+      expect shows_row("Feed: 2 lines read") and not shows_row("Feed line")
+    }
+  })
+}
+
+test "a save that drops the last newline doesn't cancel a replay" {
+  run_as_written()
+  feed = lineup + running_replay()
+  play_demo(feed, "okafor\r", () => {
+    wait(1s)
+    io.save("feed.txt", feed.trim_end())
+    wait(28900ms)
+    expect shows_row("1. #23 Jordan Okafor") and shows_row("held: replay ends in")
+    wait(200ms)
+    expect shows_on_air("Okafor")
+  })
+}
+
+test "a save that drops the last newline doesn't cancel a lineup" {
+  run_as_written()
+  play_demo(lineup, "okafor\rbell\r", () => {
+    wait(1s)
+    io.save("feed.txt", lineup.trim_end())
+    wait(2900ms)
+    expect shows_on_air("Okafor")
+    wait(4s)
+    expect shows_on_air("Bell") and shows_row("Okafor aired")
+    wait(300ms)
+    expect shows_row("Bell aired")
+  })
+}
+
+test "a desk that starts on a feed with no last newline has its court within a second" {
+  run_as_written()
+  play_demo(lineup.trim_end(), "", () => { expect screen().count("on court") == 5 })
+}
+
+test "no caption goes up while a line is half written" {
+  run_as_written()
+  play_demo(lineup, "", () => {
+    type_into_feed("sub HAW 23 3")
+    wait(100ms)
+    Stdin.after(0s, "okafor\rsam johnson\r")
+    wait(200ms)
+    expect shows_on_air("No caption") and shows_row(being_changed)
+    type_into_feed("3\n")
+    wait(60ms)
+    expect shows_row("Okafor pulled: went off") and shows_on_air("Johnson")
+  })
+}
+
+test "a scorer who stalls in a line is taken at their word, and the rest is a correction" {
+  run_as_written()
+  play_demo(lineup, "", () => {
+    type_into_feed("sub HAW 23 3")
+    wait(1s)
+    expect not shows_row("Okafor")
+    Stdin.after(0s, "sam johnson\r")
+    wait(100ms)
+    expect shows_row("held: not on court")
+    type_into_feed("3\n")
+    wait(60ms)
+    expect shows_row(being_changed)
+    wait(430ms)
+    expect shows_row(being_changed) and shows_on_air("No caption")
+    wait(70ms)
+    expect shows_on_air("Johnson")
+  })
+}
+
 test "a number in a lineup's comment isn't on court" {
   run_as_written()
   play_demo("lineup HAW 0 3 11 33 34 # 23 is out\n", "okafor\r", () => {
