@@ -61,14 +61,14 @@ pub fn tick(edit state: State, feed_path: Path) {
     if state.app.feed.rewrite is some(rewrite) {
       rewrite.contents.value == contents
     } else {
-      state.app.feed.lines() == meaning.finished_lines(contents)
+      state.app.feed.lines() == meaning.lines_in(contents)
     }
   }
 
   // If nothing new was read, the lines change only to those of a save that has been waited for.
   claim if last FeedFile.read_if_changed returned none {
     if (old state).app.feed.rewrite is some(waiting) and not state.app.feed.is_changing() {
-      state.app.feed.lines() == meaning.finished_lines(waiting.contents.value)
+      state.app.feed.lines() == meaning.lines_in(waiting.contents.value)
     } else {
       identical(state.app.feed, old state.app.feed)
     }

@@ -50,6 +50,7 @@ type Step =
   | erase_line(from_end: u8)
   | undo_erase
   | hide_or_show_feed
+  | drop_or_keep_last_newline
 
 // Each step is followed by a wait. If that's 0, the next step comes before the same tick.
 type Steps = List<(Step, Quarters)> where it.size <= 40
@@ -62,16 +63,15 @@ type Line =
 
 fn Line.written(self, tip_off: Moment) -> Text {
   match self {
-    :lineup(team, jerseys) =>
-      "lineup {team.code} {jerseys.map(jersey => jersey.number).join(" ")}\n"
-    :sub(team, off, on) => "sub {team.code} {off.number} {on.number}\n"
-    :replay(start, end) => "replay {tip_off + start * quarter} {tip_off + end * quarter}\n"
-    :nonsense => "foul HAW 23 3\n"
+    :lineup(team, jerseys) => "lineup {team.code} {jerseys.map(jersey => jersey.number).join(" ")}"
+    :sub(team, off, on) => "sub {team.code} {off.number} {on.number}"
+    :replay(start, end) => "replay {tip_off + start * quarter} {tip_off + end * quarter}"
+    :nonsense => "foul HAW 23 3"
   }
 }
 
-fn feed_text(lines: [Line], tip_off: Moment) -> Text {
-  lines.map(line => line.written(tip_off)).join("")
+fn feed_text(lines: [Line], tip_off: Moment, newline: Str) -> Text {
+  lines.map(line => line.written(tip_off) + newline).join("")
 }
 
 const quarter = 250ms
@@ -85,11 +85,13 @@ const starters: List<Line> = [
 type Model {
   time: Int = 0,
   file: List<Line> = starters,
+  lacks_newline: Bool = false,
   is_missing: Bool = false,
   was_missing: Bool = false,
   was_changing: Bool = false,
   changed_at: Int = 0,
   known: List<Line> = [],
+  known_lacks_newline: Bool = false,
   court: Set<Shirt> = Set(),
   replay_quarters: Set<Int> = Set(),
   queue: List<Shirt> = [],
@@ -141,17 +143,31 @@ fn Model.add_line(edit self, line: Line) {
   @cut_for_replay()
 }
 
+fn Model.finished_count(self) -> Int { max(@file.size - Int(@lacks_newline), 0) }
+
+// A line that was read with its newline has to keep it.
+fn Model.is_rewritten(self) -> Bool {
+  @file.first_items(@known.size) != @known
+    or (@finished_count() < @known.size and not @known_lacks_newline)
+}
+
 fn Model.read_file(edit self) {
-  if @file.first_items(@known.size) == @known {
-    for line in copy @file[@known.size..] { @add_line(line) }
-  } else if @time - @changed_at >= 2 {
+  has_rested = @time - @changed_at >= 2
+  if not @is_rewritten() {
+    count = if has_rested { @file.size } else { @finished_count() }
+    while @known.size < count { @add_line(@file[@known.size]) }
+  } else if has_rested {
     var fresh = Model {}
     for line in @file { fresh.add_line(line) }
     @change_court(@court.keys().filter(shirt => not fresh.court.has(shirt)), fresh.court.keys())
     @known = fresh.known
     @replay_quarters = fresh.replay_quarters
     @cut_for_replay()
+  } else {
+    return
   }
+
+  @known_lacks_newline = @known.size > @finished_count()
 }
 
 fn Model.tick(edit self, time: Int) {
@@ -161,7 +177,7 @@ fn Model.tick(edit self, time: Int) {
 
   if not @is_missing { @read_file() }
   @was_missing = @is_missing
-  @was_changing = @known != @file
+  @was_changing = @is_rewritten() or @known != @file
 
   if @was_missing or @was_changing { return }
   if @on_air is not none or not @is_clear_for(hold_quarters) { return }
@@ -203,18 +219,20 @@ fn right_rows(screen: Str) -> List<Text> {
 type Game {
   state: State,
   tip_off: Moment,
+  newline: Text,
   session: ui.Session = ui.Session.new((80, 30)),
   model: Model = Model {},
   erased: List<Line> = [],
 }
 
 // Steps are taken halfway between two ticks, so that a file's time shows each save.
-fn Game.new() -> Game {
+fn Game.new(newline: Str = "\n") -> Game {
   run_as_written()
   sim.set_max_delay(0ms)  // The model allows nothing for a slow disk.
   tip_off = Clock.now()
-  io.save("feed.txt", feed_text(starters, tip_off))
-  var game = Game { state: start(sample_roster(), hold_quarters * quarter, "feed.txt"), tip_off }
+  io.save("feed.txt", feed_text(starters, tip_off, newline))
+  state = start(sample_roster(), hold_quarters * quarter, "feed.txt")
+  var game = Game { state, tip_off, newline }
   game.model.tick(0)
   game.press("")
   _ = tasks.sleep(quarter / 2)
@@ -225,7 +243,9 @@ fn Game.write(edit self, take file: List<Line>) {
   @model.file = file
   @model.changed_at = @model.time + 1
   if @model.is_missing { return io.remove("feed.txt") }
-  io.save("feed.txt", feed_text(@model.file, @tip_off), durable: false)
+  text = feed_text(@model.file, @tip_off, @newline)
+  dropped = if @model.lacks_newline { @newline } else { "" }
+  io.save("feed.txt", text.trim_suffix(dropped), durable: false)
 }
 
 // Handles any keys and timers that are due, and returns the text on the screen.
@@ -294,6 +314,10 @@ fn Game.play(edit self, step: Step) {
       @model.is_missing = not @model.is_missing
       @write(@model.file)
     }
+    :drop_or_keep_last_newline => {
+      @model.lacks_newline = not @model.lacks_newline
+      @write(@model.file)
+    }
   }
 }
 
@@ -311,8 +335,8 @@ fn Game.quit(edit self) {
   @press("\x11")
 }
 
-test "the desk agrees with the model" (steps: Steps, after_quit: Steps) {
-  var game = Game.new()
+test "the desk agrees with the model" (steps: Steps, after_quit: Steps, is_crlf: Bool) {
+  var game = Game.new(if is_crlf { "\r\n" } else { "\n" })
   game.play_all(steps)
   game.quit()
   game.play_all(after_quit)

@@ -131,6 +131,27 @@ test "the feed has the same effect wherever a write is split" {
     and feed.last_bad_line == BadLine { number: 4, problem: :unreadable }
 }
 
+// Each write leaves the first so many bytes of the game, and may be followed by a stall.
+type Writes = List<(u8, Bool)> where it.size <= 6
+
+test "a feed that's left alone says the same with or without its last newline" (writes: Writes) {
+  var desk = empty_desk(), feed = Feed.new()
+  for (size, is_left_alone) in writes {
+    text = game[..size % (game.size + 1)]
+    if not is_left_alone {
+      feed.see(edit desk, text)
+      continue
+    }
+
+    feed.correct(edit desk, text)
+    var whole_desk = empty_desk(), whole = Feed.new()
+    whole.see(edit whole_desk, text.lines().map(line => "{line}\n").join(""))
+    expect court(desk) == court(whole_desk) and desk.replays == whole_desk.replays
+    expect feed.line_count == whole.line_count and feed.bad_line_count == whole.bad_line_count
+    expect feed.last_bad_line == whole.last_bad_line and not feed.is_changing()
+  }
+}
+
 test "half a line does nothing yet" {
   var desk = empty_desk(), feed = Feed.new()
   feed.see(edit desk, "lineup HAW 23\nsub HAW 23 3")

@@ -83,6 +83,13 @@ pub spec fn finished_lines(text: [u8]) -> [[u8]] {
   parts[..parts.size - 1]
 }
 
+pub spec fn ends_mid_line(text: [u8]) -> Bool { text.size > 0 and text[text.size - 1] != '\n' }
+
+// Returns every line, whether or not the last has its newline.
+pub spec fn lines_in(text: [u8]) -> [[u8]] {
+  finished_lines(if ends_mid_line(text) { text + ['\n'] } else { text })
+}
+
 pub spec fn is_on_court(lines: [[u8]], player: Player) -> Bool {
   last = lines.last() else return false
   is_on_court_after(words_in(last), player, is_on_court(lines[..lines.size - 1], player))
