@@ -4,13 +4,11 @@
 In each of these cases, a caption can air for a player who is off, or over a replay.
 
 1. **Should a bad line hold the queue?** Today it's shown in red, and captions carry on.
-2. **Should a last line without its newline hold the queue?** Today it doesn't count, and only a dim
-   note says so. So an editor that drops the final newline cancels the last sub or replay.
-3. **Should the wait for a save have a limit?** A scorer who writes more often than every half
+2. **Should the wait for a save have a limit?** A scorer who writes more often than every half
    second keeps it going. No new caption goes up, but the one on air stays through subs and replays.
-4. **Should the desk warn of a scorer who is silent, or whose clock is wrong?** Today it goes by the
+3. **Should the desk warn of a scorer who is silent, or whose clock is wrong?** Today it goes by the
    last court that it read, and takes a replay that's stamped an hour ago as over, without a word.
-5. **Should the whole feed be compared at every tick?** Today an edit that keeps the file's size and
+4. **Should the whole feed be compared at every tick?** Today an edit that keeps the file's size and
    puts its time back isn't seen until the next write. Comparing would cost 20 reads a second.
 
 ## Rules that must always hold
@@ -26,8 +24,10 @@ In each of these cases, a caption can air for a player who is off, or over a rep
 7. A caption never waits without a true reason that the operator can see.
 8. A save of the feed that never pauses for half a second pulls or cuts only the captions that its
    finished text calls for.
-9. No caption goes up while the desk waits for a save to finish.
+9. No caption goes up while the desk waits for a save to finish, or for a line to be finished.
 10. A comment never changes what its line means.
+11. Once the feed has stayed unchanged for half a second, the court and the replays are the same
+    with or without its last newline.
 
 ## Other rules
 - "On air" is the desk's own panel. Nothing is sent to a graphics system, and nothing is saved.
@@ -43,19 +43,25 @@ In each of these cases, a caption can air for a player who is off, or over a rep
 - With nothing typed, the desk lists who is on court, and Enter queues nobody.
 - 0 and 00 are different jerseys. A team's case doesn't matter, and a lineup may have any size.
 - A roster with a mistake, or with no players, stops the program from starting.
-- The feed is read from its top at the start, and a line counts only once it has its newline.
+- The feed is read from its top at the start.
+- A last line with no newline counts as an added line once the feed has stayed unchanged for half a
+  second, also at the start. Finished lines before it count at once. In a correction it counts with
+  the rest, after the one wait.
+- If that line later gains just its ending, LF or CR LF, it doesn't count again, and lines after it
+  are added lines. Any other change to it is a correction, and so is losing a newline that it had.
 - A line has to be UTF-8, but its comment needn't be.
 - The latest bad feed line is shown until it's corrected, with a count of earlier ones, and captions
   carry on. If it names an unknown player, it still counts for the others.
-- Added lines count at once. When the feed no longer begins with the lines already read, the desk
-  waits until it has stayed unchanged for half a second, and takes it as one correction, even if
-  it's empty. The court and the replays become what it now says. Only the captions of players who
-  are then no longer on court are pulled.
+- When the feed no longer begins with the lines already read, the desk waits until it has stayed
+  unchanged for half a second, and takes it as one correction, even if it's empty. The court and the
+  replays become what it now says. Only the captions of players who are then no longer on court are
+  pulled.
 - Any change to the file's text or time starts that half second again. If the feed again begins
   with the lines already read, the wait ends at once, and further lines count as added.
-- During the wait, the court and the replays stay as last known, and nothing is pulled. The caption
-  on air finishes, unless a known replay cuts it, even one that the save cancels. The keys work as
-  usual, and every queued caption says "held: the feed is being changed".
+- During the wait for a save, the court and the replays stay as last known, and nothing is pulled.
+  The caption on air finishes, unless a known replay cuts it, even one that the save cancels.
+- During the wait for a save or a line, the keys work as usual, and every queued caption says
+  "held: the feed is being changed".
 - A feed that comes back after being missing follows the same rule, counted from its return.
 - While the feed is missing or unreadable, the caption on air finishes and the others wait. It has
   to be an ordinary file. A scorer who has merely stopped writing isn't noticed.

@@ -71,7 +71,7 @@ pub fn App.settle_feed(edit self, unchanged_until: MonotonicTime) {
 }
 
 pub fn App.lose_feed(edit self, reason: Str) {
-  @feed.forget_rewrite()
+  @feed.forget_pending()
   @feed_error = reason
 }
 

@@ -58,16 +58,17 @@ pub fn tick(edit state: State, feed_path: Path) {
 
   // Whatever was read is taken in at once, or else is what the desk now waits on.
   claim if last FeedFile.read_if_changed returned some(contents) {
-    if state.app.feed.rewrite is some(rewrite) {
-      rewrite.contents.value == contents
+    if state.app.feed.pending is some(waiting) {
+      waiting.contents.value == contents
+        and (waiting.is_rewrite or state.app.feed.lines() == meaning.finished_lines(contents))
     } else {
       state.app.feed.lines() == meaning.lines_in(contents)
     }
   }
 
-  // If nothing new was read, the lines change only to those of a save that has been waited for.
+  // If nothing new was read, the lines change only to those of a feed that has been waited for.
   claim if last FeedFile.read_if_changed returned none {
-    if (old state).app.feed.rewrite is some(waiting) and not state.app.feed.is_changing() {
+    if (old state).app.feed.pending is some(waiting) and not state.app.feed.is_changing() {
       state.app.feed.lines() == meaning.lines_in(waiting.contents.value)
     } else {
       identical(state.app.feed, old state.app.feed)
@@ -96,7 +97,8 @@ pub fn tick(edit state: State, feed_path: Path) {
   }
 
   // No caption stays queued once an added line has taken its player off, or without a reason.
-  claim if last FeedFile.read_if_changed returned some(_) and not state.app.feed.is_changing() {
+  claim if last FeedFile.read_if_changed returned some(_)
+      or (old state).app.feed.has_unfinished_line() {
     every id in state.app.desk.queue {
       not meaning.is_taken_off(
         state.app.feed.lines(),
@@ -109,7 +111,12 @@ pub fn tick(edit state: State, feed_path: Path) {
   claim every id in state.app.desk.queue { state.app.desk.wait_of(id) is not none }
 
   // While the desk waits for a save to finish, nothing goes up, is pulled or is learned.
-  claim if state.app.feed.is_changing() { is_held(old state.app.desk, state.app.desk) }
+  claim if state.app.feed.is_rewritten() { is_held(old state.app.desk, state.app.desk) }
+
+  // Nothing goes up while it waits for a line to be finished, either.
+  claim if state.app.feed.is_changing() and state.app.desk.on_air is some(airing) {
+    old state.app.desk.on_air == airing
+  }
 
   // A feed counts as unchanged from after one read until before a later look, so that a stall here
   // can't pass for a pause in a save.
@@ -135,11 +142,11 @@ pub fn tick(edit state: State, feed_path: Path) {
   state.app.advance(now())
 }
 
-// The wait for a save ends between two ticks, so it has a timer, which each new name starts again.
-fn is_correction_due(app: App) -> Bool {
-  rewrite = app.feed.rewrite else return false
-  stamp = (rewrite.read_at - MonotonicTime.distant_past()).micros()
-  ui.after("correction {stamp}", feed.settle_time)
+// A wait for the feed ends between two ticks, so it has a timer, which each new name starts again.
+fn is_wait_over(app: App) -> Bool {
+  pending = app.feed.pending else return false
+  stamp = (pending.read_at - MonotonicTime.distant_past()).micros()
+  ui.after("wait {stamp}", feed.settle_time)
 }
 
 // Runs a tick if one is due, and then takes any key and draws the screen.
@@ -162,6 +169,6 @@ pub fn handle_event(edit state: State, feed_path: Path) {
   }
 
   if ui.every("tick", tick_interval) { tick(edit state, feed_path) }
-  if is_correction_due(state.app) { tick(edit state, feed_path) }
+  if is_wait_over(state.app) { tick(edit state, feed_path) }
   view.show(edit state.app)
 }

@@ -4,7 +4,7 @@ import ./desk { Desk, Replay }
 import ./feed_meaning as meaning
 import ./roster { PlayerId }
 
-// A save can't be seen to finish, so a rewritten feed counts once it has been left alone this long.
+// A save or a line can't be seen to finish, so it counts once the feed has rested this long.
 pub const settle_time = 500ms
 
 pub type Problem =
@@ -28,91 +28,145 @@ pub fn Problem.message(self) -> Text {
 
 pub data BadLine { number: Int, problem: Problem }
 
-// A feed that no longer begins with the lines already read. It may be only part of a save.
-pub type Rewrite { pub readonly contents: Frozen<List<u8>>, pub readonly read_at: MonotonicTime }
+// A feed that may be only partly written. Either it has been rewritten, so that it no longer begins
+// with the lines already read, or else it ends in an unfinished line that hasn't counted.
+pub type Pending {
+  pub readonly contents: Frozen<List<u8>>,
+  pub readonly read_at: MonotonicTime,
+  pub readonly is_rewrite: Bool,
+}
 
 // How much of the feed the desk has been told.
 pub type Feed {
   // This is Frozen because the whole state is copied for every key.
   applied: Frozen<List<u8>> = Frozen.of([]),
-  pub readonly rewrite: Rewrite? = none,
+  pub readonly pending: Pending? = none,
   pub readonly line_count: Int = 0,
-  pub readonly has_unfinished_line: Bool = false,
   pub readonly bad_line_count: Size = 0,
   pub readonly last_bad_line: BadLine? = none,
 }
-  claim @applied.value.is_empty() or @applied.value.last() == '\n'
+  claim if @pending is some(waiting) and not waiting.is_rewrite {
+    waiting.contents.value.starts_with(@applied.value) and not meaning.ends_mid_line(@applied.value)
+  }
 
-// Returns the lines that the desk has been told.
-pub spec fn Feed.lines(self) -> [[u8]] { meaning.finished_lines(@applied.value) }
+// Returns the text and the lines that the desk has been told.
+pub spec fn Feed.text(self) -> [u8] { @applied.value }
+pub spec fn Feed.lines(self) -> [[u8]] { meaning.lines_in(@applied.value) }
 
 pub fn Feed.new() -> Feed { Feed {} }
 
-// Returns true while the desk has to wait for a save to finish.
-pub fn Feed.is_changing(self) -> Bool { @rewrite is not none }
+// Returns true while the desk has to wait for a save or a line to be finished.
+pub fn Feed.is_changing(self) -> Bool { @pending is not none }
 
-// Takes the whole feed, each time that it has been written to. Added lines count at once, and
-// anything else is left for `settle`.
+pub fn Feed.is_rewritten(self) -> Bool { @pending?.is_rewrite == true }
+
+pub fn Feed.has_unfinished_line(self) -> Bool { @pending?.is_rewrite == false }
+
+// Takes the whole feed, each time that it has been written to. Added lines that are finished count
+// at once, and anything else is left for `settle`.
 pub fn Feed.catch_up(edit self, edit desk: Desk, take contents: List<u8>, read_at: MonotonicTime) {
   proved require meaning.is_true_to(desk, @lines())
   claim meaning.is_true_to(desk, @lines())
 
-  // Added lines all count, and cost just the captions that they call for.
+  // Added lines all count, once each, and cost just the captions that they call for.
   spec known = (old self).lines().size
-  claim if not @is_changing() {
-    @lines() == meaning.finished_lines(old contents)
-      and meaning.are_pulls_right(old desk, desk, @lines(), known)
-      and meaning.is_cut_right(old desk, desk, @lines(), known)
-  }
+  claim if not @is_changing() { @lines() == meaning.lines_in(old contents) }
+  claim if @has_unfinished_line() { @lines() == meaning.finished_lines(old contents) }
+  claim meaning.are_pulls_right(old desk, desk, @lines(), known)
+  claim meaning.is_cut_right(old desk, desk, @lines(), known)
 
   // One look can't tell a correction from a save that's under way, so it mustn't change the desk.
-  claim if not (old contents).starts_with(old @applied.value) { identical(desk, old desk) }
+  claim @is_rewritten() == not meaning.only_adds_to(old contents, (old self).text())
+  claim if @is_rewritten() { identical(desk, old desk) and @text() == (old self).text() }
 
-  // The wait starts again at each write, unless that brings back the lines already read.
-  claim @is_changing() == not (old contents).starts_with(old @applied.value)
-  claim if @rewrite is some(rewrite) {
-    rewrite.read_at == read_at and rewrite.contents.value == old contents
+  // Nor can it tell whether a line is finished: "sub HAW 23 3" may be half of "sub HAW 23 33".
+  claim @has_unfinished_line()
+    == (not @is_rewritten()
+      and meaning.ends_mid_line(old contents)
+      and old contents != (old self).text())
+
+  // The wait starts again at each write.
+  claim if @pending is some(waiting) {
+    waiting.read_at == read_at and waiting.contents.value == old contents
   }
 
-  if contents.starts_with(@applied.value) {
-    @rewrite = none
+  @pending = none
+  if contents == @applied.value { return }
+
+  if added_from(contents, @applied.value) is some(start) {
+    proof meaning.ending_changes_nothing(desk, @applied.value, contents[..start])
+    @applied.edit_value(applied => applied.extend(contents[applied.size..start]))
     @apply_new_lines(edit desk, contents)
+    if ends_mid_line(contents) {
+      @pending = Pending { contents: Frozen.of(contents), read_at, is_rewrite: false }
+    }
   } else {
-    @rewrite = Rewrite { contents: Frozen.of(contents), read_at }
+    @pending = Pending { contents: Frozen.of(contents), read_at, is_rewrite: true }
   }
 }
 
-// Forgets a rewrite, for when the file has gone and so can't be seen to stay unchanged.
-pub fn Feed.forget_rewrite(edit self) { @rewrite = none }
+fn ends_mid_line(text: [u8]) -> Bool { text.last() is some(last) and last != '\n' }
 
-// Takes a rewrite as one correction, if it has stayed unchanged for long enough.
+// Returns where the added lines begin, or none if the feed has been rewritten. A line that counted
+// without its ending may gain that, but nothing else.
+fn added_from(contents: [u8], applied: [u8]) -> Size? {
+  rest = try contents.strip_prefix(applied)
+  if not ends_mid_line(applied) { return applied.size }
+  if rest.starts_with("\n") { return applied.size + 1 }
+  if rest.starts_with("\r\n") { applied.size + 2 } else { none }
+}
+
+// Stops waiting, for when the file has gone and so can't be seen to stay unchanged.
+pub fn Feed.forget_pending(edit self) { @pending = none }
+
+// Takes the feed as it stands, if it has stayed unchanged for long enough.
 pub fn Feed.settle(edit self, edit desk: Desk, unchanged_until: MonotonicTime) {
   proved require meaning.is_true_to(desk, @lines())
   claim meaning.is_true_to(desk, @lines())
 
-  // The court and the replays become what the finished text says. It costs only the captions of
-  // those who are then no longer on court, and one that's on air when a replay is near.
-  claim if old @rewrite is some(waiting) and not @is_changing() {
-    @lines() == meaning.finished_lines(waiting.contents.value)
+  // The court and the replays become what the text says, with or without its last newline.
+  claim if old @pending is some(waiting) and not @is_changing() {
+    @lines() == meaning.lines_in(waiting.contents.value)
   }
 
-  claim desk.has_pulled_those_who_left(old desk) and desk.is_cut_only_if_needed(old desk)
+  // An unfinished line costs what any added line would. A correction costs only the captions of
+  // those who are then no longer on court, and one that's on air when a replay is near.
+  spec known = (old self).lines().size
+  claim if (old self).has_unfinished_line() {
+    meaning.are_pulls_right(old desk, desk, @lines(), known)
+      and meaning.is_cut_right(old desk, desk, @lines(), known)
+  } else {
+    desk.has_pulled_those_who_left(old desk) and desk.is_cut_only_if_needed(old desk)
+  }
 
   // The wait ends after half a second, and nothing happens before that.
-  claim if old @rewrite is some(waiting) and unchanged_until >= waiting.read_at + 500ms {
+  claim if old @pending is some(waiting) and unchanged_until >= waiting.read_at + 500ms {
     not @is_changing()
   } else {
     identical(self, old self) and identical(desk, old desk)
   }
 
-  rewrite = @rewrite else return
-  if unchanged_until < rewrite.read_at + settle_time { return }
+  pending = @pending else return
+  if unchanged_until < pending.read_at + settle_time { return }
+
+  @pending = none
+  if pending.is_rewrite {
+    @apply_correction(edit desk, pending.contents)
+  } else {
+    @apply_as_it_stands(edit desk, pending.contents)
+  }
+}
+
+fn Feed.apply_correction(edit self, edit desk: Desk, contents: Frozen<List<u8>>) {
+  claim @text() == contents.value and not @is_changing()
+  claim meaning.is_true_to(desk, @lines())
+  claim desk.has_pulled_those_who_left(old desk) and desk.is_cut_only_if_needed(old desk)
 
   // It's played on a spare desk, because its old substitutions would pull captions that were queued
   // after them.
   var spare = Desk.new(desk.roster, desk.hold, desk.now)
   self = Feed.new()
-  @apply_new_lines(edit spare, rewrite.contents.value)
+  @apply_as_it_stands(edit spare, contents)
   off = desk.on_court.difference(spare.on_court).keys()
   desk.substitute(off, spare.on_court.keys())
   prove every id: PlayerId { desk.on_court.has(id) == spare.on_court.has(id) }
@@ -128,9 +182,27 @@ pub fn Feed.settle(edit self, edit desk: Desk, unchanged_until: MonotonicTime) {
   }
 }
 
-// A line counts only once it has its newline, since "sub HAW 23 3" may be half of "sub HAW 23 33".
+// Applies every new line, as if the last one had its newline.
+fn Feed.apply_as_it_stands(edit self, edit desk: Desk, contents: Frozen<List<u8>>) {
+  proved require contents.value.starts_with(@text()) and not meaning.ends_mid_line(@text())
+  proved require meaning.is_true_to(desk, @lines()) and not @is_changing()
+  claim @text() == contents.value and not @is_changing()
+  claim meaning.is_true_to(desk, @lines())
+  spec known = (old self).lines().size
+  claim meaning.are_pulls_right(old desk, desk, @lines(), known)
+  claim meaning.is_cut_right(old desk, desk, @lines(), known)
+
+  var finished = copy contents.value
+  if ends_mid_line(finished) { finished.push('\n') }
+  @apply_new_lines(edit desk, finished)
+  @applied = contents
+}
+
+// Applies the new lines that have their newline.
 fn Feed.apply_new_lines(edit self, edit desk: Desk, contents: [u8]) {
-  proved require contents.starts_with(@applied.value) and meaning.is_true_to(desk, @lines())
+  proved require contents.starts_with(@text()) and not meaning.ends_mid_line(@text())
+  proved require meaning.is_true_to(desk, @lines()) and not @is_changing()
+  claim contents.starts_with(@text()) and not meaning.ends_mid_line(@text()) and not @is_changing()
   claim @lines() == meaning.finished_lines(contents)
   claim meaning.is_true_to(desk, @lines())
   spec known = (old self).lines().size
@@ -141,7 +213,7 @@ fn Feed.apply_new_lines(edit self, edit desk: Desk, contents: [u8]) {
   var rest = contents[@applied.value.size..]
   proof meaning.lines_of_joined(@applied.value, rest)
   while rest.cut('\n') is (line, some(after)) {
-    invariant @applied == old @applied and done.size >= known
+    invariant @applied == old @applied and @pending is none and done.size >= known
     invariant @applied.value.size <= contents.size - rest.size
       and rest == contents[contents.size - rest.size..]
     invariant rest.size == contents.size or contents[contents.size - rest.size - 1] == '\n'
@@ -170,7 +242,6 @@ fn Feed.apply_new_lines(edit self, edit desk: Desk, contents: [u8]) {
 
   proof parts_one(rest, '\n')
   proof meaning.lines_of_joined(contents[..contents.size - rest.size], rest)
-  @has_unfinished_line = not rest.is_empty()
   @applied.edit_value(applied => applied.extend(contents[applied.size..contents.size - rest.size]))
 }
 

@@ -126,7 +126,7 @@ test "the feed has the same effect wherever a write is split" {
   feed.see(edit desk, game)
   feed.see(edit desk, game)
   expect court(desk) == ["Jordan Okafor", "Sam Johnson"] and desk.replays.size == 1
-  expect feed.line_count == 5 and not feed.has_unfinished_line
+  expect feed.line_count == 5 and not feed.has_unfinished_line()
   expect feed.bad_line_count == 1
     and feed.last_bad_line == BadLine { number: 4, problem: :unreadable }
 }
@@ -155,7 +155,37 @@ test "a feed that's left alone says the same with or without its last newline" (
 test "half a line does nothing yet" {
   var desk = empty_desk(), feed = Feed.new()
   feed.see(edit desk, "lineup HAW 23\nsub HAW 23 3")
-  expect court(desk) == ["Jordan Okafor"] and feed.has_unfinished_line
+  expect court(desk) == ["Jordan Okafor"] and feed.has_unfinished_line()
+}
+
+test "finished lines count at once, even if an unfinished one follows" {
+  var desk = empty_desk(), feed = Feed.new()
+  feed.see(edit desk, "lineup HAW 23\n")
+  desk.enqueue(jersey("HAW", "23"))
+  feed.see(edit desk, "lineup HAW 23\nsub HAW 23 3\nsub HAW 3 33")
+  expect court(desk) == ["Luka Marić"] and desk.queue.is_empty() and feed.is_changing()
+}
+
+test "a line that has counted may gain its ending, and any other change is a correction" {
+  cases: List<(Text, Bool)> = [
+    ("", false),
+    ("\n", false),
+    ("\r\n", false),
+    ("\nsub HAW 3 0\n", false),
+    ("\r\nsub HAW 3 0", false),
+    ("3", true),
+    ("3\n", true),
+    (" \n", true),
+    (" # fouls\n", true),
+  ]
+  for (gained, is_correction) in cases {
+    var desk = empty_desk(), feed = Feed.new()
+    feed.correct(edit desk, "lineup HAW 23\nsub HAW 23 3")
+    desk.enqueue(jersey("HAW", "23"))
+    feed.see(edit desk, "lineup HAW 23\nsub HAW 23 3{gained}")
+    expect feed.is_rewritten() == is_correction
+    expect desk.queue == [jersey("HAW", "23")] and feed.last_bad_line is none
+  }
 }
 
 test "a player who goes off and on between two reads still loses their caption" {

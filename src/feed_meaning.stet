@@ -90,6 +90,23 @@ pub spec fn lines_in(text: [u8]) -> [[u8]] {
   finished_lines(if ends_mid_line(text) { text + ['\n'] } else { text })
 }
 
+// Is true if the text still has the lines of `known`. If the last of those had no line ending, it
+// may have gained one, but nothing else.
+pub spec fn only_adds_to(text: [u8], known: [u8]) -> Bool {
+  if not ends_mid_line(known) { return text.starts_with(known) }
+  text == known or text.starts_with(known + ['\n']) or text.starts_with(known + ['\r', '\n'])
+}
+
+// A feed says the same once its last line has gained its ending, of either kind.
+pub proof fn ending_changes_nothing(desk: Desk, text: [u8], ended: [u8]) {
+  require is_true_to(desk, lines_in(text))
+  require ended == text
+    or (ends_mid_line(text) and (ended == text + ['\n'] or ended == text + ['\r', '\n']))
+  claim is_true_to(desk, lines_in(ended)) and lines_in(ended).size == lines_in(text).size
+
+  if ended == text + ['\r', '\n'] { return_changes_nothing(desk, text) }
+}
+
 pub spec fn is_on_court(lines: [[u8]], player: Player) -> Bool {
   last = lines.last() else return false
   is_on_court_after(words_in(last), player, is_on_court(lines[..lines.size - 1], player))

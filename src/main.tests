@@ -530,14 +530,14 @@ fn Shirt.player(self) -> roster.PlayerId { jersey("HAW", @number) }
 type Line = lineup(Shirt, Shirt) | sub(off: Shirt, on: Shirt) | endless_replay
 type Lines = List<Line> where it.size <= 4
 
-fn feed_text(lines: [Line]) -> Text {
+fn feed_text(lines: [Line], lacks_newline: Bool) -> Text {
   texts = lines.map(line => match line {
     :lineup(one, other) => "lineup HAW {one.number} {other.number}\n"
     :sub(off, on) => "sub HAW {off.number} {on.number}\n"
     :endless_replay => "replay 2000-01-01T00:00:00Z 3000-01-01T00:00:00Z\n"
   })
 
-  texts.join("")
+  texts.join("").trim_suffix(if lacks_newline { "\n" } else { "" })
 }
 
 fn is_on_court(shirt: Shirt, lines: [Line]) -> Bool {
@@ -624,17 +624,20 @@ test "any save costs just the captions that its finished text calls for" (
   rest: Lines,
   way: Way,
   pieces: Pieces,
+  lacks_newline: (Bool, Bool),
 ) {
   run_as_written()
   before = [Line.lineup(:okafor, :maric)] + earlier
   after = before[..kept % (before.size + 1)] + rest
-  Fs.write_file("feed.txt", feed_text(before))
+  known = feed_text(before, lacks_newline.0)
+  Fs.write_file("feed.txt", known)
   var state = broadcast.start(sample_roster(), 1h, "feed.txt")
+  if lacks_newline.0 { run_ticks(edit state, 11, known) }
   queue_every_shirt(edit state)
   tick(edit state, "feed.txt")
 
-  save_in_pieces(edit state, feed_text(before), feed_text(after), way, pieces)
-  run_ticks(edit state, 10, feed_text(before))
+  save_in_pieces(edit state, known, feed_text(after, lacks_newline.1), way, pieces)
+  run_ticks(edit state, 10, known)
   run_ticks(edit state, 1, "")
 
   desk = state.app.desk

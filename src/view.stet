@@ -83,7 +83,7 @@ fn replay_status(desk: Desk) {
 fn feed_status(app: App) {
   if app.feed_error is some(reason) { return ui.label("Feed lost: {reason}", style: alarm) }
 
-  unfinished = if app.feed.has_unfinished_line { ", and one that has no newline yet" } else { "" }
+  unfinished = if app.feed.has_unfinished_line() { ", and one that has no newline yet" } else { "" }
   ui.label("Feed: {app.feed.line_count.with_noun("line", "lines")} read{unfinished}", style: muted)
   if app.feed.last_bad_line is some(bad) {
     earlier = app.feed.bad_line_count - 1

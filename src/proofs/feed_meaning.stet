@@ -106,3 +106,30 @@ proof fn words_after_space(line: [u8], space: u8, back: [u8]) {
 
   words_of_joined(without_mark(line), space, back)
 }
+
+proof fn return_changes_nothing(desk: Desk, text: [u8]) {
+  require is_true_to(desk, finished_lines(text + ['\n']))
+
+  spec lines = finished_lines(text + ['\r', '\n'])
+  claim is_true_to(desk, lines) and lines.size == finished_lines(text + ['\n']).size
+
+  start = (text.find_last_where(byte => byte == '\n') else -1) + 1
+  earlier = finished_lines(text[..start])
+  last = text[start..]
+  one_more_line(text[..start], last)
+  one_more_line(text[..start], last + ['\r'])
+  prove text + ['\n'] == text[..start] + last + ['\n']
+  prove text + ['\r', '\n'] == text[..start] + (last + ['\r']) + ['\n']
+  words_after_space(last, '\r', [])
+  prove words_in(last + ['\r']) == words_in(last)
+  prove lines[..lines.size - 1] == earlier and (earlier + [last])[..earlier.size] == earlier
+}
+
+proof fn one_more_line(whole_lines: [u8], line: [u8]) {
+  require not ends_mid_line(whole_lines) and not line.has('\n')
+  claim finished_lines(whole_lines + line + ['\n']) == finished_lines(whole_lines) + [line]
+
+  lines_of_joined(whole_lines, line + ['\n'])
+  parts_join(line, '\n', [])
+  prove whole_lines + line + ['\n'] == whole_lines + (line + ['\n'] + [])
+}
