@@ -519,6 +519,38 @@ test "a sub and a replay count with a comment, but #7 doesn't start one" {
   })
 }
 
+fn replay_that_ended(ago: Duration) -> Text {
+  "replay {Clock.now() - ago - 8s} {Clock.now() - ago}"
+}
+
+const clock_warning = "after its end. Check the scorer's clock."
+
+test "an added replay that's long over brings a warning, which stays until the next one" {
+  run_as_written()
+  first = replay_that_ended(1h) + "\n"
+  play_demo(lineup + first, "", () => {
+    expect not shows_row(clock_warning)
+    add_to_feed(replay_that_ended(5s))
+    wait(60ms)
+    expect shows_row("3 lines read") and not shows_row(clock_warning)
+
+    add_to_feed(replay_that_ended(90s))
+    wait(60ms)
+    warning = "A replay came in 1m31s {clock_warning}"  // The tick comes a little later.
+    expect shows_row(warning) and not shows_row("Feed line")
+    Stdin.after(0s, "okafor\r")
+    wait(60ms)
+    expect shows_on_air("Okafor")
+
+    io.save("feed.txt", io.read_text("feed.txt").replace(first, ""))
+    wait(5s)
+    expect shows_row("3 lines read") and shows_row(warning)
+    add_to_feed("replay {Clock.now() + 20s} {Clock.now() + 25s}")
+    wait(60ms)
+    expect not shows_row(clock_warning)
+  })
+}
+
 table Shirt | number: Str {
   okafor    | "23"
   maric     | "3"
