@@ -46,6 +46,7 @@ type Step =
   | lineup(Team, Jerseys)
   | sub(Team, off: Jersey, on: Jersey)
   | replay(delay: Quarters, length: Quarters)
+  | old_replay(Quarters)
   | nonsense
   | erase_line(from_end: u8)
   | undo_erase
@@ -98,6 +99,7 @@ type Model {
   on_air: Shirt? = none,
   since: Int = 0,
   recent: List<Text> = [],
+  late_quarters: Int = 0,
   is_closing: Bool = false,
 }
 
@@ -136,7 +138,10 @@ fn Model.add_line(edit self, line: Line) {
       @change_court(@court.keys().filter(shirt => shirt.team == team and not on.has(shirt)), on)
     }
     :sub(team, off, on) => @change_court(shirts_of(team, [off]), shirts_of(team, [on]))
-    :replay(start, end) => for time in start..end { @replay_quarters.add(time) }
+    :replay(start, end) => {
+      for time in start..end { @replay_quarters.add(time) }
+      if start < end { @late_quarters = @time - end }
+    }
     :nonsense => {}
   }
 
@@ -210,6 +215,18 @@ fn Model.right_rows(self) -> List<Text> {
   rows + @recent.last_items(4).reversed()
 }
 
+fn Model.clock_warning(self) -> Text? {
+  if @late_quarters <= 40 { return none }
+  seconds = (@late_quarters + 3) / 4
+  time = if @late_quarters < 240 {
+    "{@late_quarters / 4}.{["0", "3", "5", "8"][@late_quarters % 4]}s"
+  } else {
+    "{seconds / 60}m{(seconds % 60).zero_pad(2)}s"
+  }
+
+  "A replay came in {time} after its end. Check the scorer's clock."
+}
+
 // Returns the rows of the panels on the right that aren't blank, with single spaces.
 fn right_rows(screen: Str) -> List<Text> {
   rows = screen.lines().filter_map(line => line.cut_text("││").1)
@@ -220,7 +237,7 @@ type Game {
   state: State,
   tip_off: Moment,
   newline: Text,
-  session: ui.Session = ui.Session.new((80, 30)),
+  session: ui.Session = ui.Session.new((80, 31)),
   model: Model = Model {},
   erased: List<Line> = [],
 }
@@ -268,6 +285,8 @@ fn Game.press(edit self, keys: Str) {
   expect @session.has_quit() == (@model.is_closing and @model.on_air is none)
 
   expect screen.lines()[1].contains(@model.on_air.map(shirt => shirt.title()) else "No caption")
+  warning = screen.lines().first_where(line => line.contains("clock"))
+  expect warning.map(line => Text(line.trim())) == @model.clock_warning()
   shown = right_rows(screen)
   expected = @model.right_rows()
   expect shown.size == expected.size
@@ -303,6 +322,10 @@ fn Game.play(edit self, step: Step) {
     :replay(delay, length) => {
       start = @model.time + delay - 2  // Some are announced after they've begun.
       @write(@model.file + [Line.replay(start, start + length)])
+    }
+    :old_replay(age) => {
+      end = @model.time - 33 - age  // It's over by about 10 seconds, more or less.
+      @write(@model.file + [Line.replay(end - 4, end)])
     }
     :nonsense => @write(@model.file + [Line.nonsense])
     :erase_line(from_end) => if not @model.file.is_empty() {
