@@ -6,8 +6,7 @@ In each of these cases, a caption can air for a player who is off, or over a rep
 1. **Should a bad line hold the queue?** Today it's shown in red, and captions carry on.
 2. **Should the wait for a save have a limit?** A scorer who writes more often than every half
    second keeps it going. No new caption goes up, but the one on air stays through subs and replays.
-3. **Should the desk warn of a scorer who is silent, or whose clock is wrong?** Today it goes by the
-   last court that it read, and takes a replay that's stamped an hour ago as over, without a word.
+3. **Should the desk warn of a scorer who is silent?** Today it goes by the last court that it read.
 4. **Should the whole feed be compared at every tick?** Today an edit that keeps the file's size and
    puts its time back isn't seen until the next write. Comparing would cost 20 reads a second.
 
@@ -62,6 +61,11 @@ In each of these cases, a caption can air for a player who is off, or over a rep
   The caption on air finishes, unless a known replay cuts it, even one that the save cancels.
 - During the wait for a save or a line, the keys work as usual, and every queued caption says
   "held: the feed is being changed".
+- The warning about the scorer's clock goes by the latest added replay, timed when its line counts.
+  It holds no caption, isn't a bad line and doesn't hide one, and stays while the feed is lost.
+- A replay that's in the feed at the first read, even with no newline, or that comes in a
+  correction, neither raises nor clears that warning. Nor does a replay line that's bad. If the feed
+  is missing at the start, its first read is when it appears.
 - A feed that comes back after being missing follows the same rule, counted from its return.
 - While the feed is missing or unreadable, the caption on air finishes and the others wait. It has
   to be an ordinary file. A scorer who has merely stopped writing isn't noticed.

@@ -296,7 +296,9 @@ fn Game.press(edit self, keys: Str) {
 fn Game.wait(edit self, quarters: Int) {
   for _ in 0..quarters {
     if @session.has_quit() { return }
-    _ = tasks.sleep(quarter / 2)
+
+    // Drawing takes a little simulated time, which mustn't move the tick off its quarter.
+    _ = tasks.sleep(@tip_off + (@model.time + 1) * quarter - Clock.now())
     @session.advance(quarter)
     @model.tick(@model.time + 1)
     @press("")

@@ -7,6 +7,9 @@ import ./roster { PlayerId }
 // A save or a line can't be seen to finish, so it counts once the feed has rested this long.
 pub const settle_time = 500ms
 
+// A replay that comes in longer than this after its end suggests that the scorer's clock is wrong.
+const max_lateness = 10s
+
 pub type Problem =
   | unreadable
   | bad_time
@@ -44,6 +47,11 @@ pub type Feed {
   pub readonly line_count: Int = 0,
   pub readonly bad_line_count: Size = 0,
   pub readonly last_bad_line: BadLine? = none,
+  // How long after its end the latest added replay came in, if that was too long.
+  pub readonly lateness: Duration? = none,
+  has_been_read: Bool = false,
+  // A replay that the first read found in an unfinished line. It counts later, but wasn't added.
+  replay_at_start: Replay? = none,
 }
   claim if @pending is some(waiting) and not waiting.is_rewrite {
     waiting.contents.value.starts_with(@applied.value) and not meaning.ends_mid_line(@applied.value)
@@ -52,6 +60,17 @@ pub type Feed {
 // Returns the text and the lines that the desk has been told.
 pub spec fn Feed.text(self) -> [u8] { @applied.value }
 pub spec fn Feed.lines(self) -> [[u8]] { meaning.lines_in(@applied.value) }
+
+// The warning goes by the latest new replay, unless that was there at the start, and stays as it
+// was if there's none.
+spec fn Feed.has_checked_clock(self, earlier: Feed, before: Desk, after: Desk) -> Bool {
+  if after.replays.size <= before.replays.size { return @lateness == earlier.lateness }
+  latest = after.replays[after.replays.size - 1]
+  earlier.replay_at_start == latest or match @lateness {
+    some(late) => late > 10s and late == after.now.wall - latest.end
+    none => after.now.wall - latest.end <= 10s
+  }
+}
 
 pub fn Feed.new() -> Feed { Feed {} }
 
@@ -85,24 +104,52 @@ pub fn Feed.catch_up(edit self, edit desk: Desk, take contents: List<u8>, read_a
       and meaning.ends_mid_line(old contents)
       and old contents != (old self).text())
 
+  // The scorer's clock isn't judged by the first read.
+  claim if not old @has_been_read { @lateness == old @lateness }
+  claim if old @has_been_read { @has_checked_clock(old self, old desk, desk) }
+  claim @has_been_read
+
   // The wait starts again at each write.
   claim if @pending is some(waiting) {
     waiting.read_at == read_at and waiting.contents.value == old contents
   }
 
+  is_first_read = not replace(edit @has_been_read, true)
   @pending = none
   if contents == @applied.value { return }
 
-  if added_from(contents, @applied.value) is some(start) {
-    proof meaning.ending_changes_nothing(desk, @applied.value, contents[..start])
-    @applied.edit_value(applied => applied.extend(contents[applied.size..start]))
-    @apply_new_lines(edit desk, contents)
-    if ends_mid_line(contents) {
-      @pending = Pending { contents: Frozen.of(contents), read_at, is_rewrite: false }
-    }
-  } else {
+  start = added_from(contents, @applied.value) else {
     @pending = Pending { contents: Frozen.of(contents), read_at, is_rewrite: true }
+    return
   }
+
+  proof meaning.ending_changes_nothing(desk, @applied.value, contents[..start])
+  @applied.edit_value(applied => applied.extend(contents[applied.size..start]))
+  replay_count = desk.replays.size
+  @apply_new_lines(edit desk, contents)
+  if is_first_read {
+    @replay_at_start = replay_in(contents[@applied.value.size..], desk)
+  } else {
+    @check_clock(desk.replays[replay_count..], desk.now.wall)
+  }
+
+  if ends_mid_line(contents) {
+    @pending = Pending { contents: Frozen.of(contents), read_at, is_rewrite: false }
+  }
+}
+
+// Raises or clears the warning about the scorer's clock, if any replays were added.
+fn Feed.check_clock(edit self, added: [Replay], now: Moment) {
+  latest = added.last() else return
+  if @replay_at_start.take() == latest and added.size == 1 { return }
+  @lateness = if now - latest.end > max_lateness { now - latest.end } else { none }
+}
+
+// Returns the replay that this line would announce.
+fn replay_in(line: [u8], desk: Desk) -> Replay? {
+  var spare = Desk.new(desk.roster, desk.hold, desk.now)
+  _ = apply_line(edit spare, line)
+  spare.replays.first()
 }
 
 fn ends_mid_line(text: [u8]) -> Bool { text.last() is some(last) and last != '\n' }
@@ -139,6 +186,13 @@ pub fn Feed.settle(edit self, edit desk: Desk, unchanged_until: MonotonicTime) {
     desk.has_pulled_those_who_left(old desk) and desk.is_cut_only_if_needed(old desk)
   }
 
+  // The scorer's clock isn't judged by a correction.
+  claim if (old self).has_unfinished_line() {
+    @has_checked_clock(old self, old desk, desk)
+  } else {
+    @lateness == old @lateness
+  }
+
   // The wait ends after half a second, and nothing happens before that.
   claim if old @pending is some(waiting) and unchanged_until >= waiting.read_at + 500ms {
     not @is_changing()
@@ -153,7 +207,9 @@ pub fn Feed.settle(edit self, edit desk: Desk, unchanged_until: MonotonicTime) {
   if pending.is_rewrite {
     @apply_correction(edit desk, pending.contents)
   } else {
+    replay_count = desk.replays.size
     @apply_as_it_stands(edit desk, pending.contents)
+    @check_clock(desk.replays[replay_count..], desk.now.wall)
   }
 }
 
@@ -165,7 +221,7 @@ fn Feed.apply_correction(edit self, edit desk: Desk, contents: Frozen<List<u8>>)
   // It's played on a spare desk, because its old substitutions would pull captions that were queued
   // after them.
   var spare = Desk.new(desk.roster, desk.hold, desk.now)
-  self = Feed.new()
+  self = Feed { lateness: @lateness, has_been_read: true }
   @apply_as_it_stands(edit spare, contents)
   off = desk.on_court.difference(spare.on_court).keys()
   desk.substitute(off, spare.on_court.keys())

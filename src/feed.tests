@@ -221,3 +221,60 @@ test "a correction counts half a second after the last write, even one that chan
   feed.settle(edit desk, at(1900ms).steady)
   expect court(desk) == ["Luka Marić"] and not feed.is_changing()
 }
+
+fn replay_ending(end: Duration) -> Text { "replay {at(end - 1s).wall} {at(end).wall}" }
+
+test "the latest added replay is late only if it ended more than 10 seconds ago" {
+  cases: List<(Text, Duration?)> = [
+    (replay_ending(-10s), none),
+    (replay_ending(-10s - 1ms), 10s + 1ms),
+    (replay_ending(1h), none),
+    ("{replay_ending(-1h)}\n{replay_ending(0s)}", none),
+    ("{replay_ending(0s)}\n{replay_ending(-1h)} # dunk\nsub HAW 23 3", 1h),
+    ("replay {at(0s).wall} {at(0s).wall}", 20s),
+  ]
+  for (lines, lateness) in cases {
+    var desk = empty_desk(), feed = Feed.new()
+    feed.see(edit desk, "")
+    feed.see(edit desk, "{replay_ending(-20s)}\n")
+    feed.see(edit desk, "{replay_ending(-20s)}\n{lines}\n")
+    expect feed.lateness == lateness
+  }
+}
+
+test "a replay that was there at the first read isn't late, however its line is finished" {
+  var desk = empty_desk(), feed = Feed.new()
+  first = each("", "{replay_ending(-2h)}\n") + replay_ending(-1h)
+  feed.see(edit desk, first)
+  if each(true, false) { feed.forget_pending() }
+  feed.correct(edit desk, first + each("", "\n", "\r\n", " # dunk\n"))
+  expect desk.replays.last()?.end == at(-1h).wall and feed.lateness is none
+}
+
+test "a replay that's finished or repeated after the first read is an added one" {
+  var desk = empty_desk(), feed = Feed.new()
+  line = replay_ending(-1h)
+  (first, then) = each((line[..30], line), (line[..], "{line}\n{line}"))
+  feed.see(edit desk, first)
+  feed.correct(edit desk, then + each("", "\n"))
+  expect feed.lateness == 1h
+}
+
+test "a late replay isn't timed again when it gains its newline" {
+  var desk = empty_desk(), feed = Feed.new()
+  feed.see(edit desk, "")
+  feed.correct(edit desk, replay_ending(-1h))
+  desk.pass_time(at(1m))
+  feed.see(edit desk, replay_ending(-1h) + "\n")
+  expect feed.lateness == 1h
+}
+
+test "a replay in a correction neither raises nor clears the warning" {
+  var desk = empty_desk(), feed = Feed.new()
+  feed.see(edit desk, "lineup HAW 23\n")
+  feed.correct(edit desk, "{replay_ending(-2h)}\n")
+  expect feed.lateness is none
+  feed.see(edit desk, "{replay_ending(-2h)}\n{replay_ending(-1h)}\n")
+  feed.correct(edit desk, replay_ending(1m) + each("", "\n"))
+  expect feed.lateness == 1h and desk.replays.size == 1
+}

@@ -539,7 +539,7 @@ test "an added replay that's long over brings a warning, which stays until the n
     warning = "A replay came in 1m31s {clock_warning}"  // The tick comes a little later.
     expect shows_row(warning) and not shows_row("Feed line")
     Stdin.after(0s, "okafor\r")
-    wait(60ms)
+    wait(100ms)
     expect shows_on_air("Okafor")
 
     io.save("feed.txt", io.read_text("feed.txt").replace(first, ""))
@@ -548,6 +548,16 @@ test "an added replay that's long over brings a warning, which stays until the n
     add_to_feed("replay {Clock.now() + 20s} {Clock.now() + 25s}")
     wait(60ms)
     expect not shows_row(clock_warning)
+  })
+}
+
+test "a feed that's missing at the start brings no warning for the replays that it comes with" {
+  run_as_written()
+  io.remove("feed.txt")
+  play(() => {
+    io.save("feed.txt", lineup + replay_that_ended(1h) + each("", "\n"))
+    wait(1s)
+    expect shows_row("2 lines read") and not shows_row(clock_warning)
   })
 }
 

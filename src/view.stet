@@ -33,6 +33,11 @@ pub fn show(edit app: App) {
   })
 
   feed_status(app)
+  if app.feed.lateness is some(late) {
+    text = "A replay came in {countdown(late)} after its end. Check the scorer's clock."
+    ui.label(text, style: warning)
+  }
+
   if not app.notice.is_empty() { ui.label(app.notice, style: alarm) }
   if app.is_closing {
     ui.label("Quitting after this caption. Ctrl-C quits now.", style: warning)

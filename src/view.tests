@@ -149,6 +149,17 @@ test "a replay that's thousands of years long or away doesn't break the screen" 
   expect rig.press("").contains("REPLAY, ends in 4223371679m59s") and rig.app.desk.on_air is none
 }
 
+test "the clock's warning hides no bad line, and stays while the feed is lost" {
+  var rig = Rig()
+  rig.add_to_feed("oops\n")
+  rig.announce(-1h, -3570s)
+  rig.app.advance(at(1m))
+  late = "A replay came in 59m30s after its end. Check the scorer's clock."
+  expect rig.press("").contains(late) and rig.press("").contains("Feed line 3: expected")
+  rig.app.lose_feed("it's missing")
+  expect rig.press("").contains(late) and rig.press("").contains("Feed lost")
+}
+
 test "Ctrl-Q lets the caption on air finish, and airs no more" {
   var rig = Rig()
   _ = rig.press("oka\rmaric\r")
