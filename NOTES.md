@@ -1,14 +1,10 @@
 # Notes
 
 ## Open questions
-In each of these cases, a caption can air for a player who is off, or over a replay.
-
-1. **Should a bad line hold the queue?** Today it's shown in red, and captions carry on.
-2. **Should the wait for a save have a limit?** A scorer who writes more often than every half
-   second keeps it going. No new caption goes up, but the one on air stays through subs and replays.
-3. **Should the desk warn of a scorer who is silent?** Today it goes by the last court that it read.
-4. **Should the whole feed be compared at every tick?** Today an edit that keeps the file's size and
-   puts its time back isn't seen until the next write. Comparing would cost 20 reads a second.
+1. **Should the desk notice a line that runs on from the one before?** If an editor drops the last
+   newline and the scorer then adds a line, the file has the two as one. That's a correction, and
+   usually a bad line. But if the first has a comment, the second becomes part of it, and nothing is
+   reported. So a caption can air for a player who is off, or over a replay.
 
 ## Rules that must always hold
 1. A caption is on air only while its player is on court.
@@ -68,5 +64,5 @@ In each of these cases, a caption can air for a player who is off, or over a rep
   is missing at the start, its first read is when it appears.
 - A feed that comes back after being missing follows the same rule, counted from its return.
 - While the feed is missing or unreadable, the caption on air finishes and the others wait. It has
-  to be an ordinary file. A scorer who has merely stopped writing isn't noticed.
+  to be an ordinary file.
 - Ctrl-Q empties the queue. Ctrl-Z does nothing, since a suspended desk couldn't end a caption.
