@@ -72,39 +72,12 @@ pub proof fn pulls_those_who_left(before: Desk, after: Desk, off: [PlayerId]) {
   claim after.has_pulled_those_who_left(before)
 }
 
-// White space keeps the words before it apart from those after it.
-proof fn words_of_joined(front: [u8], space: u8, back: [u8]) {
-  require space.is_space()
-  claim (front + [space] + back).word_list() == front.word_list() + back.word_list()
-  decreases front.size
-
-  all = front + [space] + back
-  start = front.word_start(0)
-  if start < front.size {
-    end = front.word_end(start + 1)
-    prove all.word_start(0) == start and all.word_end(start + 1) == end
-    prove all[end..] == front[end..] + [space] + back and all[start..end] == front[start..end]
-    words_of_joined(front[end..], space, back)
-  } else {
-    skip = front.size + 1
-    first = back.word_start(0)
-    prove all.word_start(0) == skip + first
-    if first < back.size {
-      end = back.word_end(first + 1)
-      prove all.word_end(skip + first + 1) == skip + end
-      prove all[skip + end..] == back[end..] and all[skip + first..skip + end] == back[first..end]
-    }
-  }
-}
-
 proof fn words_after_space(line: [u8], space: u8, back: [u8]) {
   require space.is_space()
   claim without_mark(line + [space] + back).word_list()
     == without_mark(line).word_list() + back.word_list()
 
   prove without_mark(line + [space] + back) == without_mark(line) + [space] + back
-
-  words_of_joined(without_mark(line), space, back)
 }
 
 proof fn return_changes_nothing(desk: Desk, text: [u8]) {
@@ -128,8 +101,4 @@ proof fn return_changes_nothing(desk: Desk, text: [u8]) {
 proof fn one_more_line(whole_lines: [u8], line: [u8]) {
   require not ends_mid_line(whole_lines) and not line.has('\n')
   claim finished_lines(whole_lines + line + ['\n']) == finished_lines(whole_lines) + [line]
-
-  lines_of_joined(whole_lines, line + ['\n'])
-  parts_join(line, '\n', [])
-  prove whole_lines + line + ['\n'] == whole_lines + (line + ['\n'] + [])
 }
