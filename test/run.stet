@@ -73,6 +73,11 @@ fn play_season(terminal: net.Conn, edit screen: tui.Pane) {
   // A corrected feed, which lacks that replay, takes its place.
   io.save("feed.txt", large_feed() + "lineup HAW 23\n")
   wait_for(terminal, edit screen, "aired")
+
+  // The last line has a comment and no newline, and its replay is long over.
+  old_replay = "replay {Clock.now() - 2h} {Clock.now() - 1h} # dunk"
+  io.save("feed.txt", large_feed() + "lineup HAW 23\n" + old_replay)
+  wait_for(terminal, edit screen, "Check the scorer's clock.")
 }
 
 // Ten pages are pasted by mistake, as keys, and then cleared with Ctrl-U.
