@@ -44,7 +44,8 @@
   the rest, after the one wait.
 - If that line later gains just its ending, LF or CR LF, it doesn't count again, and lines after it
   are added lines. Any other change to it is a correction, and so is losing a newline that it had.
-- A line has to be UTF-8, but its comment needn't be.
+- A line has to be UTF-8, but its comment needn't be. A team such as #A would start a comment, so
+  the feed can't name one.
 - The latest bad feed line is shown until it's corrected, with a count of earlier ones, and captions
   carry on. If it names an unknown player, it still counts for the others.
 - When the feed no longer begins with the lines already read, the desk waits until it has stayed

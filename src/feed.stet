@@ -41,7 +41,8 @@ pub type Pending {
 
 // How much of the feed the desk has been told.
 pub type Feed {
-  // This is Frozen because the whole state is copied for every key.
+  // The text that has counted, whose last line may have no newline. This is Frozen because the
+  // whole state is copied for every key.
   applied: Frozen<List<u8>> = Frozen.of([]),
   pub readonly pending: Pending? = none,
   pub readonly line_count: Int = 0,
@@ -53,9 +54,14 @@ pub type Feed {
   // A replay that the first read found in an unfinished line. It counts later, but wasn't added.
   replay_at_start: Replay? = none,
 }
+  // An unfinished line comes after whole lines that have counted.
   claim if @pending is some(waiting) and not waiting.is_rewrite {
     waiting.contents.value.starts_with(@applied.value) and not meaning.ends_mid_line(@applied.value)
   }
+
+  // There's only one first read, and nothing but taking in lines touches the clock's warning.
+  claim every method { @has_been_read or not old @has_been_read }
+  claim every method except [catch_up, settle, check_clock] { @lateness == old @lateness }
 
 // Returns the text and the lines that the desk has been told.
 pub spec fn Feed.text(self) -> [u8] { @applied.value }
