@@ -1,10 +1,7 @@
 # Notes
 
 ## Open questions
-1. **Should the desk notice a line that runs on from the one before?** If an editor drops the last
-   newline and the scorer then adds a line, the file has the two as one. That's a correction, and
-   usually a bad line. But if the first has a comment, the second becomes part of it, and nothing is
-   reported. So a caption can air for a player who is off, or over a replay.
+None.
 
 ## Rules that must always hold
 1. A caption is on air only while its player is on court.
@@ -23,9 +20,12 @@
 10. A comment never changes what its line means.
 11. Once the feed has stayed unchanged for half a second, the court and the replays are the same
     with or without its last newline.
+12. Unless the desk is warning about it, the output holds just the caption on air, and nothing after
+    the desk ends.
+13. A caption that never reached the output is never recorded as aired.
+14. Each caption that leaves the desk gets exactly one true row, and no earlier row is ever changed.
 
 ## Other rules
-- "On air" is the desk's own panel. Nothing is sent to a graphics system, and nothing is saved.
 - A caption comes down as soon as it has had its hold. The operator can't take it down sooner.
 - A replay that's already over when the desk reads it cuts no caption.
 - A caption for a player on the bench can be queued. It waits, however long, and others pass it.
@@ -57,7 +57,7 @@
 - During the wait for a save, the court and the replays stay as last known, and nothing is pulled.
   The caption on air finishes, unless a known replay cuts it, even one that the save cancels.
 - During the wait for a save or a line, the keys work as usual, and every queued caption says
-  "held: the feed is being changed".
+  "held: the feed is being changed", unless the output can't be written.
 - The warning about the scorer's clock goes by the latest added replay, timed when its line counts.
   It holds no caption, isn't a bad line and doesn't hide one, and stays while the feed is lost.
 - A replay that's in the feed at the first read, even with no newline, or that comes in a
@@ -67,3 +67,19 @@
 - While the feed is missing or unreadable, the caption on air finishes and the others wait. It has
   to be an ordinary file.
 - Ctrl-Q empties the queue. Ctrl-Z does nothing, since a suspended desk couldn't end a caption.
+- A caption's hold and its row's start are counted from when the output got it. So after a slow
+  write, a replay that it only just fitted before can cut it.
+- If the next caption can't be written, as on a full disk, the desk still tries to empty the output.
+- The output is always written once more at the end. If that fails, it counts as not emptied, even
+  if the desk had no caption in it.
+- A line break in a name is LF, CR, CR LF or any of Unicode's others. The log keeps the name as the
+  roster has it, in quotes where CSV needs them.
+- A caption that has had its whole hold when the desk is stopped has aired, and isn't "cut: quit".
+- Rows that wait for a caption to be taken out keep their own times. They bring no warning about the
+  log, and are written when the desk ends.
+- A log that another program has locked counts as one that can't be written. A slow one holds up
+  nothing but the desk's exit.
+- The log's rows end in LF. An old log's header may end in CR LF, or follow a byte-order mark. It's
+  checked only at the start.
+- The output and the log have to be ordinary files, or links to them. Neither may be the feed, even
+  while that's missing. A start that's refused for a path leaves no new file behind.
