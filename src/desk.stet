@@ -7,6 +7,9 @@ pub const replay_margin = 250ms
 
 pub type Hold = Duration where it > 0s, "must be more than 0s"
 
+// How long the output took to get a caption.
+pub type Delay = Duration where it >= 0s
+
 // A hold is measured on the steady clock, so that setting the computer's clock can't shorten it.
 pub data Now { wall: Moment, steady: MonotonicTime }
 
@@ -20,6 +23,7 @@ pub type FeedState = current | changing | lost
 
 // Why a queued caption isn't on air.
 pub type Wait =
+  | no_output
   | no_feed
   | feed_is_changing
   | off_court
@@ -39,6 +43,7 @@ pub type Desk {
   pub readonly hold: Hold,
   pub readonly now: Now,
   pub readonly feed_state: FeedState = :current,
+  pub readonly is_output_lost: Bool = false,
   pub readonly on_court: Set<PlayerId> = Set(),
   pub readonly replays: List<Replay> = [],
   pub readonly queue: List<PlayerId> = [],
@@ -82,10 +87,10 @@ pub type Desk {
     }
   }
 
-  // A caption that goes up is given its whole hold, and no known replay will cut that short.
+  // A caption that goes up is given its whole hold, and that fits before every known replay.
   claim every method {
     if @on_air is some(airing) and old @on_air != airing {
-      airing.until == @now.steady + @hold and every replay in @replays {
+      airing.until >= @now.steady + @hold and every replay in @replays {
         replay.end <= @now.wall or @now.wall + @hold + 250ms < replay.start
       }
     }
@@ -94,6 +99,11 @@ pub type Desk {
   // Without a current feed the desk can't know who is on court, so nothing new goes on air.
   claim every method {
     if @on_air is not none and @on_air != old @on_air { @feed_state is :current }
+  }
+
+  // Nor does a caption go up while the output can't be written.
+  claim every method {
+    if @on_air is not none and @on_air != old @on_air { not @is_output_lost }
   }
 
   // Nobody jumps the queue: a caption goes up only if all those ahead of it are for the bench.
@@ -136,6 +146,7 @@ pub type Desk {
   claim every method except [substitute] { @on_court == old @on_court }
   claim every method except [announce, forget_replays] { @replays == old @replays }
   claim every method except [set_feed_state] { @feed_state == old @feed_state }
+  claim every method except [set_output_lost] { @is_output_lost == old @is_output_lost }
   claim every method except [pass_time, advance] { @now == old @now }
   claim every method { @hold == old @hold and identical(@roster, old @roster) }
 
@@ -179,6 +190,12 @@ pub fn Desk.set_feed_state(edit self, feed_state: FeedState) {
   claim @feed_state == feed_state
 
   @feed_state = feed_state
+}
+
+pub fn Desk.set_output_lost(edit self, is_lost: Bool) {
+  claim @is_output_lost == is_lost
+
+  @is_output_lost = is_lost
 }
 
 // Puts a caption at the end of the queue. A player on the bench may be about to come on, so their
@@ -269,12 +286,13 @@ pub fn Desk.next_replay(self) -> Replay? {
 }
 
 // Returns why this queued caption has to wait, or none if it can go on air now. If there are
-// several reasons, it returns the one that's likely to last longest.
+// several reasons, it returns a lost output, or else the one that's likely to last longest.
 pub fn Desk.wait_of(self, player: PlayerId) -> Wait? {
   require @queue.has(player)
 
   // The reason is true.
   claim match result {
+    some(:no_output) => @is_output_lost
     some(:no_feed) => @feed_state is :lost
     some(:feed_is_changing) => @feed_state is :changing
     some(:off_court) => not @on_court.has(player)
@@ -287,6 +305,12 @@ pub fn Desk.wait_of(self, player: PlayerId) -> Wait? {
     none => true
   }
 
+  claim if @is_output_lost { result == :no_output }
+
+  if @is_output_lost { :no_output } else { @wait_apart_from_output(player) }
+}
+
+fn Desk.wait_apart_from_output(self, player: PlayerId) -> Wait? {
   match @feed_state {
     :lost => return :no_feed
     :changing => return :feed_is_changing
@@ -304,6 +328,16 @@ pub fn Desk.wait_of(self, player: PlayerId) -> Wait? {
 
 // A caption for a player on the bench doesn't block those behind it.
 fn Desk.next_up(self) -> PlayerId? { @queue.first_where(player => @on_court.has(player)) }
+
+// Returns the caption that the output should have now. That's the one on air, or else one that
+// waits for nothing but the output.
+pub fn Desk.due(self) -> PlayerId? {
+  claim if result is some(player) { @roster.has(player) }
+
+  if @on_air is some(airing) { return airing.player }
+  next = try @next_up()
+  if @wait_apart_from_output(next) is none { next } else { none }
+}
 
 // Moves to a new time, and takes down a caption that has had its hold or has met a replay.
 pub fn Desk.pass_time(edit self, now: Now) {
@@ -325,14 +359,20 @@ pub fn Desk.pass_time(edit self, now: Now) {
   }
 }
 
-// Moves to a new time, and puts up the next caption if nothing holds it back.
-pub fn Desk.advance(edit self, now: Now) {
+// Moves to a new time, and puts up the next caption if nothing holds it back. Its hold begins
+// when the output got it, which was `delay` after `now`.
+pub fn Desk.advance(edit self, now: Now, delay: Delay = 0s) {
   // Every caption that's still queued has a reason to wait.
   claim every player in @queue { @wait_of(player) is not none }
 
   // The only caption that leaves the queue is the one that goes on air.
   claim @queue == (old @queue).filter(player => @on_air?.player != player)
   claim @now == now
+
+  // A slow write doesn't use up a caption's hold.
+  claim if @on_air is some(airing) and old @on_air != airing {
+    airing.until == now.steady + delay + @hold
+  }
 
   // No caption outstays its hold, so those behind it get their turn.
   claim if old @on_air is some(airing) and now.steady >= airing.until {
@@ -347,6 +387,6 @@ pub fn Desk.advance(edit self, now: Now) {
   @pass_time(now)
   if @next_up() is some(next) and @wait_of(next) is none {
     @queue.retain(player => player != next)
-    @on_air = Airing { player: next, until: now.steady + @hold }
+    @on_air = Airing { player: next, until: now.steady + delay + @hold }
   }
 }

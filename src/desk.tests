@@ -117,3 +117,20 @@ test "a replay that has begun cuts a caption at once, and one that's over doesn'
   desk.announce(replay_between(9s, 11s))
   expect desk.on_air is none and desk.outcomes() == [:cut_by_replay]
 }
+
+test "captions keep their places while the output is lost, and that's the first reason" {
+  var desk = desk_with_queue([johnson, okafor, maric])
+  desk.set_output_lost(true)
+  expect desk.on_air_at(1s) is none and desk.due() == okafor
+  desk.set_feed_state(:lost)
+  expect desk.queue.all(player => desk.wait_of(player) == :no_output) and desk.due() is none
+  desk.set_feed_state(:current)
+  desk.set_output_lost(false)
+  expect desk.on_air_at(2s) == okafor and desk.queue == [johnson, maric]
+}
+
+test "a hold begins when the output gets the caption" {
+  var desk = desk_with_queue([okafor])
+  desk.advance(at(0s), delay: 1s)
+  expect desk.on_air_at(4999ms) == okafor and desk.on_air_at(5s) is none
+}

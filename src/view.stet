@@ -187,6 +187,7 @@ fn wait_text(desk: Desk, wait: Wait) -> Text {
   require if wait is :behind(other) { desk.roster.has(other) }
 
   match wait {
+    :no_output => "held: the output can't be written"
     :no_feed => "held: the feed can't be read"
     :feed_is_changing => "held: the feed is being changed"
     :off_court => "held: not on court"
