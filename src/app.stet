@@ -1,5 +1,5 @@
 // The state of the interface, and what the operator can do to it. There are no ports here.
-import ./desk { Desk, FeedState, Hold, Now }
+import ./desk { Delay, Desk, FeedState, Hold, Now }
 import ./feed { Feed }
 import ./feed_meaning
 import ./roster { PlayerId, Roster }
@@ -12,6 +12,9 @@ pub type App {
   pub readonly desk: Desk,
   pub readonly feed: Feed = Feed.new(),
   pub readonly feed_error: Text? = none,
+  pub readonly output_error: Text? = none,
+  // A caption that has ended on the desk, but couldn't be taken out of the output.
+  pub readonly stuck_caption: PlayerId? = none,
   pub readonly typed: Text = "",
   // These are ranked only when the search changes, so that a substitution can't move another player
   // under the selection just as Enter is pressed.
@@ -28,6 +31,9 @@ pub type App {
 
   // Only a player on the roster can be picked.
   claim every found in @matches { @desk.roster.has(found.player) }
+
+  // A stuck caption's name can always be shown.
+  claim if @stuck_caption is some(player) { @desk.roster.has(player) }
 
   // Every key works through the whole search, so a long one would hold up the ticks.
   claim @typed.size <= max_search_bytes
@@ -46,6 +52,7 @@ pub type App {
     pass_time,
     receive_feed,
     settle_feed,
+    note_output,
     advance,
     queue_selected,
     remove_marked,
@@ -57,7 +64,10 @@ pub fn App.new(take players: Roster, hold: Hold, now: Now) -> App {
 }
 
 // Moves the desk to a new time, but puts no caption up.
-pub fn App.pass_time(edit self, now: Now) { @desk.pass_time(now) }
+pub fn App.pass_time(edit self, now: Now) {
+  @desk.set_feed_state(@feed_state())
+  @desk.pass_time(now)
+}
 
 // Takes the whole of the feed's latest contents, each time that it has been written to.
 pub fn App.receive_feed(edit self, take contents: List<u8>, read_at: MonotonicTime) {
@@ -79,10 +89,19 @@ fn App.feed_state(self) -> FeedState {
   if @feed_error is not none { :lost } else if @feed.is_changing() { :changing } else { :current }
 }
 
+// Records how the latest write to the output went.
+pub fn App.note_output(edit self, take error: Text?, stuck_caption: PlayerId?) {
+  require if stuck_caption is some(player) { @desk.roster.has(player) }
+
+  @desk.set_output_lost(error is not none)
+  @output_error = error
+  @stuck_caption = stuck_caption
+}
+
 // Moves the desk to a new time, once it knows how far to trust the feed.
-pub fn App.advance(edit self, now: Now) {
+pub fn App.advance(edit self, now: Now, delay: Delay = 0s) {
   @desk.set_feed_state(@feed_state())
-  @desk.advance(now)
+  @desk.advance(now, delay)
 }
 
 pub fn App.search_for(edit self, typed: Str) {

@@ -1,24 +1,31 @@
-// Runs the desk in real time. At each tick, it looks at the feed's file and the clock.
+// Runs the desk in real time. At each tick, it looks at the feed's file and the clock, and brings
+// the output up to date.
 import extra/term_ui as ui
 import ./app { App }
-import ./desk { Desk, Entry, Hold, Now }
+import ./desk { Delay, Desk, Entry, Hold, Now }
 import ./feed
 import ./feed_file { FeedFile }
 import ./feed_meaning as meaning
+import ./output { Output }
 import ./roster { PlayerId, Roster }
 import ./view
 
 pub const tick_interval = 50ms
 
-pub type State { pub readonly app: App, feed_file: FeedFile }
+pub type State { pub readonly app: App, feed_file: FeedFile, pub readonly output: Output }
   // A lost feed is read as soon as it's back, even if it looks as it did.
   claim if @app.feed_error is not none { @feed_file.is_unread() }
 
 fn now() -> Now { Now { wall: Clock.now(), steady: Clock.monotonic() } }
 
 // Returns a desk that has had its first look at the feed.
-pub fn start(take players: Roster, hold: Hold, feed_path: Path) -> State {
-  var state = State { app: App.new(players, hold, now()), feed_file: FeedFile.new() }
+pub fn start(take players: Roster, hold: Hold, feed_path: Path, out_path: Path? = none) -> State {
+  var state = State {
+    app: App.new(players, hold, now()),
+    feed_file: FeedFile.new(),
+    output: Output.new(out_path),
+  }
+
   tick(edit state, feed_path)
   state
 }
@@ -139,8 +146,24 @@ pub fn tick(edit state: State, feed_path: Path) {
     none => state.app.settle_feed(unchanged_until: before_look)
   }
 
-  state.app.advance(now())
+  state.app.pass_time(now())
+  send_to_air(edit state.app, edit state.output)
 }
+
+// Gives the output the caption that's due, and only then puts that up on the desk.
+fn send_to_air(edit app: App, edit output: Output) {
+  output.show(app.desk.due(), app.desk.roster)
+  delay = time_since(app.desk.now)
+  app.note_output(output.error, output.stuck())
+  app.advance(app.desk.now, delay)
+}
+
+fn time_since(earlier: Now) -> Delay {
+  Delay.of(Clock.monotonic() - earlier.steady) else panic("the steady clock went back")
+}
+
+// Ends the broadcast, however the desk was stopped.
+pub fn finish(edit state: State) { state.output.clear() }
 
 // A wait for the feed ends between two ticks, so it has a timer, which each new name starts again.
 fn is_wait_over(app: App) -> Bool {

@@ -1,4 +1,4 @@
-// cuedesk ROSTER FEED
+// cuedesk ROSTER FEED [--out FILE]
 //
 // Runs the cue desk on the terminal until the operator quits.
 
@@ -12,6 +12,7 @@ import terminal
 import extra/term_ui as ui
 import ./broadcast { State }
 import ./desk
+import ./output
 import ./roster { Roster }
 
 // Queues player captions for a live basketball broadcast.
@@ -19,6 +20,7 @@ data Options {
   roster: cli.File,      // a CSV file with the columns team, number and name
   feed: cli.File,        // the file to which the scorer adds lineups, substitutions and replays
   hold: desk.Hold = 4s,  // how long each caption stays on air
+  out: cli.File?,        // the file that the graphics system shows
 }
 
 Options is cli.Cli { roster as "ROSTER", feed as "FEED" }
@@ -32,14 +34,33 @@ const screen_options = ui.Options { uses_mouse: false, uses_alt: false }
 // Takes over the terminal, runs the view until it ends, and then puts the terminal back.
 fn run_on_screen(edit state: State, feed_path: Path) -> ui.Ending {
   (ending, received) = terminal.full_screen(time_to_stop, screen => with ScreenIo = screen.io() {
-    ui.run(edit state, screen_options, (edit draft, edit provider) => with ui.View = edit provider {
-      broadcast.handle_event(edit draft, feed_path)
-    })
+    how = ui.run(
+      edit state,
+      screen_options,
+      (edit draft, edit provider) => with ui.View = edit provider {
+        broadcast.handle_event(edit draft, feed_path)
+      },
+    )
+
+    // This comes before the terminal is put back, while a second signal can't kill the program.
+    broadcast.finish(edit state)
+    how
   })
 
   // If a signal stopped the program, it exits by that signal once main has returned.
   if received is some(signal) { Signals.exit_with_signal(signal) }
   ending
+}
+
+// Says what the desk couldn't finish, and returns true if there's anything.
+fn report_loose_ends(state: State) -> Bool {
+  reason = state.output.error else return false
+  io.print_error("cuedesk: the output wasn't emptied: {reason}")
+  if state.output.stuck() is some(player) {
+    io.print_error("cuedesk: {state.app.desk.roster.player(player).title()} may still be on air")
+  }
+
+  true
 }
 
 fn main() -> u8 {
@@ -48,13 +69,19 @@ fn main() -> u8 {
     return io.report(1, "cuedesk: can't read the roster: {e}")
   }
 
-  var state = broadcast.start(players, options.hold, options.feed.path())
+  output.save(options.out?.path(), "") catch e {
+    return io.report(1, "cuedesk: can't write the output: {e}")
+  }
+
+  var state = broadcast.start(players, options.hold, options.feed.path(), options.out?.path())
   ending = run_on_screen(edit state, options.feed.path()) catch e {
+    _ = report_loose_ends(state)
     return io.report(1, "cuedesk: can't use the terminal: {e}")
   }
 
+  has_loose_ends = report_loose_ends(state)
   match ending {
-    :quit => 0
+    :quit => if has_loose_ends { 1 } else { 0 }
     :interrupted => 130  // as a shell reports Ctrl-C
   }
 }

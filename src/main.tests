@@ -4,7 +4,7 @@ import sim
 import sockets { FakeSignals }
 import system { FakeDisk, FakeEnv, FakeLog, FakeStdin, FakeStdout }
 import tasks
-import unix { FakeTerminal }
+import unix { FakeStderr, FakeTerminal }
 import extra/tui
 import ./broadcast { tick, tick_interval }
 import ./samples { jersey, roster_csv, sample_roster }
@@ -20,6 +20,7 @@ with Env = FakeEnv { vars: Map(), arguments: ["roster.csv", "feed.txt"] },
   Fs, Disk, FileInfo, FileControl = disk_with_game(),
   Log = FakeLog.new(),
   Signals = FakeSignals.new(),
+  Stderr = FakeStderr {},
   Stdin = FakeStdin { input: [], stays_open: true },
   Stdout, Console = FakeStdout.new(),
   Terminal = FakeTerminal.new()
@@ -694,4 +695,190 @@ test "any save costs just the captions that its finished text calls for" (
       none => expect not is_taken_off
     }
   }
+}
+
+// The tests from here on use the output, with the demo roster.
+const out_path: Path = "gfx/caption.txt"
+const okafor_line = "#23 Jordan Okafor · HAW\n"
+const bell_line = "#0 Theo Bell · HAW\n"
+const no_output = "held: the output can't be written"
+const still_on_air = "#23 Jordan Okafor may still be on air"
+
+const ctrl_c = "\x03"
+const ctrl_q = "\x11"
+
+fn set_up_studio() {
+  run_as_written()
+  sim.set_max_delay(0ms)  // The steps allow one tick, and nothing for a slow disk.
+  Fs.write_file("roster.csv", demo_roster)
+  Fs.write_file("feed.txt", lineup)
+  io.make_folders("gfx")
+  Env.arguments.append(["--out", "gfx/caption.txt"])
+}
+
+// Types these keys and takes the steps, which have to stop the desk. Returns its exit status.
+fn run_desk(keys: Str, steps: concurrent fn() fails io.Error) -> u8 {
+  (status, _) = tasks.all(
+    () => main(),
+    () => {
+      wait(1s)
+      press(keys)
+      steps()
+    },
+  )
+
+  status
+}
+
+fn press(keys: Str) { Stdin.after(0s, keys) }
+
+fn in_output() -> Text { io.read_text(out_path) }
+
+fn on_stderr() -> Text { Stderr.bytes.utf8_lossy() }
+
+test "the output is emptied at the start, and then holds each caption for its hold" {
+  set_up_studio()
+  Fs.write_file("gfx/caption.txt", bell_line)
+  status = run_desk("", () => {
+    expect in_output() == ""
+    press("okafor\rmaric\r")
+    var seen = List<Text>()
+    for _ in 0..900 {
+      wait(10ms)
+      seen.push(in_output())
+    }
+
+    maric_line = "#3 Luka Marić · HAW\n"
+    for line in [okafor_line, maric_line] { expect 400 <= seen.count(text => text == line) <= 406 }
+    seen.dedup()
+    expect seen == ["", okafor_line, maric_line, ""]
+    press(ctrl_q)
+  })
+
+  expect status == 0 and on_stderr() == ""
+}
+
+test "the output follows a sub and a replay" {
+  set_up_studio()
+  _ = run_desk("okafor\rbell\rwhitfield\rsam johnson\r", () => {
+    wait(1s)
+    add_to_feed("sub HAW 0 5")
+    wait(100ms)
+    press("\t\t\x18")
+    wait(900ms)
+    expect in_output() == okafor_line
+    add_to_feed("sub HAW 23 42")
+    wait(60ms)
+    expect in_output() == "#11 Andre Whitfield · HAW\n"
+    wait(940ms)
+    add_to_feed("replay {Clock.now() - 1s} {Clock.now() + 10s}")
+    wait(60ms)
+    expect in_output() == ""
+    press(ctrl_q)
+  })
+}
+
+test "the output is emptied by Ctrl-C or a signal" {
+  set_up_studio()
+  signal: unix.SignalKind? = each(none, :term, :hup, :int, :quit)
+  status = run_desk("okafor\rbell\r", () => {
+    wait(1s)
+    expect in_output() == okafor_line
+    if signal is some(kind) { Signals.after(0s, kind) } else { press(ctrl_c) }
+  })
+
+  expect status == 130 and Signals.exit_signal == signal
+  expect in_output() == "" and on_stderr() == ""
+}
+
+test "after Ctrl-Q, the output is emptied once its caption has had its hold" {
+  set_up_studio()
+  status = run_desk("okafor\rbell\r", () => {
+    wait(1s)
+    press(ctrl_q)
+    wait(2950ms)
+    expect in_output() == okafor_line
+  })
+
+  expect status == 0 and in_output() == ""
+}
+
+test "captions wait for an output that can't be written, and subs still count" {
+  set_up_studio()
+  _ = run_desk("", () => {
+    io.rename("gfx", "moved")
+    press("okafor\rbell\r")
+    wait(100ms)
+    expect screen().count(no_output) == 2 and shows_on_air("No caption")
+    expect shows_row(`Can't write the output: "gfx/caption.txt": no such file or folder`)
+    add_to_feed("sub HAW 0 5")
+    wait(4900ms)
+    expect shows_row("Bell pulled: went off") and not shows_row("may still be on air")
+    io.rename("moved", "gfx")
+    wait(60ms)
+    expect shows_on_air("Okafor") and not screen().contains("output")
+    wait(3930ms)
+    expect in_output() == okafor_line
+    wait(150ms)
+    expect in_output() == "" and shows_row("Okafor aired")
+    press(ctrl_q)
+  })
+}
+
+test "a caption that can't be taken out may still be on air, until a write succeeds" {
+  set_up_studio()
+  _ = run_desk("okafor\rbell\r", () => {
+    wait(1s)
+    io.rename("gfx", "moved")
+    wait(2900ms)
+    expect shows_on_air("Okafor") and not screen().contains("output")
+    wait(250ms)
+    expect shows_row(still_on_air) and shows_row(no_output)
+    expect shows_on_air("No caption") and shows_row("Okafor aired")
+    wait(2850ms)
+    io.rename("moved", "gfx")
+    wait(60ms)
+    expect in_output() == bell_line
+    expect not shows_row(still_on_air) and not screen().contains("output")
+    press(ctrl_c)
+  })
+}
+
+test "a desk that ends with a caption in the output says so" {
+  set_up_studio()
+  (key, expected) = each((ctrl_q, 1), (ctrl_c, 130))
+  status = run_desk("okafor\rbell\r", () => {
+    wait(1s)
+    io.rename("gfx", "moved")
+    wait(5s)
+    press(key)
+  })
+
+  expect status == expected
+  expect on_stderr().lines() == [
+    `cuedesk: the output wasn't emptied: "gfx/caption.txt": no such file or folder`,
+    "cuedesk: {still_on_air}",
+  ]
+}
+
+test "a full disk doesn't keep the last caption on air" {
+  set_up_studio()
+  _ = run_desk("okafor\rbell\r", () => {
+    wait(1s)
+    Fs.max_file_size = 0
+    wait(4s)
+    expect in_output() == "" and shows_row(no_output) and not shows_row(still_on_air)
+    press(ctrl_q)
+  })
+}
+
+test "a line break in a name is a space in the output" {
+  set_up_studio()
+  line_break = each("\n", "\r\n", "\r", "\u{2028}")
+  Fs.write_file("roster.csv", "team,number,name\nHAW,23,\"Jordan{line_break}Okafor\"\n")
+  _ = run_desk("23\r", () => {
+    wait(1s)
+    expect in_output() == okafor_line
+    press(ctrl_c)
+  })
 }

@@ -10,6 +10,8 @@ Player is csv.Csv
 
 pub fn Player.title(self) -> Text { "#{@number} {@name}" }
 
+pub fn Player.caption(self) -> Text { "{@title()} · {@team}" }
+
 // Is true if this word names the player's team. A proof's words can be of any size, unlike code's.
 pub spec fn Player.plays_for(self, team: [u8]) -> Bool {
   team.size <= 1 << 48 and is_utf8(team) and team_code(team) == @team

@@ -4,7 +4,7 @@ import extra/term_ui as ui
 import extra/tui { Run, Style }
 import ./app { App, max_search_bytes }
 import ./desk { Desk, Outcome, Wait }
-import ./roster { Player, PlayerId }
+import ./roster { PlayerId }
 import ./search { Match }
 
 const lower_third = Style { color: :white, background: :blue, bold: true }
@@ -32,6 +32,7 @@ pub fn show(edit app: App) {
     })
   })
 
+  output_status(app)
   feed_status(app)
   if app.feed.lateness is some(late) {
     text = "A replay came in {countdown(late)} after its end. Check the scorer's clock."
@@ -58,9 +59,10 @@ fn air_panel(desk: Desk) {
   border = if desk.on_air is none { Style {} } else { alarm }
   ui.panel("On air", padding: (1, 0), border_style: border, () => {
     if desk.on_air is some(airing) {
-      left = airing.until - desk.now.steady
+      // Its hold begins a little after the tick that put it up.
+      left = min(airing.until - desk.now.steady, desk.hold)
       ui.row(gap: 2, () => {
-        caption = caption_text(desk.roster.player(airing.player))
+        caption = desk.roster.player(airing.player).caption()
         ui.label(" {caption}", style: lower_third, width: :fill)
         ui.label(countdown(left), align: :right, width: :fixed(6))
       })
@@ -83,6 +85,14 @@ fn replay_status(desk: Desk) {
     length = countdown(replay.end - replay.start)
     ui.label("Replay in {countdown(replay.start - desk.now.wall)}, for {length}", style: warning)
   }
+}
+
+fn output_status(app: App) {
+  if app.stuck_caption is some(player) {
+    ui.text("{app.desk.roster.player(player).title()} may still be on air", style: alarm)
+  }
+
+  if app.output_error is some(reason) { ui.text("Can't write the output: {reason}", style: alarm) }
 }
 
 fn feed_status(app: App) {
@@ -175,9 +185,7 @@ fn queue_item(desk: Desk, row: Size, is_marked: Bool) {
   require row < desk.queue.size
 
   player = desk.queue[row]
-  ui.label("{row + 1}. {caption_text(desk.roster.player(player))}", style: Style {
-    reverse: is_marked,
-  })
+  ui.label("{row + 1}. {desk.roster.player(player).caption()}", style: Style { reverse: is_marked })
 
   reason = if desk.wait_of(player) is some(wait) { wait_text(desk, wait) } else { "going on air" }
   ui.label("   {reason}", style: warning)
@@ -220,8 +228,6 @@ table outcome_label(outcome: Outcome) -> (Str, Style) {
   :cut_by_substitution => ("cut: went off", alarm)
   :cut_by_replay       => ("cut: replay", alarm)
 }
-
-fn caption_text(player: Player) -> Text { "{player.title()} · {player.team}" }
 
 // Rounds up, so that it shows 0 only when the time has come.
 fn countdown(left: Duration) -> Text {

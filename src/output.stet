@@ -1,0 +1,60 @@
+// The file that the graphics system watches and shows.
+import io
+import ./roster { PlayerId, Roster }
+
+const line_breaks = ["\r\n", "\n", "\r", "\u{b}", "\u{c}", "\u{85}", "\u{2028}", "\u{2029}"]
+
+// With no path, every write succeeds at once.
+pub type Output {
+  path: Path?,
+  // What the last successful write left in the file.
+  pub readonly caption: PlayerId? = none,
+  // Why the file couldn't be given what's due.
+  pub readonly error: Text? = none,
+}
+
+// The file has to be empty already.
+pub fn Output.new(path: Path?) -> Output { Output { path } }
+
+// Returns the caption that should have come out of the file, but hasn't.
+pub fn Output.stuck(self) -> PlayerId? {
+  if @error is none { none } else { @caption }
+}
+
+// Makes the file hold just this caption, unless it does already.
+pub fn Output.show(edit self, due: PlayerId?, players: Roster) {
+  require if due is some(player) { players.has(player) }
+
+  if @error is none and @caption == due { return }
+
+  player = due else return @clear()
+  save(@path, one_line(players.player(player).caption())) catch e {
+    @clear()  // A full disk may still let the last caption be taken out.
+    @error = "{e}"
+    return
+  }
+
+  (@caption, @error) = (player, none)
+}
+
+// Empties the file, whatever it holds.
+pub fn Output.clear(edit self) {
+  save(@path, "") catch e {
+    @error = "{e}"
+    return
+  }
+
+  (@caption, @error) = (none, none)
+}
+
+fn one_line(text: Str) -> Text {
+  var line: Text = text
+  for line_break in line_breaks { line = line.replace(line_break, " ") }
+  line + "\n"
+}
+
+// The file is replaced in one step. A sync would hold up the tick, and the next start empties the
+// file anyway. A signal mustn't interrupt this, or the desk couldn't tell what the file holds.
+pub fn save(path: Path?, text: Str) {
+  if path is some(file) { as_cleanup(() => io.save(file, text, durable: false)) }
+}
