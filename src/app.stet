@@ -40,10 +40,10 @@ pub type App {
 
   // After Ctrl-Q nothing is queued, so nothing more can go on air.
   claim if @is_closing { @desk.queue.is_empty() }
-  claim every method except [close] { @is_closing == old @is_closing }
+  claim every method except [close, stop] { @is_closing == old @is_closing }
 
-  // No key puts a caption up or takes one down.
-  claim every method except [pass_time, receive_feed, settle_feed, advance] {
+  // No key puts a caption up, and only Ctrl-C takes one down.
+  claim every method except [pass_time, receive_feed, settle_feed, advance, stop] {
     @desk.on_air == old @desk.on_air
   }
 
@@ -57,6 +57,7 @@ pub type App {
     queue_selected,
     remove_marked,
     close,
+    stop,
   ] { identical(@desk, old @desk) }
 
 pub fn App.new(take players: Roster, hold: Hold, now: Now) -> App {
@@ -171,6 +172,15 @@ pub fn App.close(edit self) {
   }
 
   @is_closing = true
+}
+
+// Takes every caption off the desk at once, beginning with the one on air.
+pub fn App.stop(edit self, now: Now) {
+  claim @has_closed()
+
+  @desk.pass_time(now)
+  @desk.cut_for_quit()
+  @close()
 }
 
 pub fn App.has_closed(self) -> Bool { @is_closing and @desk.on_air is none }

@@ -100,7 +100,7 @@ pub fn tick(edit state: State, feed_path: Path) {
   claim if old state.app.desk.on_air is some(airing)
       and not (any Clock.monotonic() returned time { time < airing.until }) {
     state.app.desk.history.get(old state.app.desk.history.size)
-      == Entry { player: airing.player, outcome: :aired }
+      == Entry { player: airing.player, outcome: :aired, start: airing.since }
   }
 
   // No caption stays queued once an added line has taken its player off, or without a reason.
@@ -163,7 +163,10 @@ fn time_since(earlier: Now) -> Delay {
 }
 
 // Ends the broadcast, however the desk was stopped.
-pub fn finish(edit state: State) { state.output.clear() }
+pub fn finish(edit state: State) {
+  state.app.stop(now())
+  state.output.clear()
+}
 
 // A wait for the feed ends between two ticks, so it has a timer, which each new name starts again.
 fn is_wait_over(app: App) -> Bool {

@@ -14,7 +14,7 @@ pub type Delay = Duration where it >= 0s
 pub data Now { wall: Moment, steady: MonotonicTime }
 
 // A player has one caption, so the player's id stands for it.
-pub data Airing { player: PlayerId, until: MonotonicTime }
+pub data Airing { player: PlayerId, since: Moment, until: MonotonicTime }
 
 pub data Replay { start: Moment, end: Moment } where start < end
 
@@ -34,9 +34,21 @@ pub type Wait =
 pub type Refusal = already_queued | already_on_air
 
 // How a caption left the desk.
-pub type Outcome = aired | removed | pulled | cut_by_substitution | cut_by_replay
+pub table Outcome     | text: Str {
+  aired               | "aired"
+  removed             | "removed"
+  pulled              | "pulled: went off"
+  cut_by_substitution | "cut: went off"
+  cut_by_replay       | "cut: replay"
+  cut_by_quit         | "cut: quit"
+}
 
-pub data Entry { player: PlayerId, outcome: Outcome }
+// `start` is when the caption went up, if it did.
+pub data Entry { player: PlayerId, outcome: Outcome, start: Moment? = none }
+
+fn Airing.entry(self, outcome: Outcome) -> Entry {
+  Entry { player: @player, outcome, start: @since }
+}
 
 pub type Desk {
   pub readonly roster: Roster,
@@ -78,8 +90,8 @@ pub type Desk {
     every replay in @replays { replay.end <= @now.wall or @now.wall + 250ms < replay.start }
   }
 
-  // Whatever is done to the desk, a caption comes down early only if it has to.
-  claim every method {
+  // Until the desk is stopped, a caption comes down early only if it has to.
+  claim every method except [cut_for_quit] {
     if old @on_air is some(airing) and @on_air != airing {
       @now.steady >= airing.until
         or not @on_court.has(airing.player)
@@ -119,7 +131,7 @@ pub type Desk {
   claim every method except [enqueue, remove, substitute, advance] { @queue == old @queue }
 
   // The record is only added to, and only by the methods that say what they add.
-  claim every method except [remove, substitute, announce, pass_time, advance] {
+  claim every method except [remove, substitute, announce, pass_time, advance, cut_for_quit] {
     @history == old @history
   }
 
@@ -157,7 +169,7 @@ pub spec fn Desk.has_caption_for(self, player: PlayerId) -> Bool {
 // The entry for the caption that was on air `before`, if it has come down since.
 spec fn Desk.entry_since(self, before: Desk, outcome: Outcome) -> [Entry] {
   if before.on_air is some(airing) and @on_air != airing {
-    [Entry { player: airing.player, outcome }]
+    [Entry { player: airing.player, outcome, start: airing.since }]
   } else {
     []
   }
@@ -243,7 +255,7 @@ pub fn Desk.substitute(edit self, off: [PlayerId], on: [PlayerId]) {
 
   @on_court = @on_court.difference(Set.of(off)).union(Set.of(on))
   if @on_air is some(airing) and not @on_court.has(airing.player) {
-    @history.push(Entry { player: airing.player, outcome: :cut_by_substitution })
+    @history.push(airing.entry(:cut_by_substitution))
     @on_air = none
   }
 
@@ -263,7 +275,7 @@ pub fn Desk.announce(edit self, replay: Replay) {
 
   @replays.push(replay)
   if @on_air is some(airing) and replay.is_in_the_way(@now.wall, 0s) {
-    @history.push(Entry { player: airing.player, outcome: :cut_by_replay })
+    @history.push(airing.entry(:cut_by_replay))
     @on_air = none
   }
 }
@@ -352,8 +364,7 @@ pub fn Desk.pass_time(edit self, now: Now) {
   if @on_air is some(airing) {
     has_had_hold = now.steady >= airing.until
     if has_had_hold or @replays.any(replay => replay.is_in_the_way(now.wall, 0s)) {
-      outcome: Outcome = if has_had_hold { :aired } else { :cut_by_replay }
-      @history.push(Entry { player: airing.player, outcome })
+      @history.push(airing.entry(if has_had_hold { :aired } else { :cut_by_replay }))
       @on_air = none
     }
   }
@@ -371,7 +382,7 @@ pub fn Desk.advance(edit self, now: Now, delay: Delay = 0s) {
 
   // A slow write doesn't use up a caption's hold.
   claim if @on_air is some(airing) and old @on_air != airing {
-    airing.until == now.steady + delay + @hold
+    airing.since == now.wall + delay and airing.until == now.steady + delay + @hold
   }
 
   // No caption outstays its hold, so those behind it get their turn.
@@ -387,6 +398,14 @@ pub fn Desk.advance(edit self, now: Now, delay: Delay = 0s) {
   @pass_time(now)
   if @next_up() is some(next) and @wait_of(next) is none {
     @queue.retain(player => player != next)
-    @on_air = Airing { player: next, until: now.steady + delay + @hold }
+    @on_air = Airing { player: next, since: now.wall + delay, until: now.steady + delay + @hold }
   }
+}
+
+// Takes down the caption on air, because the desk is being stopped.
+pub fn Desk.cut_for_quit(edit self) {
+  claim @on_air is none
+  claim @history == old @history + @entry_since(old self, :cut_by_quit)
+
+  if @on_air.take() is some(airing) { @history.push(airing.entry(:cut_by_quit)) }
 }

@@ -156,10 +156,12 @@ test "a caption that has had its hold has aired, even if its player goes off bef
   var state = broadcast.start(sample_roster(), 4s, "feed.txt")
   queue_every_shirt(edit state)
   tick(edit state, "feed.txt")
+  start = state.app.desk.on_air?.since
   wait(4010ms)
   add_to_feed("sub HAW 23 33")
   tick(edit state, "feed.txt")
-  expect state.app.desk.history == [desk.Entry { player: jersey("HAW", "23"), outcome: :aired }]
+  expect state.app.desk.history
+    == [desk.Entry { player: jersey("HAW", "23"), outcome: :aired, start }]
 }
 
 test "nothing new goes on air while the feed is lost" {

@@ -212,21 +212,18 @@ fn history_panel(desk: Desk, max_entries: Size) {
   if desk.history.is_empty() { return }
   ui.panel("Recent", () => {
     for entry in reverse desk.history.last_items(max_entries) {
-      (text, style) = outcome_label(entry.outcome)
       ui.row(gap: 1, () => {
         ui.label(desk.roster.player(entry.player).title(), width: :fill)
-        ui.label(text, style: style)
+        ui.label(entry.outcome.text, style: outcome_style(entry.outcome))
       })
     }
   })
 }
 
-table outcome_label(outcome: Outcome) -> (Str, Style) {
-  :aired               => ("aired", muted)
-  :removed             => ("removed", muted)
-  :pulled              => ("pulled: went off", warning)
-  :cut_by_substitution => ("cut: went off", alarm)
-  :cut_by_replay       => ("cut: replay", alarm)
+table outcome_style(outcome: Outcome) -> Style {
+  :aired or :removed => muted
+  :pulled            => warning
+  :cut_by_substitution or :cut_by_replay or :cut_by_quit => alarm
 }
 
 // Rounds up, so that it shows 0 only when the time has come.

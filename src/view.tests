@@ -205,3 +205,14 @@ test "a key that sticks doesn't stall the desk" {
   _ = rig.press("\x1boka\r")
   expect rig.queued() == ["Jordan Okafor"]
 }
+
+test "a stop cuts the caption on air unless it has had its hold, and then removes the others" {
+  var rig = Rig()
+  _ = rig.press("oka\rmaric\rjones\r")
+  rig.app.advance(at(1s), delay: 5ms)
+  (time, outcome) = each((5004ms, "cut: quit"), (5005ms, "aired"))
+  rig.app.stop(at(time))
+  history = rig.app.desk.history
+  expect history.map(entry => entry.outcome.text) == [outcome, "removed", "removed"]
+  expect history.map(entry => entry.start) == [some(at(1005ms).wall), none, none]
+}
