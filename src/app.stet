@@ -15,6 +15,7 @@ pub type App {
   pub readonly output_error: Text? = none,
   // A caption that has ended on the desk, but couldn't be taken out of the output.
   pub readonly stuck_caption: PlayerId? = none,
+  pub log_error: Text? = none,
   pub readonly typed: Text = "",
   // These are ranked only when the search changes, so that a substitution can't move another player
   // under the selection just as Enter is pressed.

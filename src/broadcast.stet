@@ -1,29 +1,43 @@
 // Runs the desk in real time. At each tick, it looks at the feed's file and the clock, and brings
-// the output up to date.
+// the output and the log up to date.
 import extra/term_ui as ui
 import ./app { App }
+import ./as_run { AsRun, Row }
 import ./desk { Delay, Desk, Entry, Hold, Now }
 import ./feed
 import ./feed_file { FeedFile }
 import ./feed_meaning as meaning
+import ./log_file { Backlog }
 import ./output { Output }
 import ./roster { PlayerId, Roster }
 import ./view
 
 pub const tick_interval = 50ms
 
-pub type State { pub readonly app: App, feed_file: FeedFile, pub readonly output: Output }
+pub type State {
+  pub readonly app: App,
+  feed_file: FeedFile,
+  pub readonly output: Output,
+  as_run: AsRun?,
+}
   // A lost feed is read as soon as it's back, even if it looks as it did.
   claim if @app.feed_error is not none { @feed_file.is_unread() }
 
 fn now() -> Now { Now { wall: Clock.now(), steady: Clock.monotonic() } }
 
 // Returns a desk that has had its first look at the feed.
-pub fn start(take players: Roster, hold: Hold, feed_path: Path, out_path: Path? = none) -> State {
+pub fn start(
+  take players: Roster,
+  hold: Hold,
+  feed_path: Path,
+  out_path: Path? = none,
+  has_log: Bool = false,
+) -> State {
   var state = State {
     app: App.new(players, hold, now()),
     feed_file: FeedFile.new(),
     output: Output.new(out_path),
+    as_run: if has_log { AsRun.new() } else { none },
   }
 
   tick(edit state, feed_path)
@@ -147,15 +161,29 @@ pub fn tick(edit state: State, feed_path: Path) {
   }
 
   state.app.pass_time(now())
-  send_to_air(edit state.app, edit state.output)
+  written_at = send_to_air(edit state.app, edit state.output)
+  if edit state.as_run is some(as_run) {
+    desk = state.app.desk
+    as_run.catch_up(desk.history, written_at, is_stuck: state.output.stuck() is not none)
+    send_to_log(as_run.take_ended(desk.history), desk.roster)
+    state.app.log_error = Backlog.last_error()
+  }
 }
 
-// Gives the output the caption that's due, and only then puts that up on the desk.
-fn send_to_air(edit app: App, edit output: Output) {
+// Gives the output the caption that's due, and only then puts that up on the desk. Returns the
+// time at which the output had it.
+fn send_to_air(edit app: App, edit output: Output) -> Moment {
   output.show(app.desk.due(), app.desk.roster)
   delay = time_since(app.desk.now)
   app.note_output(output.error, output.stuck())
   app.advance(app.desk.now, delay)
+  app.desk.now.wall + delay
+}
+
+fn send_to_log(rows: [Row], players: Roster) {
+  require every row in rows { players.has(row.entry.player) }
+
+  Backlog.add(rows.map(row => row.line(players)))
 }
 
 fn time_since(earlier: Now) -> Delay {
@@ -166,6 +194,11 @@ fn time_since(earlier: Now) -> Delay {
 pub fn finish(edit state: State) {
   state.app.stop(now())
   state.output.clear()
+  if edit state.as_run is some(as_run) {
+    desk = state.app.desk
+    as_run.catch_up(desk.history, Clock.now(), is_stuck: state.output.stuck() is not none)
+    send_to_log(as_run.take_all(desk.history), desk.roster)
+  }
 }
 
 // A wait for the feed ends between two ticks, so it has a timer, which each new name starts again.

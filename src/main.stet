@@ -1,4 +1,4 @@
-// cuedesk ROSTER FEED [--out FILE]
+// cuedesk ROSTER FEED [--out FILE] [--log FILE]
 //
 // Runs the cue desk on the terminal until the operator quits.
 
@@ -12,6 +12,7 @@ import terminal
 import extra/term_ui as ui
 import ./broadcast { State }
 import ./desk
+import ./log_file { Backlog }
 import ./output
 import ./roster { Roster }
 
@@ -21,6 +22,7 @@ data Options {
   feed: cli.File,        // the file to which the scorer adds lineups, substitutions and replays
   hold: desk.Hold = 4s,  // how long each caption stays on air
   out: cli.File?,        // the file that the graphics system shows
+  log: cli.File?,        // the as-run log, a CSV file that gains a row for each caption
 }
 
 Options is cli.Cli { roster as "ROSTER", feed as "FEED" }
@@ -31,20 +33,24 @@ const time_to_stop = 5s
 // With `uses_alt`, Esc and the first letter of the next search would be read as one key.
 const screen_options = ui.Options { uses_mouse: false, uses_alt: false }
 
-// Takes over the terminal, runs the view until it ends, and then puts the terminal back.
-fn run_on_screen(edit state: State, feed_path: Path) -> ui.Ending {
-  (ending, received) = terminal.full_screen(time_to_stop, screen => with ScreenIo = screen.io() {
-    how = ui.run(
-      edit state,
-      screen_options,
-      (edit draft, edit provider) => with ui.View = edit provider {
-        broadcast.handle_event(edit draft, feed_path)
-      },
-    )
+fn run_to_the_end(edit state: State, feed_path: Path) -> ui.Ending {
+  ending = ui.run(
+    edit state,
+    screen_options,
+    (edit draft, edit provider) => with ui.View = edit provider {
+      broadcast.handle_event(edit draft, feed_path)
+    },
+  )
 
-    // This comes before the terminal is put back, while a second signal can't kill the program.
-    broadcast.finish(edit state)
-    how
+  broadcast.finish(edit state)
+  ending
+}
+
+// Takes over the terminal, runs the desk until it ends, and then puts the terminal back. The files
+// are finished before that, while a second signal can't kill the program.
+fn run_on_screen(edit state: State, feed_path: Path, log_path: Path?) -> ui.Ending {
+  (ending, received) = terminal.full_screen(time_to_stop, screen => with ScreenIo = screen.io() {
+    log_file.with_writer(log_path, () => run_to_the_end(edit state, feed_path))
   })
 
   // If a signal stopped the program, it exits by that signal once main has returned.
@@ -54,13 +60,20 @@ fn run_on_screen(edit state: State, feed_path: Path) -> ui.Ending {
 
 // Says what the desk couldn't finish, and returns true if there's anything.
 fn report_loose_ends(state: State) -> Bool {
-  reason = state.output.error else return false
-  io.print_error("cuedesk: the output wasn't emptied: {reason}")
+  if state.output.error is some(reason) {
+    io.print_error("cuedesk: the output wasn't emptied: {reason}")
+  }
+
   if state.output.stuck() is some(player) {
     io.print_error("cuedesk: {state.app.desk.roster.player(player).title()} may still be on air")
   }
 
-  true
+  if Backlog.last_error() is some(reason) {
+    io.print_error("cuedesk: these rows weren't written to the log: {reason}")
+    for row in Backlog.kept_rows() { io.print_error(row.trim_suffix("\n")) }
+  }
+
+  state.output.error is not none or Backlog.last_error() is not none
 }
 
 fn main() -> u8 {
@@ -73,8 +86,20 @@ fn main() -> u8 {
     return io.report(1, "cuedesk: can't write the output: {e}")
   }
 
-  var state = broadcast.start(players, options.hold, options.feed.path(), options.out?.path())
-  ending = run_on_screen(edit state, options.feed.path()) catch e {
+  if options.log is some(log) {
+    log_file.append(log.path(), "") catch e {
+      return io.report(1, "cuedesk: can't write the log: {e}")
+    }
+  }
+
+  var state = broadcast.start(
+    players,
+    options.hold,
+    options.feed.path(),
+    options.out?.path(),
+    has_log: options.log is not none,
+  )
+  ending = run_on_screen(edit state, options.feed.path(), options.log?.path()) catch e {
     _ = report_loose_ends(state)
     return io.report(1, "cuedesk: can't use the terminal: {e}")
   }

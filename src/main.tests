@@ -1,9 +1,11 @@
 // These tests run the real main on a fake terminal. Time is simulated, so waiting takes no time.
+import csv
 import file_details
 import sim
 import sockets { FakeSignals }
 import system { FakeDisk, FakeEnv, FakeLog, FakeStdin, FakeStdout }
 import tasks
+import time
 import unix { FakeStderr, FakeTerminal }
 import extra/tui
 import ./broadcast { tick, tick_interval }
@@ -699,8 +701,10 @@ test "any save costs just the captions that its finished text calls for" (
   }
 }
 
-// The tests from here on use the output, with the demo roster.
+// The tests from here on use the output and the log, with the demo roster.
 const out_path: Path = "gfx/caption.txt"
+const log_path: Path = "logs/asrun.csv"
+const header_line = "start,end,team,number,name,outcome\n"
 const okafor_line = "#23 Jordan Okafor · HAW\n"
 const bell_line = "#0 Theo Bell · HAW\n"
 const no_output = "held: the output can't be written"
@@ -715,11 +719,12 @@ fn set_up_studio() {
   Fs.write_file("roster.csv", demo_roster)
   Fs.write_file("feed.txt", lineup)
   io.make_folders("gfx")
-  Env.arguments.append(["--out", "gfx/caption.txt"])
+  io.make_folders("logs")
+  Env.arguments.append(["--out", "gfx/caption.txt", "--log", "logs/asrun.csv"])
 }
 
 // Types these keys and takes the steps, which have to stop the desk. Returns its exit status.
-fn run_desk(keys: Str, steps: concurrent fn() fails io.Error) -> u8 {
+fn run_desk(keys: Str, steps: concurrent fn() fails io.Error | csv.ParseError) -> u8 {
   (status, _) = tasks.all(
     () => main(),
     () => {
@@ -736,13 +741,31 @@ fn press(keys: Str) { Stdin.after(0s, keys) }
 
 fn in_output() -> Text { io.read_text(out_path) }
 
+// Returns the log's rows as in "Theo Bell aired after 4s". A caption's time up may be two ticks
+// over.
+fn logged() -> List<Text> {
+  text = io.read_text(log_path)
+  expect text.starts_with(header_line)
+  csv.rows(text, ',')[1..].map(cells => "{cells[4]} {cells[5]}{time_up(cells[0], cells[1])}")
+}
+
+fn time_up(start: Str, end: Str) -> Text {
+  if end.is_empty() { return " with no end" }
+  if start.is_empty() { return "" }
+  length = moment(end) - moment(start)
+  nearest = (length + 500ms).seconds()
+  " after {if -50ms <= length - nearest * 1s <= 100ms { nearest * 1s } else { length }}"
+}
+
+fn moment(cell: Str) -> Moment { time.parse(cell) else panic("{cell} isn't a time") }
+
 fn on_stderr() -> Text { Stderr.bytes.utf8_lossy() }
 
 test "the output is emptied at the start, and then holds each caption for its hold" {
   set_up_studio()
   Fs.write_file("gfx/caption.txt", bell_line)
   status = run_desk("", () => {
-    expect in_output() == ""
+    expect in_output() == "" and io.read_text(log_path) == header_line
     press("okafor\rmaric\r")
     var seen = List<Text>()
     for _ in 0..900 {
@@ -754,6 +777,7 @@ test "the output is emptied at the start, and then holds each caption for its ho
     for line in [okafor_line, maric_line] { expect 400 <= seen.count(text => text == line) <= 406 }
     seen.dedup()
     expect seen == ["", okafor_line, maric_line, ""]
+    expect logged() == ["Jordan Okafor aired after 4s", "Luka Marić aired after 4s"]
     press(ctrl_q)
   })
 
@@ -776,6 +800,12 @@ test "the output follows a sub and a replay" {
     add_to_feed("replay {Clock.now() - 1s} {Clock.now() + 10s}")
     wait(60ms)
     expect in_output() == ""
+    expect logged() == [
+      "Theo Bell pulled: went off",
+      "Sam Johnson removed",
+      "Jordan Okafor cut: went off after 2s",
+      "Andre Whitfield cut: replay after 1s",
+    ]
     press(ctrl_q)
   })
 }
@@ -791,6 +821,7 @@ test "the output is emptied by Ctrl-C or a signal" {
 
   expect status == 130 and Signals.exit_signal == signal
   expect in_output() == "" and on_stderr() == ""
+  expect logged() == ["Jordan Okafor cut: quit after 1s", "Theo Bell removed"]
 }
 
 test "after Ctrl-Q, the output is emptied once its caption has had its hold" {
@@ -803,6 +834,7 @@ test "after Ctrl-Q, the output is emptied once its caption has had its hold" {
   })
 
   expect status == 0 and in_output() == ""
+  expect logged() == ["Theo Bell removed", "Jordan Okafor aired after 4s"]
 }
 
 test "captions wait for an output that can't be written, and subs still count" {
@@ -813,9 +845,12 @@ test "captions wait for an output that can't be written, and subs still count" {
     wait(100ms)
     expect screen().count(no_output) == 2 and shows_on_air("No caption")
     expect shows_row(`Can't write the output: "gfx/caption.txt": no such file or folder`)
+    expect logged().is_empty()
     add_to_feed("sub HAW 0 5")
     wait(4900ms)
     expect shows_row("Bell pulled: went off") and not shows_row("may still be on air")
+    expect logged() == ["Theo Bell pulled: went off"]
+    back_at = Clock.now()
     io.rename("moved", "gfx")
     wait(60ms)
     expect shows_on_air("Okafor") and not screen().contains("output")
@@ -823,6 +858,9 @@ test "captions wait for an output that can't be written, and subs still count" {
     expect in_output() == okafor_line
     wait(150ms)
     expect in_output() == "" and shows_row("Okafor aired")
+    expect logged() == ["Theo Bell pulled: went off", "Jordan Okafor aired after 4s"]
+    start = moment(csv.rows(io.read_text(log_path), ',')[2][0])
+    expect back_at - 1ms <= start <= back_at + 60ms
     press(ctrl_q)
   })
 }
@@ -838,9 +876,10 @@ test "a caption that can't be taken out may still be on air, until a write succe
     expect shows_row(still_on_air) and shows_row(no_output)
     expect shows_on_air("No caption") and shows_row("Okafor aired")
     wait(2850ms)
+    expect logged().is_empty()
     io.rename("moved", "gfx")
     wait(60ms)
-    expect in_output() == bell_line
+    expect in_output() == bell_line and logged() == ["Jordan Okafor aired after 7s"]
     expect not shows_row(still_on_air) and not screen().contains("output")
     press(ctrl_c)
   })
@@ -857,6 +896,7 @@ test "a desk that ends with a caption in the output says so" {
   })
 
   expect status == expected
+  expect logged() == ["Jordan Okafor aired with no end", "Theo Bell removed"]
   expect on_stderr().lines() == [
     `cuedesk: the output wasn't emptied: "gfx/caption.txt": no such file or folder`,
     "cuedesk: {still_on_air}",
@@ -883,4 +923,76 @@ test "a line break in a name is a space in the output" {
     expect in_output() == okafor_line
     press(ctrl_c)
   })
+}
+
+test "rows are kept while the log can't be written, and a deleted log starts again" {
+  set_up_studio()
+  status = run_desk("okafor\rbell\r", () => {
+    io.rename("logs", "moved")
+    wait(3900ms)
+    expect in_output() == okafor_line and not shows_row("the log")
+    wait(300ms)
+    expect in_output() == bell_line and shows_row("Can't write the log")
+    wait(5800ms)
+    io.rename("moved", "logs")
+    wait(110ms)
+    expect logged() == ["Jordan Okafor aired after 4s", "Theo Bell aired after 4s"]
+    expect not shows_row("the log")
+
+    io.remove(log_path)
+    press("maric\r")
+    wait(4200ms)
+    expect logged() == ["Luka Marić aired after 4s"]
+    press(ctrl_q)
+  })
+
+  expect status == 0 and on_stderr() == ""
+}
+
+test "a desk that ends with rows unwritten prints them" {
+  set_up_studio()
+  status = run_desk("okafor\rbell\r", () => {
+    _lock = io.lock(log_path)
+    wait(1s)
+    press(ctrl_q)
+    wait(4s)
+  })
+
+  expect status == 1 and in_output() == "" and logged().is_empty()
+  lines = on_stderr().lines().map(line => Text(line))
+  expect lines.size == 3
+    and lines[0].starts_with("cuedesk: these rows weren't written to the log: ")
+  expect lines[1].ends_with("Z,HAW,0,Theo Bell,removed")
+    and lines[2].ends_with("Z,HAW,23,Jordan Okafor,aired")
+}
+
+test "an old log is only added to, on a new line" {
+  set_up_studio()
+  Fs.write_file("roster.csv", concat([demo_roster, "HAW,8,\"Gary Trent, Jr.\"\n"]))
+  add_to_feed("sub HAW 0 8")
+  old_log = header_line + ",2027-01-07T20:15:30.000Z,HAW,0,Theo Bell,removed"
+  Fs.write_file("logs/asrun.csv", old_log)
+  _ = run_desk("trent\r", () => {
+    wait(1s)
+    expect in_output() == "#8 Gary Trent, Jr. · HAW\n"
+    press(ctrl_q)
+  })
+
+  text = io.read_text(log_path)
+  expect text.starts_with(old_log + "\n") and text.lines().size == 3
+  expect text.ends_with("Z,HAW,8,\"Gary Trent, Jr.\",aired\n")
+}
+
+test "either option works alone" {
+  set_up_studio()
+  is_out = each(true, false)
+  Env.arguments.remove_range(if is_out { 4 } else { 2 }, if is_out { 6 } else { 4 })
+  status = run_desk("okafor\r", () => {
+    wait(1s)
+    if is_out { expect in_output() == okafor_line }
+    press(ctrl_q)
+  })
+
+  expect status == 0 and io.exists(out_path) == is_out and io.exists(log_path) != is_out
+  if not is_out { expect logged() == ["Jordan Okafor aired after 4s"] }
 }

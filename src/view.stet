@@ -33,6 +33,10 @@ pub fn show(edit app: App) {
   })
 
   output_status(app)
+  if app.log_error is some(reason) {
+    ui.text("Can't write the log, so its rows are being kept: {reason}", style: alarm)
+  }
+
   feed_status(app)
   if app.feed.lateness is some(late) {
     text = "A replay came in {countdown(late)} after its end. Check the scorer's clock."
