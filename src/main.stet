@@ -12,8 +12,8 @@ import terminal
 import extra/term_ui as ui
 import ./broadcast { State }
 import ./desk
+import ./destinations
 import ./log_file { Backlog }
-import ./output
 import ./roster { Roster }
 
 // Queues player captions for a live basketball broadcast.
@@ -82,24 +82,13 @@ fn main() -> u8 {
     return io.report(1, "cuedesk: can't read the roster: {e}")
   }
 
-  output.save(options.out?.path(), "") catch e {
-    return io.report(1, "cuedesk: can't write the output: {e}")
+  (feed_path, out_path, log_path) = (options.feed.path(), options.out?.path(), options.log?.path())
+  destinations.prepare(options.roster.path(), feed_path, out_path, log_path) catch e {
+    return io.report(1, "cuedesk: {e}")
   }
 
-  if options.log is some(log) {
-    log_file.append(log.path(), "") catch e {
-      return io.report(1, "cuedesk: can't write the log: {e}")
-    }
-  }
-
-  var state = broadcast.start(
-    players,
-    options.hold,
-    options.feed.path(),
-    options.out?.path(),
-    has_log: options.log is not none,
-  )
-  ending = run_on_screen(edit state, options.feed.path(), options.log?.path()) catch e {
+  var state = broadcast.start(players, options.hold, feed_path, out_path, log_path is not none)
+  ending = run_on_screen(edit state, feed_path, log_path) catch e {
     _ = report_loose_ends(state)
     return io.report(1, "cuedesk: can't use the terminal: {e}")
   }
