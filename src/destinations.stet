@@ -53,7 +53,10 @@ fn check(role: Role, path: Path, edit known: List<(Role, Path)>, edit created: L
   {
     // A missing file is created, since only the disk knows which spellings lead to it.
     found = io.stat(path)
-    if found is some(stat) and stat.kind is not :file { fail io.error(path, :not_file) }
+    if found is some(stat) and stat.kind is not :file {
+      fail io.error(path, if stat.kind is :folder { :is_folder } else { :not_file })
+    }
+
     file = io.open_to_write(path, durable: false)
     if found is none { created.push(path) }
 

@@ -1023,7 +1023,7 @@ test "the desk refuses a path that it can't write or might spoil, and changes no
     ("feed.txt --out new.txt --log ./new.txt", is_output),
     ("feed.txt --out link_to_new --log new.txt", is_output),
     ("feed.txt --out nowhere/caption.txt --log new.txt", "can't write the output"),
-    ("feed.txt --out gfx", "can't write the output"),
+    ("feed.txt --out gfx", `can't write the output: "gfx": it's a folder`),
     ("feed.txt --out locked.txt", "can't write the output"),
     ("feed.txt --out gfx/caption.txt --log nowhere/asrun.csv", "can't write the log"),
     ("feed.txt --out new.txt --log locked.txt", "can't write the log"),
