@@ -1,10 +1,12 @@
 // Plays generated games through the keys, the feed's file and the tick, and compares them with a
 // plain model of the rules. The model counts quarters of a second, and shares no code with the
 // program.
+import csv
 import io
 import sim
 import system { FakeDisk }
 import tasks
+import time
 import ./samples { sample_roster }
 
 with Fs, Disk, FileInfo, FileControl = FakeDisk.new()
@@ -52,6 +54,7 @@ type Step =
   | undo_erase
   | hide_or_show_feed
   | drop_or_keep_last_newline
+  | hide_or_show_output
 
 // Each step is followed by a wait. If that's 0, the next step comes before the same tick.
 type Steps = List<(Step, Quarters)> where it.size <= 40
@@ -83,6 +86,9 @@ const starters: List<Line> = [
   :lineup(:owls, [:twenty_three]),
 ]
 
+// A row of the log. Its end is none until the tick that finds its caption gone from the output.
+data Record { shirt: Shirt, outcome: Text, start: Int?, end: Int? = none }
+
 type Model {
   time: Int = 0,
   file: List<Line> = starters,
@@ -98,7 +104,10 @@ type Model {
   queue: List<Shirt> = [],
   on_air: Shirt? = none,
   since: Int = 0,
-  recent: List<Text> = [],
+  recent: List<Record> = [],
+  is_output_hidden: Bool = false,
+  has_write_failed: Bool = false,
+  in_output: Shirt? = none,
   late_quarters: Int = 0,
   is_closing: Bool = false,
 }
@@ -108,12 +117,12 @@ fn Model.is_clear_for(self, quarters: Int) -> Bool {
 }
 
 fn Model.take_down(edit self, outcome: Str) {
-  if @on_air.take() is some(shirt) { @recent.push("{shirt.title()} {outcome}") }
+  if @on_air.take() is some(shirt) { @recent.push(Record { shirt, outcome, start: @since }) }
 }
 
 fn Model.take_from_queue(edit self, shirts: [Shirt], outcome: Str) {
   for shirt in @queue.filter(shirt => shirts.has(shirt)) {
-    @recent.push("{shirt.title()} {outcome}")
+    @recent.push(Record { shirt, outcome, start: none })
   }
 
   @queue.retain(shirt => not shirts.has(shirt))
@@ -184,15 +193,51 @@ fn Model.tick(edit self, time: Int) {
   @was_missing = @is_missing
   @was_changing = @is_rewritten() or @known != @file
 
-  if @was_missing or @was_changing { return }
-  if @on_air is not none or not @is_clear_for(hold_quarters) { return }
-  row = @queue.find_where(shirt => @court.has(shirt)) else return
-  @on_air = @queue.remove(row)
-  @since = @time
+  wanted = @on_air else @next_caption()
+  if @has_write_failed or wanted != @in_output { @write_output(wanted) }
+  if @on_air is none and not @has_write_failed {
+    @queue.retain(shirt => wanted != shirt)
+    (@on_air, @since) = (wanted, @time)
+  }
+
+  @end_records()
+}
+
+fn Model.next_caption(self) -> Shirt? {
+  if @was_missing or @was_changing or not @is_clear_for(hold_quarters) { return none }
+  @queue.first_where(shirt => @court.has(shirt))
+}
+
+fn Model.write_output(edit self, wanted: Shirt?) {
+  @has_write_failed = @is_output_hidden
+  if not @is_output_hidden { @in_output = wanted }
+}
+
+fn Model.end_records(edit self) {
+  for edit record in @recent {
+    is_out = record.start is none or not @has_write_failed
+    if record.end is none and is_out { record.end = @time }
+  }
+}
+
+fn Model.stop(edit self) {
+  @take_down("cut: quit")
+  @take_from_queue(Shirt.all, "removed")
+  @write_output(none)
+  @end_records()
+}
+
+fn Model.output_warnings(self) -> List<Text> {
+  if not @has_write_failed { return [] }
+  var warnings = List<Text>()
+  if @in_output is some(shirt) { warnings.push("{shirt.title()} may still be on air") }
+  warnings.push(`Can't write the output: "gfx/caption.txt": no such file or folder`)
+  warnings
 }
 
 // Returns how the reason that's shown for a queued caption begins.
 fn Model.reason_for(self, shirt: Shirt) -> Text {
+  if @has_write_failed { return "held: the output can't be written" }
   if @was_missing { return "held: the feed can't be read" }
   if @was_changing { return "held: the feed is being changed" }
   if not @court.has(shirt) { return "held: not on court" }
@@ -212,7 +257,7 @@ fn Model.right_rows(self) -> List<Text> {
     rows.append(["{row + 1}. {shirt.title()} · {shirt.team.code}", @reason_for(shirt)])
   }
 
-  rows + @recent.last_items(4).reversed()
+  rows + @recent.last_items(4).reversed().map(record => "{record.shirt.title()} {record.outcome}")
 }
 
 fn Model.clock_warning(self) -> Text? {
@@ -237,19 +282,22 @@ type Game {
   state: State,
   tip_off: Moment,
   newline: Text,
+  has_files: Bool,
   session: ui.Session = ui.Session.new((80, 31)),
   model: Model = Model {},
   erased: List<Line> = [],
 }
 
 // Steps are taken halfway between two ticks, so that a file's time shows each save.
-fn Game.new(newline: Str = "\n") -> Game {
+fn Game.new(newline: Str = "\n", has_files: Bool = false) -> Game {
   run_as_written()
   sim.set_max_delay(0ms)  // The model allows nothing for a slow disk.
+  Fs.write_file("gfx/caption.txt", "")
+  out_path: Path? = if has_files { "gfx/caption.txt" } else { none }
   tip_off = Clock.now()
   io.save("feed.txt", feed_text(starters, tip_off, newline))
-  state = start(sample_roster(), hold_quarters * quarter, "feed.txt")
-  var game = Game { state, tip_off, newline }
+  state = start(sample_roster(), hold_quarters * quarter, "feed.txt", out_path, has_log: has_files)
+  var game = Game { state, tip_off, newline, has_files }
   game.model.tick(0)
   game.press("")
   _ = tasks.sleep(quarter / 2)
@@ -276,6 +324,8 @@ fn Game.draw(edit self) -> Text {
 
 // Types these keys, and compares the desk and its screen with the model.
 fn Game.press(edit self, keys: Str) {
+  warnings = @model.output_warnings()
+  @session.resize((80, 31 + warnings.size))
   @session.send_keys(keys, uses_alt: false)
   screen = @draw()
   desk = @state.app.desk
@@ -291,6 +341,33 @@ fn Game.press(edit self, keys: Str) {
   expected = @model.right_rows()
   expect shown.size == expected.size
   for row, text in expected { expect shown[row].first_bytes(text.size) == text }
+
+  alarms = screen.lines().filter(line => line.contains("still") or line.contains("Can't write"))
+  expect alarms.map(line => Text(line.trim())) == warnings
+  @check_files(@model.recent.find_where(record => record.end is none) else @model.recent.size)
+}
+
+// Compares the output with the model, and the rows for the log with its first `count` records.
+fn Game.check_files(self, count: Size) {
+  rows = Backlog.kept_rows()
+  caption =
+    io.read_text(if @model.is_output_hidden { "hidden/caption.txt" } else { "gfx/caption.txt" })
+  if not @has_files {
+    expect rows.is_empty() and caption == ""
+    return
+  }
+
+  expect caption == (@model.in_output.map(shirt => "{shirt.title()} · {shirt.team.code}\n") else "")
+  expect rows.size == count
+  for at, cells in csv.rows(rows.join(""), ',') {
+    Record { shirt, outcome, start, end } = @model.recent[at]
+    expect @quarter_of(cells[0]) == start and @quarter_of(cells[1]) == end
+    expect cells[2..].join("|") == "{shirt.team.code}|{shirt.jersey.number}|{shirt.name}|{outcome}"
+  }
+}
+
+fn Game.quarter_of(self, cell: Str) -> Int? {
+  (try time.parse(cell) - @tip_off + 1ms).ms() / quarter.ms()
 }
 
 fn Game.wait(edit self, quarters: Int) {
@@ -343,6 +420,10 @@ fn Game.play(edit self, step: Step) {
       @model.lacks_newline = not @model.lacks_newline
       @write(@model.file)
     }
+    :hide_or_show_output => if @has_files {
+      if @model.is_output_hidden { io.rename("hidden", "gfx") } else { io.rename("gfx", "hidden") }
+      @model.is_output_hidden = not @model.is_output_hidden
+    }
   }
 }
 
@@ -360,13 +441,32 @@ fn Game.quit(edit self) {
   @press("\x11")
 }
 
-test "the desk agrees with the model" (steps: Steps, after_quit: Steps, is_crlf: Bool) {
-  var game = Game.new(if is_crlf { "\r\n" } else { "\n" })
+fn Game.stop(edit self) {
+  @model.stop()
+  finish(edit @state)
+  @check_files(@model.recent.size)
+}
+
+test "the desk agrees with the model" (
+  steps: Steps,
+  after_quit: Steps,
+  is_crlf: Bool,
+  has_files: Bool,
+) {
+  var game = Game.new(if is_crlf { "\r\n" } else { "\n" }, has_files)
   game.play_all(steps)
   game.quit()
   game.play_all(after_quit)
   game.wait(hold_quarters)
   expect game.session.has_quit()
+  game.stop()
+}
+
+test "the output and the log agree with the model, wherever the desk is stopped" (steps: Steps) {
+  var game = Game.new(has_files: true)
+  game.play(:call_everyone)
+  game.play_all(steps)
+  game.stop()
 }
 
 test "a correction counts when its half second is up, even between two ticks" {
