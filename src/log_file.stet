@@ -50,12 +50,43 @@ fn write_backlog(path: Path) {
   rows = Backlog.kept_rows()
   if rows.is_empty() { return }
 
-  append(path, rows.join("")) catch e { return Backlog.note_failed("{e}") }
+  lines = rows.join("")
+  is_retry = Backlog.last_error() is not none
+
+  // A signal mustn't interrupt this, or the last rows would be lost.
+  as_cleanup(() => if not (is_retry and resume(path, lines)) { append(path, lines) }) catch e {
+    return Backlog.note_failed("{e}")
+  }
+
   Backlog.note_written(rows.size)
 }
 
+// A write that fails is undone, but that can fail too, as when a network disk goes away. If the log
+// ends with the beginning of these lines, this adds the rest and returns true.
+fn resume(path: Path, lines: Str) -> Bool {
+  var log = io.open_appender(path, wait: 0s)
+  new_log = "{header}\n{lines}"
+  from = max(log.size - new_log.size, 0)
+  tail = log.file.read_exact(from, log.size - from) else fail io.error(path, :changed)
+  rest = (if from == 0 { new_log.bytes.strip_prefix(tail) } else { none })
+    else rest_after(tail, lines)
+    else return false
+  log.add(rest)
+  log.sync()
+  true
+}
+
+// Returns the rest of `lines`, if the last lines of `tail` are their beginning.
+fn rest_after(tail: [u8], lines: [u8]) -> [u8]? {
+  for at in 1..tail.size {
+    if tail[at - 1] == '\n' and lines.strip_prefix(tail[at..]) is some(rest) { return rest }
+  }
+
+  none
+}
+
 // A log that's missing or empty gets the header first. It's opened by name each time, so it may be
-// moved or deleted. A signal mustn't interrupt this, or the desk couldn't tell what the log has.
+// moved or deleted.
 pub fn append(path: Path, lines: Str) {
-  as_cleanup(() => io.append_lines(path, lines, header: "{header}\n", wait: 0s))
+  io.append_lines(path, lines, header: "{header}\n", wait: 0s)
 }

@@ -1047,3 +1047,66 @@ test "the desk starts with an empty log, or one that a spreadsheet has saved" {
   text = io.read_text(log_path)
   expect text.starts_with(old_log) and text.lines().size == 2 and text.lines()[0].ends_with(bare)
 }
+
+test "a log whose disk is slow holds up no caption, and loses no row" {
+  set_up_studio()
+
+  // The first two syncs are the header's.
+  status = simulate(
+    replay: "slow(Disk.sync_yielding, 3, 4s)",
+    () => run_desk("okafor\rbell\rmaric\r", () => {
+      wait(1s)
+      type_into_feed("sub HAW 23 33\n")
+      wait(1s)
+      expect in_output() == bell_line and shows_on_air("Bell")
+      type_into_feed("sub HAW 0 5\n")
+      wait(1s)
+      expect in_output().contains("Marić") and logged().size == 1
+      press(ctrl_c)
+      wait(10ms)
+      expect in_output() == ""
+    }),
+  )
+
+  expect status == 130
+  expect logged() == [
+    "Jordan Okafor cut: went off after 1s",
+    "Theo Bell cut: went off after 1s",
+    "Luka Marić cut: quit after 1s",
+  ]
+}
+
+// The desk's hold is 100 ms, so the signal can come at any point in its captions' lives.
+type SignalMs = Int where 0 <= it <= 400
+
+test "whatever the disk does, and whenever a signal comes, each caption has one true row" (
+  signal: SignalMs,
+) {
+  set_up_studio()
+  Env.arguments.append(["--hold", "100ms"])
+  _ = run_desk("okafor\rbell\rsam johnson\r", () => {
+    wait(1ms)
+    simulate(only: [:error, :slow], () => {
+      Signals.after(signal * 1ms, :term)
+      wait(10s)
+    })
+  })
+
+  // Standard error can fail too, and then the desk can do no more than try.
+  said = concat(Stderr.write.calls.map(call => call.args.bytes)).utf8_lossy()
+  expect in_output() == "" or said.contains("the output wasn't emptied")
+  printed = said.lines().filter(line => not line.starts_with("cuedesk: "))
+  unwritten = printed.map(line => "{line}\n").join("")
+
+  // If the disk is still failing at the end, the log may have the beginning of the printed rows.
+  lines = io.read_text(log_path).lines().map(line => Text(line))
+  kept = lines.filter(line => not printed.any(row => row.starts_with(line)))
+  rows = csv.rows(kept.join("\n") + "\n" + unwritten, ',')[1..]
+  expect rows.map(cells => cells[4]).sorted() == ["Jordan Okafor", "Sam Johnson", "Theo Bell"]
+  for cells in rows {
+    expect cells[0].is_empty() == (cells[5] == "removed")
+    if cells[5] == "aired" and not cells[1].is_empty() {
+      expect moment(cells[1]) - moment(cells[0]) >= 100ms
+    }
+  }
+}
