@@ -48,6 +48,9 @@ pub type App {
     @desk.on_air == old @desk.on_air
   }
 
+  // The history is only added to.
+  claim every method { (old @desk.history).is_prefix_of(@desk.history) }
+
   // Typing and marking leave the queue alone.
   claim every method except [
     pass_time,
@@ -87,7 +90,7 @@ pub fn App.lose_feed(edit self, reason: Str) {
   @feed_error = reason
 }
 
-fn App.feed_state(self) -> FeedState {
+pub fn App.feed_state(self) -> FeedState {
   if @feed_error is not none { :lost } else if @feed.is_changing() { :changing } else { :current }
 }
 

@@ -40,10 +40,34 @@ pub fn AsRun.new() -> AsRun { AsRun {} }
 
 pub spec fn AsRun.seen(self) -> Int { @given + @ends.size }
 
+// These rows are the next entries since `before`, once each and in order, with their ends.
+spec fn AsRun.has_given(self, rows: [Row], before: AsRun, history: [Entry]) -> Bool {
+  @given == before.given + rows.size
+    and @seen() == before.seen()
+    and @seen() <= history.size
+    and @ends == before.ends[rows.size..]
+    and every at in 0..rows.size {
+      rows[at].entry == history[before.given + at] and rows[at].end == before.ends[at]
+    }
+}
+
 // Gives an end to each caption that has left. One that went up has its end only once it's out of
 // the output.
 pub fn AsRun.catch_up(edit self, history: [Entry], now: Moment, is_stuck: Bool) {
   require @given + @ends.size <= history.size
+  claim @given == old @given and @seen() == history.size
+
+  // An end is never changed, and one that went up gets none while it may still be on air.
+  claim every at in 0..@ends.size {
+    @ends[at]
+      == if (old @ends).get(at) is some(some(end)) {
+        some(end)
+      } else if is_stuck and (at < old @ends.size or history[@given + at].start is not none) {
+        none
+      } else {
+        some(now)
+      }
+  }
 
   fresh = history[@given + @ends.size..]
   @ends.append(fresh.map(entry => if entry.start is none { some(now) } else { none }))
@@ -53,6 +77,9 @@ pub fn AsRun.catch_up(edit self, history: [Entry], now: Moment, is_stuck: Bool) 
 // Gives out the rows before the first that has no end yet.
 pub fn AsRun.take_ended(edit self, history: [Entry]) -> List<Row> {
   require @given + @ends.size <= history.size
+  claim @has_given(result, old self, history)
+  claim every row in result { row.end is not none }
+  claim @ends.is_empty() or @ends[0] is none
 
   @take_rows(history, @ends.find_where(end => end is none) else @ends.size)
 }
@@ -60,6 +87,7 @@ pub fn AsRun.take_ended(edit self, history: [Entry]) -> List<Row> {
 // Gives out every row, for when the desk can't wait any longer.
 pub fn AsRun.take_all(edit self, history: [Entry]) -> List<Row> {
   require @given + @ends.size <= history.size
+  claim @has_given(result, old self, history) and @ends.is_empty()
 
   @take_rows(history, @ends.size)
 }

@@ -23,6 +23,24 @@ pub type State {
   // A lost feed is read as soon as it's back, even if it looks as it did.
   claim if @app.feed_error is not none { @feed_file.is_unread() }
 
+  // Unless the desk is warning about it, the output holds just the caption on air. If it is,
+  // nothing is on air, queued captions are held, and the warning names any caption that's left in
+  // the output.
+  claim is_in_step(@app, @output)
+
+  // The log's place is within the history.
+  claim if @as_run is some(as_run) { as_run.seen() <= @app.desk.history.size }
+
+spec fn is_in_step(app: App, output: Output) -> Bool {
+  app.output_error == output.error
+    and app.desk.is_output_lost == (output.error is not none)
+    and if output.error is none {
+      app.desk.on_air?.player == output.caption and app.stuck_caption is none
+    } else {
+      app.desk.on_air is none and app.stuck_caption == output.caption
+    }
+}
+
 fn now() -> Now { Now { wall: Clock.now(), steady: Clock.monotonic() } }
 
 // Returns a desk that has had its first look at the feed.
@@ -59,6 +77,14 @@ spec fn has_gone_off(id: PlayerId, before: App, after: App) -> Bool {
     or (before.desk.on_court.has(id) and not after.desk.on_court.has(id))
 }
 
+// There's one row for each entry from `first` up to `end`, in order.
+spec fn are_rows_for(rows: [Row], history: [Entry], first: Int, end: Int) -> Bool {
+  0 <= first
+    and first + rows.size == end
+    and end <= history.size
+    and every at in 0..rows.size { rows[at].entry == history[first + at] }
+}
+
 // Time passes before the feed is taken in, so that its lines are judged by the present. A caption
 // goes up last, by a fresh reading of the clock, so that a long feed doesn't use up its hold.
 pub fn tick(edit state: State, feed_path: Path) {
@@ -70,7 +96,9 @@ pub fn tick(edit state: State, feed_path: Path) {
   // The desk goes by the clock as it was after that look.
   claim before Clock.now() { FeedFile.read_if_changed called }
   claim last Clock.now() returned wall and state.app.desk.now.wall == wall
-  claim last Clock.monotonic() returned steady and state.app.desk.now.steady == steady
+  claim before send_to_air(app, _) {
+    last Clock.monotonic() returned steady and app.desk.now.steady == steady
+  }
 
   // While the feed is lost, the screen has a reason to show, and no caption goes up or is pulled.
   claim if FeedFile.read_if_changed failed _ {
@@ -139,6 +167,15 @@ pub fn tick(edit state: State, feed_path: Path) {
     old state.app.desk.on_air == airing
   }
 
+  // Each caption that has left is given to the log, in order, unless a stuck one is holding it up.
+  claim if state.as_run is some(as_run) {
+    (old state).as_run is some(earlier)
+      and send_to_log.calls.size == 1
+      and last send_to_log(rows, _) returned _
+      and are_rows_for(rows, state.app.desk.history, earlier.given, as_run.given)
+      and (as_run.given == state.app.desk.history.size or state.app.stuck_caption is not none)
+  }
+
   // A feed counts as unchanged from after one read until before a later look, so that a stall here
   // can't pass for a pause in a save.
   claim before FeedFile.read_if_changed(_, _) { Clock.monotonic called }
@@ -173,6 +210,34 @@ pub fn tick(edit state: State, feed_path: Path) {
 // Gives the output the caption that's due, and only then puts that up on the desk. Returns the
 // time at which the output had it.
 fn send_to_air(edit app: App, edit output: Output) -> Moment {
+  proved require app.desk.feed_state == app.feed_state()
+  proved require if output.caption is some(player) { app.desk.roster.has(player) }
+  proved require if app.desk.on_air is some(airing) {
+    app.desk.now.steady < airing.until and output.caption == airing.player and output.error is none
+  }
+
+  claim is_in_step(app, output)
+  claim every id in app.desk.queue { app.desk.wait_of(id) is not none }
+
+  // A caption's hold and its start are counted from after the write.
+  claim before time_since(_) { Output.show returned _ }
+  claim if old app.desk.on_air is none and app.desk.on_air is some(airing) {
+    airing.since == result
+      and last time_since(_) returned delay
+      and airing.until == app.desk.now.steady + delay + app.desk.hold
+  }
+
+  // All that happens on the desk is that a caption may go up.
+  claim app.desk.on_air == old app.desk.on_air
+    or (old app.desk.on_air is none and app.desk.feed_state is :current)
+  claim app.desk.queue == (old app.desk.queue).filter(id => app.desk.on_air?.player != id)
+  claim if app.desk.on_air == old app.desk.on_air { app.desk.queue == old app.desk.queue }
+  claim app.desk.now == old app.desk.now and app.desk.feed_state == old app.desk.feed_state
+  claim app.desk.history == old app.desk.history and app.desk.replays == old app.desk.replays
+  claim identical(app.desk.on_court, old app.desk.on_court)
+  claim identical(app.desk.roster, old app.desk.roster)
+  claim identical(app.feed, old app.feed) and app.feed_error == old app.feed_error
+
   output.show(app.desk.due(), app.desk.roster)
   delay = time_since(app.desk.now)
   app.note_output(output.error, output.stuck())
@@ -192,8 +257,21 @@ fn time_since(earlier: Now) -> Delay {
 
 // Ends the broadcast, however the desk was stopped.
 pub fn finish(edit state: State) {
+  claim state.app.has_closed() and (state.output.caption is none or state.output.error is not none)
+  claim Output.clear called
+
+  // Every caption that's left gets its row.
+  claim if state.as_run is some(as_run) {
+    as_run.given == state.app.desk.history.size
+      and (old state).as_run is some(earlier)
+      and send_to_log.calls.size == 1
+      and last send_to_log(rows, _) returned _
+      and are_rows_for(rows, state.app.desk.history, earlier.given, as_run.given)
+  }
+
   state.app.stop(now())
   state.output.clear()
+  state.app.note_output(state.output.error, state.output.stuck())
   if edit state.as_run is some(as_run) {
     desk = state.app.desk
     as_run.catch_up(desk.history, Clock.now(), is_stuck: state.output.stuck() is not none)

@@ -70,6 +70,11 @@ pub type Desk {
   claim every player in @on_court { @roster.has(player) }
   claim every entry in @history { @roster.has(entry.player) }
 
+  // An entry has a start just when its caption went up.
+  claim every entry in @history {
+    (entry.start is none) == (entry.outcome is :removed | :pulled)
+  }
+
   // A caption is never queued twice, or queued while it's on air.
   claim every player in @queue { @queue.count(other => other == player) == 1 }
   claim if @on_air is some(airing) { not @queue.has(airing.player) }
@@ -200,12 +205,14 @@ pub fn Desk.new(take roster: Roster, hold: Hold, now: Now) -> Desk { Desk { rost
 
 pub fn Desk.set_feed_state(edit self, feed_state: FeedState) {
   claim @feed_state == feed_state
+  claim if old @feed_state == feed_state { identical(self, old self) }
 
   @feed_state = feed_state
 }
 
 pub fn Desk.set_output_lost(edit self, is_lost: Bool) {
-  claim @is_output_lost == is_lost
+  claim identical(self, Desk { ..old self, is_output_lost: is_lost })
+  claim @due() == (old self).due()
 
   @is_output_lost = is_lost
 }
@@ -345,6 +352,7 @@ fn Desk.next_up(self) -> PlayerId? { @queue.first_where(player => @on_court.has(
 // waits for nothing but the output.
 pub fn Desk.due(self) -> PlayerId? {
   claim if result is some(player) { @roster.has(player) }
+  claim if @on_air is some(airing) { result == airing.player }
 
   if @on_air is some(airing) { return airing.player }
   next = try @next_up()
@@ -394,6 +402,15 @@ pub fn Desk.advance(edit self, now: Now, delay: Delay = 0s) {
   spec has_aired = old @on_air is some(airing) and now.steady >= airing.until
   claim @history
     == old @history + @entry_since(old self, if has_aired { :aired } else { :cut_by_replay })
+
+  // If no time has passed, nothing comes down, and what goes up is the caption that was due.
+  claim if now == old @now and not has_aired {
+    if old @on_air is not none or @is_output_lost {
+      @on_air == old @on_air
+    } else {
+      @on_air?.player == (old self).due()
+    }
+  }
 
   @pass_time(now)
   if @next_up() is some(next) and @wait_of(next) is none {

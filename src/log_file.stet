@@ -10,7 +10,14 @@ const rows_added = tasks.Notify.new()
 // The rows that aren't in the log yet, and why the last write failed, if it did.
 pub type Unwritten { rows: List<Text> = [], error: Text? = none }
 
-pub shared port Backlog = Unwritten { add, kept_rows, last_error, note_written, note_failed }
+pub shared port Backlog = Unwritten {
+  add,
+  kept_rows,
+  last_error,
+  take_rows,
+  note_written,
+  put_back,
+}
 
 default Backlog = Unwritten {}
 
@@ -23,13 +30,17 @@ pub fn Unwritten.kept_rows(self) -> List<Text> { @rows }
 
 pub fn Unwritten.last_error(self) -> Text? { @error }
 
-// More rows may have been added during the write.
-pub fn Unwritten.note_written(edit self, count: Size) {
-  @rows.remove_range(0, count)
-  @error = none
-}
+pub fn Unwritten.take_rows(edit self) -> List<Text> { replace(edit @rows, []) }
 
-pub fn Unwritten.note_failed(edit self, reason: Str) { @error = reason }
+pub fn Unwritten.note_written(edit self) { @error = none }
+
+// More rows may have been added during the write.
+pub fn Unwritten.put_back(edit self, rows: [Text], reason: Str) {
+  claim @rows == rows + old @rows and @error is not none
+
+  @rows = rows + @rows
+  @error = reason
+}
 
 // Runs `work` while another task writes the rows that it adds, and then writes any that are left.
 pub fn with_writer<R: Plain>(log_path: Path?, work: fn() -> R) -> R {
@@ -47,7 +58,15 @@ pub fn with_writer<R: Plain>(log_path: Path?, work: fn() -> R) -> R {
 }
 
 fn write_backlog(path: Path) {
-  rows = Backlog.kept_rows()
+  // Rows are let go only once they've been written.
+  claim after Backlog.take_rows() returned taken {
+    taken.is_empty()
+      or append returned _
+      or resume returned true
+      or Backlog.put_back(rows: taken) called
+  }
+
+  rows = Backlog.take_rows()
   if rows.is_empty() { return }
 
   lines = rows.join("")
@@ -55,10 +74,10 @@ fn write_backlog(path: Path) {
 
   // A signal mustn't interrupt this, or the last rows would be lost.
   as_cleanup(() => if not (is_retry and resume(path, lines)) { append(path, lines) }) catch e {
-    return Backlog.note_failed("{e}")
+    return Backlog.put_back(rows, "{e}")
   }
 
-  Backlog.note_written(rows.size)
+  Backlog.note_written()
 }
 
 // A write that fails is undone, but that can fail too, as when a network disk goes away. If the log
@@ -88,5 +107,7 @@ fn rest_after(tail: [u8], lines: [u8]) -> [u8]? {
 // A log that's missing or empty gets the header first. It's opened by name each time, so it may be
 // moved or deleted.
 pub fn append(path: Path, lines: Str) {
+  claim if succeeds { io.append_lines returned _ }
+
   io.append_lines(path, lines, header: "{header}\n", wait: 0s)
 }

@@ -14,8 +14,7 @@ test "whatever a failed write left in the log, the next one leaves each row ther
   before = each("", "{header}\n", "{header}\n{old_row}", "{header}\n" + "{old_row}\n".repeat(9))
   finished = (if before.is_empty() { header } else { before.trim_end() }) + "\n" + new_rows.join("")
   Fs.write_file("log.csv", finished.bytes.first_items(before.size + each(0..140)))
-  Backlog.add(new_rows)
-  Backlog.note_failed("the disk went away")
+  Backlog.put_back(new_rows, "the disk went away")
   write_backlog("log.csv")
   expect io.read_text("log.csv") == finished
   expect Backlog.kept_rows().is_empty() and Backlog.last_error() is none

@@ -1,6 +1,6 @@
 // The file that the graphics system watches and shows.
 import io
-import ./roster { PlayerId, Roster }
+import ./roster { Player, PlayerId, Roster }
 
 const line_breaks = ["\r\n", "\n", "\r", "\u{b}", "\u{c}", "\u{85}", "\u{2028}", "\u{2029}"]
 
@@ -24,11 +24,24 @@ pub fn Output.stuck(self) -> PlayerId? {
 // Makes the file hold just this caption, unless it does already.
 pub fn Output.show(edit self, due: PlayerId?, players: Roster) {
   require if due is some(player) { players.has(player) }
+  claim if @error is none { @caption == due } else { @caption is none or @caption == old @caption }
+
+  // A caption counts as in the file only once its line has been saved there, or as out of it once
+  // the file has been saved empty.
+  claim if @caption != old @caption or (@error is none and old @error is not none) {
+    any save(_, text) returned _ {
+      if @caption is some(player) { text == line_for(players.player(player)) } else { text == "" }
+    }
+  }
+
+  // After a failure it always tries again, and it gives up only on another.
+  claim if old @error is not none or old @caption != due { save called }
+  claim (@error is not none) == (save failed _)
 
   if @error is none and @caption == due { return }
 
   player = due else return @clear()
-  save(@path, one_line(players.player(player).caption())) catch e {
+  save(@path, line_for(players.player(player))) catch e {
     @clear()  // A full disk may still let the last caption be taken out.
     @error = "{e}"
     return
@@ -39,6 +52,9 @@ pub fn Output.show(edit self, due: PlayerId?, players: Roster) {
 
 // Empties the file, whatever it holds.
 pub fn Output.clear(edit self) {
+  claim (@error is none) == (any save(_, text) returned _ { text == "" })
+  claim @caption == if @error is none { none } else { old @caption }
+
   save(@path, "") catch e {
     @error = "{e}"
     return
@@ -47,8 +63,8 @@ pub fn Output.clear(edit self) {
   (@caption, @error) = (none, none)
 }
 
-fn one_line(text: Str) -> Text {
-  var line: Text = text
+fn line_for(player: Player) -> Text {
+  var line = player.caption()
   for line_break in line_breaks { line = line.replace(line_break, " ") }
   line + "\n"
 }
@@ -56,5 +72,9 @@ fn one_line(text: Str) -> Text {
 // The file is replaced in one step. A sync would hold up the tick, and the next start empties the
 // file anyway. A signal mustn't interrupt this, or the desk couldn't tell what the file holds.
 pub fn save(path: Path?, text: Str) {
+  claim if succeeds and path is not none {
+    any io.save(_, saved, _) returned _ { saved == text }
+  }
+
   if path is some(file) { as_cleanup(() => io.save(file, text, durable: false)) }
 }

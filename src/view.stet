@@ -23,6 +23,11 @@ pub fn show(edit app: App) {
   claim app.desk.now == old app.desk.now and app.desk.feed_state == old app.desk.feed_state
   claim identical(app.feed, old app.feed)
 
+  // So does the output, and the history is only added to.
+  claim app.output_error == old app.output_error and app.stuck_caption == old app.stuck_caption
+  claim app.desk.is_output_lost == old app.desk.is_output_lost
+  claim (old app.desk.history).is_prefix_of(app.desk.history)
+
   air_panel(app.desk)
   ui.row(height: :fill, () => {
     search_panel(edit app)
