@@ -1,0 +1,107 @@
+#!/usr/bin/env python3
+"""Runs the built program, PROGRAM, with a real output and log, and stops it in each way."""
+import fcntl
+import os
+import pty
+import select
+import signal
+import struct
+import tempfile
+import termios
+import time
+from pathlib import Path
+
+PROGRAM = os.path.abspath(os.environ["PROGRAM"])
+HEADER = "start,end,team,number,name,outcome\n"
+OKAFOR = "#23 Jordan Okafor · HAW\n"
+BELL = "#0 Theo Bell · HAW\n"
+OUT = Path("gfx/caption.txt")
+LOG = Path("logs/asrun.csv")
+
+
+class Desk:
+    def __init__(self, hold, old_log=""):
+        OUT.write_text("#3 From an earlier run\n")
+        LOG.write_text(old_log)
+        self.pid, self.terminal = pty.fork()
+        if self.pid == 0:
+            fcntl.ioctl(0, termios.TIOCSWINSZ, struct.pack("HHHH", 24, 80, 0, 0))
+            files = ["roster.csv", "feed.txt", "--out", OUT, "--log", LOG]
+            os.execv(PROGRAM, [PROGRAM, *files, "--hold", hold])
+        self.drawn = b""
+        self.wait_for(lambda: b"Queue" in self.drawn)
+
+    def wait_for(self, is_done):
+        """Asks nonstop, and keeps the terminal's buffer from filling."""
+        deadline = time.monotonic() + 30
+        while not is_done():
+            if time.monotonic() > deadline:
+                os.kill(self.pid, signal.SIGKILL)
+                raise TimeoutError(self.drawn[-500:])
+            if self.terminal is not None and select.select([self.terminal], [], [], 0)[0]:
+                try:
+                    self.drawn += os.read(self.terminal, 65536)
+                except OSError:  # The program has ended.
+                    self.close_terminal()
+
+    def press(self, keys):
+        os.write(self.terminal, keys)
+
+    def close_terminal(self):
+        os.close(self.terminal)
+        self.terminal = None
+
+    def status(self):
+        self.wait_for(lambda: self.terminal is None)
+        return os.waitstatus_to_exitcode(os.waitpid(self.pid, 0)[1])
+
+
+def in_output():
+    return OUT.read_text(encoding="utf-8")
+
+
+def outcomes(lines):
+    return [line.split(",", 4)[4] for line in lines]
+
+
+def a_reader_sees_only_whole_captions():
+    old_log = HEADER + ",2027-01-07T20:15:30.000Z,HAW,0,Theo Bell,removed\n" * 1_000_000
+    desk = Desk("1s", old_log)
+    seen = [in_output()]
+
+    def has_seen_all():
+        if (text := in_output()) != seen[-1]:
+            seen.append(text)
+        return len(seen) > 1 and text == ""
+
+    desk.press(b"oka\rbell\r")
+    desk.wait_for(has_seen_all)
+    desk.press(b"\x11")
+    assert desk.status() == 0
+    assert seen == ["", OKAFOR, BELL, ""], seen
+    log = LOG.read_text()
+    assert log.startswith(old_log)
+    assert outcomes(log[len(old_log):].splitlines()) == ["Jordan Okafor,aired", "Theo Bell,aired"]
+
+
+def a_stop_cuts_the_caption(stop, status):
+    desk = Desk("1h")
+    desk.press(b"oka\rbell\r")
+    desk.wait_for(lambda: in_output() == OKAFOR and b"another" in desk.drawn)
+    stop(desk)
+    assert desk.status() == status
+    assert in_output() == ""
+    rows = outcomes(LOG.read_text().splitlines()[1:])
+    assert rows == ["Jordan Okafor,cut: quit", "Theo Bell,removed"], rows
+
+
+with tempfile.TemporaryDirectory() as folder:
+    os.chdir(folder)
+    OUT.parent.mkdir()
+    LOG.parent.mkdir()
+    Path("roster.csv").write_text("team,number,name\nHAW,23,Jordan Okafor\nHAW,0,Theo Bell\n")
+    Path("feed.txt").write_text("lineup HAW 0 23\n")
+    a_reader_sees_only_whole_captions()
+    a_stop_cuts_the_caption(lambda desk: desk.press(b"\x03"), 130)
+    a_stop_cuts_the_caption(lambda desk: os.kill(desk.pid, signal.SIGTERM), -signal.SIGTERM)
+    a_stop_cuts_the_caption(Desk.close_terminal, -signal.SIGHUP)
