@@ -13,6 +13,7 @@ import extra/term_ui as ui
 import ./broadcast { State }
 import ./desk
 import ./destinations
+import ./last_words { LastWords, Postponer }
 import ./log_file { Backlog }
 import ./roster { Roster }
 
@@ -50,7 +51,12 @@ fn run_to_the_end(edit state: State, feed_path: Path) -> ui.Ending {
 // are finished before that, while a second signal can't kill the program.
 fn run_on_screen(edit state: State, feed_path: Path, log_path: Path?) -> ui.Ending {
   (ending, received) = terminal.full_screen(time_to_stop, screen => with ScreenIo = screen.io() {
-    log_file.with_writer(log_path, () => run_to_the_end(edit state, feed_path))
+    how = with ScreenIo = Postponer {} {
+      log_file.with_writer(log_path, () => run_to_the_end(edit state, feed_path))
+    }
+
+    ScreenIo.write(LastWords.text_so_far())
+    how
   })
 
   // If a signal stopped the program, it exits by that signal once main has returned.

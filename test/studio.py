@@ -23,11 +23,16 @@ class Desk:
     def __init__(self, hold, old_log=""):
         OUT.write_text("#3 From an earlier run\n")
         LOG.write_text(old_log)
-        self.pid, self.terminal = pty.fork()
+        self.terminal, line = pty.openpty()
+        self.line_name = os.ttyname(line)
+        self.pid = os.fork()
         if self.pid == 0:
+            os.close(self.terminal)
+            os.login_tty(line)
             fcntl.ioctl(0, termios.TIOCSWINSZ, struct.pack("HHHH", 24, 80, 0, 0))
             files = ["roster.csv", "feed.txt", "--out", OUT, "--log", LOG]
             os.execv(PROGRAM, [PROGRAM, *files, "--hold", hold])
+        os.close(line)
         self.drawn = b""
         self.wait_for(lambda: b"Queue" in self.drawn)
 
@@ -95,6 +100,16 @@ def a_stop_cuts_the_caption(stop, status):
     assert rows == ["Jordan Okafor,cut: quit", "Theo Bell,removed"], rows
 
 
+def signal_while_the_terminal_is_frozen(desk):
+    line = os.open(desk.line_name, os.O_RDWR | os.O_NOCTTY)
+    termios.tcflow(line, termios.TCOOFF)
+    time.sleep(0.2)
+    os.kill(desk.pid, signal.SIGTERM)
+    desk.wait_for(lambda: in_output() == "" and "removed" in LOG.read_text())
+    termios.tcflow(line, termios.TCOON)
+    os.close(line)
+
+
 with tempfile.TemporaryDirectory() as folder:
     os.chdir(folder)
     OUT.parent.mkdir()
@@ -105,3 +120,4 @@ with tempfile.TemporaryDirectory() as folder:
     a_stop_cuts_the_caption(lambda desk: desk.press(b"\x03"), 130)
     a_stop_cuts_the_caption(lambda desk: os.kill(desk.pid, signal.SIGTERM), -signal.SIGTERM)
     a_stop_cuts_the_caption(Desk.close_terminal, -signal.SIGHUP)
+    a_stop_cuts_the_caption(signal_while_the_terminal_is_frozen, -signal.SIGTERM)
