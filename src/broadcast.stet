@@ -167,6 +167,9 @@ pub fn tick(edit state: State, feed_path: Path) {
     old state.app.desk.on_air == airing
   }
 
+  // Each tick brings the output up to date, so a failed write is tried again.
+  claim Output.show called
+
   // Each caption that has left is given to the log, in order, unless a stuck one is holding it up.
   claim if state.as_run is some(as_run) {
     (old state).as_run is some(earlier)
@@ -216,7 +219,7 @@ fn send_to_air(edit app: App, edit output: Output) -> Moment {
     app.desk.now.steady < airing.until and output.caption == airing.player and output.error is none
   }
 
-  claim is_in_step(app, output)
+  claim Output.show called and is_in_step(app, output)
   claim every id in app.desk.queue { app.desk.wait_of(id) is not none }
 
   // A caption's hold and its start are counted from after the write.
@@ -247,6 +250,8 @@ fn send_to_air(edit app: App, edit output: Output) -> Moment {
 
 fn send_to_log(rows: [Row], players: Roster) {
   require every row in rows { players.has(row.entry.player) }
+  claim Backlog.add.calls.size == 1
+  claim before Backlog.add(lines) { lines == rows.map(row => row.line(players)) }
 
   Backlog.add(rows.map(row => row.line(players)))
 }

@@ -22,6 +22,8 @@ pub shared port Backlog = Unwritten {
 default Backlog = Unwritten {}
 
 pub fn Unwritten.add(edit self, rows: [Text]) {
+  claim @rows == old @rows + rows
+
   @rows.extend(rows)
   if not rows.is_empty() { rows_added.wake_all() }
 }
@@ -30,7 +32,11 @@ pub fn Unwritten.kept_rows(self) -> List<Text> { @rows }
 
 pub fn Unwritten.last_error(self) -> Text? { @error }
 
-pub fn Unwritten.take_rows(edit self) -> List<Text> { replace(edit @rows, []) }
+pub fn Unwritten.take_rows(edit self) -> List<Text> {
+  claim result == old @rows and @rows.is_empty()
+
+  replace(edit @rows, [])
+}
 
 pub fn Unwritten.note_written(edit self) { @error = none }
 

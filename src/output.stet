@@ -29,13 +29,18 @@ pub fn Output.show(edit self, due: PlayerId?, players: Roster) {
   // A caption counts as in the file only once its line has been saved there, or as out of it once
   // the file has been saved empty.
   claim if @caption != old @caption or (@error is none and old @error is not none) {
-    any save(_, text) returned _ {
-      if @caption is some(player) { text == line_for(players.player(player)) } else { text == "" }
-    }
+    last save(path, text) returned _
+      and (path is none) == (@path is none)
+      and if @caption is some(player) {
+        text == line_for(players.player(player))
+      } else {
+        text == ""
+      }
   }
 
-  // After a failure it always tries again, and it gives up only on another.
-  claim if old @error is not none or old @caption != due { save called }
+  // It writes just when the caption has to change or the last write failed, and has an error just
+  // when this one does.
+  claim (save called) == (old @error is not none or old @caption != due)
   claim (@error is not none) == (save failed _)
 
   if @error is none and @caption == due { return }
