@@ -8,8 +8,8 @@ None.
 2. When a player is substituted off, their caption leaves the queue.
 3. A caption stays up for its minimum hold. While the desk runs, there are only two exceptions:
    - It comes down at once when its player goes off.
-   - It gives way to a replay that's announced too late for it to finish. It comes down just before
-     the replay, or at once if the replay has begun.
+   - It gives way to a replay that's announced too late for it to finish, or as rule 15 allows. It
+     comes down a quarter of a second before the replay, or at once if that time has passed.
 4. No caption is on air during a replay that has been announced.
 5. Two captions are never on air at once.
 6. A caption is never queued twice.
@@ -24,6 +24,11 @@ None.
     the desk ends.
 13. A caption that never reached the output is never recorded as aired.
 14. Each caption that leaves the desk gets exactly one true row, and no earlier row is ever changed.
+15. A replay that the desk knew of when a caption went up never cuts it short, unless the write took
+    over a tenth of a second. Rule 4 comes first if the computer's clock is set during the hold.
+16. After Ctrl-N for a player on court, no other waiting caption airs before theirs, unless the
+    operator or the scorer changes something.
+17. Ctrl-N never drops another caption, or changes the order of the others.
 
 ## Other rules
 - A caption comes down as soon as it has had its hold. The operator can't take it down sooner.
@@ -36,6 +41,10 @@ None.
   counts only as a whole word beside another word.
 - A search holds 100 bytes. More typing, or the rest of a paste, is dropped.
 - With nothing typed, the desk lists who is on court, and Enter queues nobody.
+- Ctrl-N for a player who is already queued moves their caption to the front. It's still the same
+  caption, so the move adds no row to the log.
+- Ctrl-N for the player on air is refused, as Enter is, and still clears the search and the mark.
+  With nothing typed, with no match or after Ctrl-Q, it leaves even those alone.
 - 0 and 00 are different jerseys. A team's case doesn't matter, and a lineup may have any size.
 - A roster with a mistake, or with no players, stops the program from starting.
 - The feed is read from its top at the start.
@@ -67,8 +76,8 @@ None.
 - While the feed is missing or unreadable, the caption on air finishes and the others wait. It has
   to be an ordinary file.
 - Ctrl-Q empties the queue. Ctrl-Z does nothing, since a suspended desk couldn't end a caption.
-- A caption's hold and its row's start are counted from when the output got it. So after a slow
-  write, a replay that it only just fitted before can cut it.
+- A caption's hold and its row's start are counted from when the output got it. The 0.35 seconds
+  that it needs to spare before a replay are counted at the tick, before the write.
 - If the next caption can't be written, as on a full disk, the desk still tries to empty the output.
 - The output is always written once more at the end. If that fails, it counts as not emptied, even
   if the desk had no caption in it.
