@@ -112,9 +112,11 @@ type Model {
   is_closing: Bool = false,
 }
 
-fn Model.is_clear_for(self, quarters: Int) -> Bool {
-  not @replay_quarters.any(time => @time <= time <= @time + quarters + 1)
+fn Model.is_clear_for(self, length: Duration) -> Bool {
+  not @replay_quarters.any(time => 0s <= (time - @time) * quarter <= length)
 }
+
+fn Model.has_room_for_hold(self) -> Bool { @is_clear_for(hold_quarters * quarter + 350ms) }
 
 fn Model.take_down(edit self, outcome: Str) {
   if @on_air.take() is some(shirt) { @recent.push(Record { shirt, outcome, start: @since }) }
@@ -136,7 +138,7 @@ fn Model.change_court(edit self, off: [Shirt], on: [Shirt]) {
 }
 
 fn Model.cut_for_replay(edit self) {
-  if not @is_clear_for(0) { @take_down("cut: replay") }
+  if not @is_clear_for(quarter) { @take_down("cut: replay") }
 }
 
 fn Model.add_line(edit self, line: Line) {
@@ -204,7 +206,7 @@ fn Model.tick(edit self, time: Int) {
 }
 
 fn Model.next_caption(self) -> Shirt? {
-  if @was_missing or @was_changing or not @is_clear_for(hold_quarters) { return none }
+  if @was_missing or @was_changing or not @has_room_for_hold() { return none }
   @queue.first_where(shirt => @court.has(shirt))
 }
 
@@ -242,7 +244,7 @@ fn Model.reason_for(self, shirt: Shirt) -> Text {
   if @was_changing { return "held: the feed is being changed" }
   if not @court.has(shirt) { return "held: not on court" }
   if @replay_quarters.has(@time) { return "held: replay ends in" }
-  if not @is_clear_for(hold_quarters) { return "held: won't fit" }
+  if not @has_room_for_hold() { return "held: won't fit" }
   if @queue.first_where(other => @court.has(other)) is some(next) and next != shirt {
     return "held: after {next.title()}"
   }

@@ -5,6 +5,9 @@ import ./roster { PlayerId, Roster }
 // The screen is redrawn at intervals, so a caption is down this long before a replay starts.
 pub const replay_margin = 250ms
 
+// A hold begins only when the output has the caption, so this much is left for the write.
+const write_allowance = 100ms
+
 pub type Hold = Duration where it > 0s, "must be more than 0s"
 
 // How long the output took to get a caption.
@@ -104,11 +107,12 @@ pub type Desk {
     }
   }
 
-  // A caption that goes up is given its whole hold, and that fits before every known replay.
+  // A caption that goes up is given its whole hold, and that fits before every known replay, with
+  // more than 0.35 seconds to spare.
   claim every method {
     if @on_air is some(airing) and old @on_air != airing {
       airing.until >= @now.steady + @hold and every replay in @replays {
-        replay.end <= @now.wall or @now.wall + @hold + 250ms < replay.start
+        replay.end <= @now.wall or @now.wall + @hold + 350ms < replay.start
       }
     }
   }
@@ -316,7 +320,7 @@ pub fn Desk.wait_of(self, player: PlayerId) -> Wait? {
     some(:feed_is_changing) => @feed_state is :changing
     some(:off_court) => not @on_court.has(player)
     some(:replay(replay)) =>
-      @replays.has(replay) and @now.wall < replay.end and replay.start <= @now.wall + @hold + 250ms
+      @replays.has(replay) and @now.wall < replay.end and replay.start <= @now.wall + @hold + 350ms
     some(:behind(other)) => @on_court.has(other)
       and @queue.find(other) is some(ahead)
       and not @queue[..=ahead].has(player)
@@ -337,7 +341,7 @@ fn Desk.wait_apart_from_output(self, player: PlayerId) -> Wait? {
   }
 
   if not @on_court.has(player) { return :off_court }
-  if @next_replay() is some(replay) and replay.is_in_the_way(@now.wall, @hold) {
+  if @next_replay() is some(replay) and replay.is_in_the_way(@now.wall, write_allowance + @hold) {
     return :replay(replay)
   }
 

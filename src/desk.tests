@@ -80,15 +80,48 @@ test "setting the computer's clock doesn't shorten a hold" {
 
 test "a caption airs before a replay only if its whole hold fits" {
   var desk = desk_with_queue([okafor, maric])
-  desk.announce(replay_between(4251ms, 10s))
+  desk.announce(replay_between(4351ms, 10s))
   expect desk.on_air_at(0s) == okafor and desk.on_air_at(3999ms) == okafor
   expect desk.on_air_at(4s) is none and desk.outcomes() == [:aired]
 
   var tight = desk_with_queue([okafor])
-  tight.announce(replay_between(4250ms, 10s))
+  tight.announce(replay_between(4350ms, 10s))
   expect tight.on_air_at(0s) is none
-  expect tight.wait_of(okafor) == :replay(replay_between(4250ms, 10s))
+  expect tight.wait_of(okafor) == :replay(replay_between(4350ms, 10s))
   expect tight.on_air_at(9999ms) is none and tight.on_air_at(10s) == okafor
+}
+
+// The replay starts near the end of the hold.
+type StartMs = Int where 4200 <= it <= 4500
+type WriteMs = Int where 0 <= it <= 100
+
+test "a known replay never cuts a caption after a write of up to a tenth of a second" (
+  start: StartMs,
+  write: WriteMs,
+) {
+  var desk = desk_with_queue([okafor])
+  desk.announce(replay_between(start * 1ms, 10s))
+  desk.advance(at(0s), delay: write * 1ms)
+  expect (desk.on_air is not none) == (start > 350 + 4000)
+  for time in 3900..=4500 { desk.advance(at(time * 1ms)) }
+  expect desk.outcomes().all(outcome => outcome is :aired) and desk.on_air is none
+}
+
+test "a known replay wins after a write of over a tenth of a second" {
+  var desk = desk_with_queue([okafor])
+  desk.announce(replay_between(4351ms, 10s))
+  (delay, outcome) = each((100ms, Outcome.aired), (102ms, Outcome.cut_by_replay))
+  desk.advance(at(0s), delay)
+  expect desk.on_air_at(4099ms) == okafor
+  expect desk.on_air_at(4101ms) is none and desk.outcomes() == [outcome]
+}
+
+test "a known replay wins if the computer's clock is set forward into it" {
+  var desk = desk_with_queue([okafor])
+  desk.announce(replay_between(60s, 70s))
+  desk.advance(at(0s))
+  desk.advance(Now { wall: at(61s).wall, steady: at(1s).steady })
+  expect desk.on_air is none and desk.outcomes() == [:cut_by_replay]
 }
 
 test "replays may overlap, come in any order, and leave gaps that are too short" {

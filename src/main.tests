@@ -1076,6 +1076,45 @@ test "a log whose disk is slow holds up no caption, and loses no row" {
   ]
 }
 
+// Announces a replay of 2 seconds, and queues Okafor. Returns the time of the first tick at which
+// he could go up, which is `lead` before the replay. The steps of a test begin on a tick.
+fn queue_okafor_before_replay(lead: Duration) -> Moment {
+  first_chance = Clock.now() + 2 * tick_interval
+  type_into_feed("replay {first_chance + lead} {first_chance + lead + 2s}\n")
+  Stdin.after(tick_interval * 3 / 2, "okafor\r")
+  wait(tick_interval * 3 / 2)
+  first_chance
+}
+
+fn first_row_start() -> Moment { moment(csv.rows(io.read_text(log_path), ',')[1][0]) }
+
+test "a caption won't fit with 0.3 seconds to spare before a replay" {
+  set_up_studio()
+  _ = run_desk("", () => {
+    replay_end = queue_okafor_before_replay(4300ms) + 6300ms
+    wait(100ms)
+    expect shows_row("held: won't fit") and in_output() == ""
+    wait(11s)
+    expect logged() == ["Jordan Okafor aired after 4s"]
+    expect replay_end - 1ms <= first_row_start() <= replay_end + tick_interval
+    press(ctrl_q)
+  })
+}
+
+test "a caption with 0.36 seconds to spare has its hold after a write of a tenth of a second" {
+  set_up_studio()
+  _ = run_desk("", () => {
+    written_at = queue_okafor_before_replay(4360ms) + 100ms
+    simulate(replay: "slow(Disk.write_at, 1, 100ms)", () => wait(200ms))
+    wait(written_at + 3999ms - Clock.now())
+    expect in_output() == okafor_line
+    wait(100ms)
+    expect in_output() == "" and logged() == ["Jordan Okafor aired after 4s"]
+    expect written_at - 1ms <= first_row_start() <= written_at + 1ms
+    press(ctrl_q)
+  })
+}
+
 // The desk's hold is 100 ms, so the signal can come at any point in its captions' lives.
 type SignalMs = Int where 0 <= it <= 400
 
