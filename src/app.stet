@@ -8,6 +8,9 @@ import ./search { Match }
 // A search is a few loose characters, so this leaves room for a whole name.
 pub const max_search_bytes = 100
 
+// Where in the queue a caption is put.
+pub type Place = front | back
+
 pub type App {
   pub readonly desk: Desk,
   pub readonly feed: Feed = Feed.new(),
@@ -119,22 +122,33 @@ pub fn App.search_for(edit self, typed: Str) {
 }
 
 // Clears the search even if the caption is refused, so that the next call can be typed at once.
-pub fn App.queue_selected(edit self) {
+pub fn App.queue_selected(edit self, place: Place) {
   claim @desk.queue
-    == if not @is_closing
-        and (old @matches).get(old @selected) is some(picked)
-        and not (old @desk).has_caption_for(picked.player) {
-          old @desk.queue + [picked.player]
-        } else {
-          old @desk.queue
-        }
+    == if not @is_closing and (old @matches).get(old @selected) is some(picked) {
+      match place {
+        :front if old @desk.on_air?.player != picked.player =>
+          [picked.player] + (old @desk.queue).filter(other => other != picked.player)
+        :back if not (old @desk).has_caption_for(picked.player) => old @desk.queue + [picked.player]
+        else => old @desk.queue
+      }
+    } else {
+      old @desk.queue
+    }
+
+  // Moving a caption doesn't count as removing it.
+  claim @desk.history == old @desk.history
 
   if @is_closing { return }
 
   player = @matches.get(@selected)?.player else return
   @search_for("")
   @marked = none
-  @desk.enqueue(player) catch refusal {
+  {
+    match place {
+      :front => @desk.put_first(player)
+      :back => @desk.enqueue(player)
+    }
+  } catch refusal {
     title = @desk.roster.player(player).title()
     @notice = match refusal {
       :already_queued => "{title} is already queued."

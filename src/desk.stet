@@ -137,7 +137,9 @@ pub type Desk {
 
   // Only a tick puts a caption up, and a new method has to say what it does to the queue's order.
   claim every method except [advance] { @on_air is none or @on_air == old @on_air }
-  claim every method except [enqueue, remove, substitute, advance] { @queue == old @queue }
+  claim every method except [enqueue, put_first, remove, substitute, advance] {
+    @queue == old @queue
+  }
 
   // The record is only added to, and only by the methods that say what they add.
   claim every method except [remove, substitute, announce, pass_time, advance, cut_for_quit] {
@@ -231,6 +233,18 @@ pub fn Desk.enqueue(edit self, player: PlayerId) {
   if @on_air?.player == player { fail Refusal.already_on_air }
   if @queue.has(player) { fail Refusal.already_queued }
   @queue.push(player)
+}
+
+// Puts a caption at the front of the queue. If it's already waiting, it moves there.
+pub fn Desk.put_first(edit self, player: PlayerId) {
+  require @roster.has(player)
+  claim fails == (old @on_air?.player == player)
+  claim @queue
+    == if succeeds { [player] + (old @queue).filter(other => other != player) } else { old @queue }
+
+  if @on_air?.player == player { fail Refusal.already_on_air }
+  @queue.retain(other => other != player)
+  @queue.insert(0, player)
 }
 
 // Takes a caption out of the queue for the operator, if it's there.

@@ -39,6 +39,27 @@ test "a caption can't be queued again until it has come down" {
   expect desk.queue == [okafor]
 }
 
+test "a caption that's put first leaves the others in order, wherever it was" {
+  (queued, expected) = each<(List<PlayerId>, List<PlayerId>)>(
+    ([], [maric]),
+    ([johnson, okafor], [maric, johnson, okafor]),
+    ([maric, johnson, okafor], [maric, johnson, okafor]),
+    ([johnson, maric, okafor], [maric, johnson, okafor]),
+    ([okafor, johnson, maric], [maric, okafor, johnson]),
+  )
+  var desk = desk_with_queue(queued)
+  desk.put_first(maric)
+  expect desk.queue == expected and desk.history.is_empty()
+  expect desk.on_air_at(0s) == maric
+}
+
+test "the caption on air can't be put first" {
+  var desk = desk_with_queue([okafor, maric])
+  desk.advance(at(0s))
+  expect desk.put_first(okafor) fails :already_on_air
+  expect desk.on_air?.player == okafor and desk.queue == [maric]
+}
+
 test "a caption for the bench waits for its player, and lets others pass" {
   var desk = desk_with_queue([johnson, okafor])
   expect desk.on_air_at(0s) == okafor

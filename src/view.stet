@@ -59,7 +59,7 @@ pub fn show(edit app: App) {
   // Ctrl-Z is swallowed, since a suspended desk couldn't take its caption down.
   _ = ui.is_pressed(:char('z'), mods: :ctrl)
   ui.label(
-    "↑↓ pick  Enter queue  Esc clear  Tab mark  Ctrl-X remove marked  Ctrl-Q quit",
+    "↑↓ pick  Enter add  Ctrl-N next  Esc clear  Tab mark  Ctrl-X remove  Ctrl-Q quit",
     style: muted,
   )
 }
@@ -122,7 +122,8 @@ fn search_panel(edit app: App) {
     is_submitted = ui.text_input("search", edit typed, placeholder: "part of a name or number")
     kept = typed.first_bytes(max_search_bytes)
     if kept != app.typed { app.search_for(kept) }
-    if is_submitted { app.queue_selected() }
+    if is_submitted { app.queue_selected(:back) }
+    if ui.is_pressed(:char('n'), mods: :ctrl) { app.queue_selected(:front) }
     if ui.is_pressed(:escape) { app.search_for("") }
 
     ui.separator()

@@ -28,6 +28,7 @@ fn Rig.press(edit self, keys: Str) -> Text {
 fn Rig.queued(self) -> List<Text> { @app.desk.queue.map(id => @app.desk.roster.player(id).name) }
 
 const down = "\x1b[B"
+const ctrl_n = "\x0e"
 const ctrl_x = "\x18"
 
 test "the list follows each key, and shows the court when nothing is typed" {
@@ -61,6 +62,30 @@ test "the screen says why a caption wasn't queued again" {
   expect rig.press("oka\roka\r").contains("#23 Jordan Okafor is already queued.")
   rig.app.advance(at(0s))
   expect rig.press("oka\r").contains("#23 Jordan Okafor is already on air.")
+}
+
+test "Ctrl-N moves a caption that's already queued, and clears the search and the mark" {
+  var rig = Rig()
+  screen = rig.press("oka\rmaric\rjones\r\t\tmaric{ctrl_n}")
+  expect rig.queued() == ["Luka Marić", "Jordan Okafor", "Mike Jones"]
+  expect rig.app.typed == "" and rig.app.marked_row() is none and not screen.contains("already")
+}
+
+test "Ctrl-N for the player on air is refused, as Enter is" {
+  var rig = Rig()
+  _ = rig.press("oka\rmaric\r")
+  rig.app.advance(at(0s))
+  expect rig.press("\toka{ctrl_n}").contains("#23 Jordan Okafor is already on air.")
+  expect rig.queued() == ["Luka Marić"] and rig.app.typed == "" and rig.app.marked_row() is none
+}
+
+test "Ctrl-N changes nothing with nothing typed, with no match or after Ctrl-Q" {
+  var rig = Rig()
+  _ = rig.press("oka\rmaric\r")
+  rig.app.advance(at(0s))
+  screen = rig.press(each("\t", "\t ", "\tzzzz", "\x11jones"))
+  marked = rig.app.marked_row()
+  expect rig.press(ctrl_n) == screen and rig.app.marked_row() == marked
 }
 
 test "the queue says why each caption is held" {
@@ -174,7 +199,7 @@ test "Ctrl-Q lets the caption on air finish, and airs no more" {
 type Choices = List<u8> where it.size <= 100
 
 test "no keys break the screen, at any size" (choices: Choices, columns: u8, rows: u8) {
-  keys = ["o", "a", "2", "3", " ", "ć", "\r", "\t", "\x7f", "\x1b", down, ctrl_x]
+  keys = ["o", "a", "2", "3", " ", "ć", "\r", "\t", "\x7f", "\x1b", down, ctrl_n, ctrl_x]
   var rig = Rig((columns, rows))
   for step, choice in choices {
     _ = rig.press(keys[choice % keys.size])
