@@ -43,6 +43,7 @@ type Jerseys = List<Jersey> where it.size <= 5
 
 type Step =
   | call(Shirt)
+  | call_next(Shirt)
   | call_everyone
   | remove(row: u8)
   | lineup(Team, Jerseys)
@@ -390,6 +391,14 @@ fn Game.play(edit self, step: Step) {
     :call(shirt) => {
       if @model.on_air != shirt and not @model.is_closing { @model.queue.push_unique(shirt) }
       @press("{shirt.team.code} {shirt.jersey.number}\r")
+    }
+    :call_next(shirt) => {
+      if @model.on_air != shirt and not @model.is_closing {
+        @model.queue.sort_by(queued => queued != shirt)
+        if not @model.queue.has(shirt) { @model.queue.insert(0, shirt) }
+      }
+
+      @press("{shirt.team.code} {shirt.jersey.number}\x0e")
     }
     :call_everyone => for shirt in Shirt.all { @play(:call(shirt)) }
     :remove(row) => {

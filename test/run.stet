@@ -70,6 +70,12 @@ fn play_season(terminal: net.Conn, edit screen: tui.Pane) {
   io.append_lines("feed.txt", "replay {Clock.now()} {Clock.now() + 1h}\nlineup HAW 23\n")
   wait_for(terminal, edit screen, "held: replay ends in")
 
+  // Ctrl-N puts a new caption ahead of his, and then moves his back to the front.
+  terminal.add("t99 19\x0e".bytes)
+  wait_for(terminal, edit screen, "2. #23 Jordan Okafor")
+  terminal.add("oka\x0e".bytes)
+  wait_for(terminal, edit screen, "2. #19 Player 1999")
+
   // A corrected feed, which lacks that replay, takes its place.
   io.save("feed.txt", large_feed() + "lineup HAW 23\n")
   wait_for(terminal, edit screen, "aired")
