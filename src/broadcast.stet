@@ -159,6 +159,9 @@ pub fn tick(edit state: State, feed_path: Path) {
 
   claim every id in state.app.desk.queue { state.app.desk.wait_of(id) is not none }
 
+  // Only the operator moves a caption to the front.
+  claim Desk.put_first never called
+
   // While the desk waits for a save to finish, nothing goes up, is pulled or is learned.
   claim if state.app.feed.is_rewritten() { is_held(old state.app.desk, state.app.desk) }
 
@@ -228,6 +231,11 @@ fn send_to_air(edit app: App, edit output: Output) -> Moment {
     airing.since == result
       and last time_since(_) returned delay
       and airing.until == app.desk.now.steady + delay + app.desk.hold
+  }
+
+  // Unless the write took over a tenth of a second, no known replay will cut that hold short.
+  claim if old app.desk.on_air is none and last time_since(_) returned delay and delay <= 100ms {
+    app.desk.is_safe_from_replays()
   }
 
   // All that happens on the desk is that a caption may go up.

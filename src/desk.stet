@@ -135,6 +135,18 @@ pub type Desk {
     }
   }
 
+  // The first caption, if its player is on court, stays first until it's the one that goes up. Only
+  // the operator or the scorer can change that.
+  claim every method except [put_first, remove, substitute] {
+    if (old @queue).first() is some(first) and @on_court.has(first) {
+      if @on_air is some(airing) and old @on_air != airing {
+        airing.player == first
+      } else {
+        @queue.first() == first
+      }
+    }
+  }
+
   // Only a tick puts a caption up, and a new method has to say what it does to the queue's order.
   claim every method except [advance] { @on_air is none or @on_air == old @on_air }
   claim every method except [enqueue, put_first, remove, substitute, advance] {
@@ -207,6 +219,18 @@ pub spec fn Desk.was_near_replay(self, time: Moment) -> Bool {
   any replay in @replays { replay.start <= time + 250ms and time < replay.end }
 }
 
+// If the two clocks keep in step, no known replay comes near enough to cut the caption on air
+// before its hold is over.
+pub spec fn Desk.is_safe_from_replays(self) -> Bool {
+  if @on_air is some(airing) {
+    every elapsed: Duration {
+      if 0s <= elapsed and @now.steady + elapsed < airing.until {
+        not @was_near_replay(@now.wall + elapsed)
+      }
+    }
+  }
+}
+
 pub fn Desk.new(take roster: Roster, hold: Hold, now: Now) -> Desk { Desk { roster, hold, now } }
 
 pub fn Desk.set_feed_state(edit self, feed_state: FeedState) {
@@ -241,6 +265,9 @@ pub fn Desk.put_first(edit self, player: PlayerId) {
   claim fails == (old @on_air?.player == player)
   claim @queue
     == if succeeds { [player] + (old @queue).filter(other => other != player) } else { old @queue }
+
+  // No other caption is lost or changes places.
+  claim @queue.filter(other => other != player) == (old @queue).filter(other => other != player)
 
   if @on_air?.player == player { fail Refusal.already_on_air }
   @queue.retain(other => other != player)
@@ -410,6 +437,9 @@ pub fn Desk.advance(edit self, now: Now, delay: Delay = 0s) {
   claim if @on_air is some(airing) and old @on_air != airing {
     airing.since == now.wall + delay and airing.until == now.steady + delay + @hold
   }
+
+  // After a write of up to a tenth of a second, no replay that's known now will cut it short.
+  claim if @on_air != old @on_air and delay <= 100ms { @is_safe_from_replays() }
 
   // No caption outstays its hold, so those behind it get their turn.
   claim if old @on_air is some(airing) and now.steady >= airing.until {
