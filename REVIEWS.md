@@ -53,3 +53,58 @@ Smaller things:
   out of sight. Tab brings it back, but Page Up doesn't.
 - Esc and then a capital O within 30 ms, as a slow link might deliver them, are read as another key.
   After `zz`, Esc and `Okafor` left the search as `zzafor`.
+
+## 2027-01-07, a second look
+**One bug found.** The inputs use the demo roster, the feed `lineup HAW 0 3 11 23 34`, `--out` and
+`--log`, unless they say otherwise.
+
+### Bug: Ctrl-C doesn't stop the captions while the screen is frozen
+- **Input:** Queue Okafor, Bell and Marić. With Okafor on air, stop the terminal's output, as
+  test/studio.py does with `tcflow(TCOOFF)`. Wait a tenth of a second or more, and press Ctrl-C.
+- **Right answer:** The output is emptied at once, with Okafor `cut: quit` and the others `removed`.
+  README.md says that Ctrl-C quits at once and records just that, and gives no exception. The desk
+  does so for SIGTERM on a frozen terminal, and for a Ctrl-C at the moment it freezes.
+- **What it did:** Okafor stayed up, and then Bell and Marić went up for 4 seconds each. The output
+  held captions for nearly 12 seconds after Ctrl-C, and all three rows say `aired`. The desk ended
+  only when the terminal took output again.
+
+It's the same if the terminal just stops reading until its buffer is full, as behind a link that has
+stalled one way. Ctrl-Q, and Tab with Ctrl-X, wait too, so no key keeps a queued caption off the air.
+
+### What else was tried
+All on the built program, in a terminal:
+- Moving the time of day that the desk reads, by seconds, an hour and decades, either way, during a
+  hold and into a replay. Each hold kept its length, and each replay won.
+- 60 loose searches, 20 awkward names, and 114 real players by surname and by full name.
+- Editing keys, undo, keypad keys, split escape sequences, and Esc followed at once by other keys.
+- 22 odd feeds, 10 odd replay times, 17 odd rosters, and 20 odd command lines or old logs.
+- Writes that fail in the middle of a row, no file handles left, and two desks with one log.
+- A slow terminal, constant resizing, a hangup under nohup, rarer signals and redirected streams.
+- 15,000 rows in one run. Memory stayed under 7 MB, and no file was left open.
+
+### For the owner to decide
+1. **Should a whole name rank above a longer one that begins with it?** With `HAW,55,Isaiah
+   Hartenstein` listed before `HAW,3,Josh Hart`, and both on court, `hart` and Enter airs
+   Hartenstein. Even `Jalen Williams`, typed in full, airs a Jalen Williamson who is listed first.
+   The desk takes these as ties, though NOTES.md's "the closest match" could be read otherwise.
+2. **Should the desk wait a moment for a locked log when it ends?** Two desks with their own outputs
+   and one log were sent SIGTERM together, each with a caption up. The log missed a row 20 times out
+   of 20. That row is printed, as README.md says. But when a terminal was closed while another
+   program had the log locked, two captions that had aired left no trace.
+3. **Should a row's end follow the clock if it's set during the hold?** With `--hold 2s` and the
+   clock set back 10 seconds, Okafor's row ends 8 seconds before it starts. Set ahead an hour, it
+   shows an hour on air. Neither brings a warning.
+4. **Should a bad lineup put anyone on court?** After `lineup HAW 0 3 11 33 34 #2nd half without 23`,
+   Okafor airs from the bench. `#2nd` doesn't start a comment, so the last word counts as a player.
+   There's only a red line, "the roster has no ##2nd for HAW".
+5. **Should a sub that brings on a player who is already on court be reported?** `sub HAW 0 23`, a
+   slip for 33, leaves four on court with no red line, and Johnson's caption would wait. Taking off
+   a player who isn't on court is reported.
+
+Smaller things:
+- A paste whose closing sequence is lost swallows every key, even Ctrl-C, until one arrives. It was
+  still doing so after 30 seconds.
+- A space after Down moves the selection back to the top, though the list is the same. So `23`,
+  Down, Space and Enter queues Okafor, and not Jones.
+- With one replay from 0 to 2 seconds and another from 1 to 10, the desk first counts down to 2.
+- An editor that saves an older copy of the log drops the rows added since, with no warning.
