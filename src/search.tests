@@ -108,3 +108,65 @@ test "the offsets are in the title, whatever is typed" (typed: Text) {
 }
 
 expect rank(sample_roster(), Set(), "oka").map(hit => hit.offsets) == [[11, 12, 13]]
+
+// These words begin with one another, and two of them are also a team and a jersey number.
+table NameWord | written: Str  | plain: Str {
+  hart         | "Hart"        | "hart"
+  hartenstein  | "Hartenstein" | "hartenstein"
+  hyphenated   | "Hart-Vance"  | "hart-vance"
+  accented     | "Härte"       | "harte"
+  van          | "van"         | "van"
+  vance        | "Vance"       | "vance"
+  number       | "1"           | "1"
+}
+
+type Name = List<NameWord> where 1 <= it.size <= 3
+
+data Signing { name: Name, is_visitor: Bool, is_on_court: Bool }
+
+type Signings = List<Signing> where 1 <= it.size <= 9
+
+// Returns the places in `signings` of those who match, with the best first. A place is also the
+// player's jersey number.
+fn ranked(signings: [Signing], typed: [Text]) -> List<Int> {
+  var text = "team,number,name\n"
+  for place, signing in signings {
+    name = signing.name.map(word => word.written).join(" ")
+    text.add("{if signing.is_visitor { "VAN" } else { "HAW" }},{place},{name}\n")
+  }
+
+  players = Roster.parse(text)
+  var on_court = Set<PlayerId>()
+  for place, id in players.ids() {
+    if signings[place].is_on_court { on_court.add(id) }
+  }
+
+  rank(players, on_court, typed.join(" ")).filter_map(hit => players.ids().find(hit.player))
+}
+
+fn plain_words(name: [NameWord]) -> List<Text> { name.map(word => Text(word.plain)) }
+
+test "a name typed in full, alone, never ranks below a name that wasn't" (signings: Signings) {
+  for wanted in signings {
+    words = plain_words(wanted.name).sorted()
+    namesakes = signings.count(other => plain_words(other.name).sorted() == words)
+    for typed in [words, words.reversed(), wanted.name.map(word => unicode.upper(word.written))] {
+      first = ranked(signings, typed).first_items(namesakes).map(place => signings[place].name)
+      expect first.map(name => plain_words(name).sorted()) == List.filled(namesakes, words)
+    }
+  }
+}
+
+test "a whole word never loses to a longer one, unless only that one's player is on court" (
+  rest: Name,
+  is_on_court: (Bool, Bool),
+) {
+  (short, long) = each((NameWord.hart, NameWord.hartenstein), (NameWord.van, NameWord.vance))
+  others = [NameWord.number] + rest.filter(word => word != short)
+  signings = [
+    Signing { name: others + [long], is_visitor: false, is_on_court: is_on_court.0 },
+    Signing { name: others + [short], is_visitor: false, is_on_court: is_on_court.1 },
+  ]
+  expect ranked(signings, [short.plain])
+    == if is_on_court == (true, false) { [0, 1] } else { [1, 0] }
+}
