@@ -29,14 +29,19 @@ None.
 16. After Ctrl-N for a player on court, no other waiting caption airs before theirs, unless the
     operator or the scorer changes something.
 17. Ctrl-N never drops another caption, or changes the order of the others.
+18. A name typed in full, alone, never ranks below a name that wasn't.
 
 ## Other rules
 - A caption comes down as soon as it has had its hold. The operator can't take it down sooner.
 - A replay that's already over when the desk reads it cuts no caption.
 - A caption for a player on the bench can be queued. It waits, however long, and others pass it.
 - A caption that was pulled or cut isn't queued again when its player returns or the replay ends.
-- An exact jersey number ranks first, then a team that was typed, then the closest match. A tie goes
-  to a player on court. The order changes only when the search does.
+- An exact jersey number ranks first, then a team that was typed, then a name typed in full, and
+  then the closest match. A tie goes to a player on court, and then to the name that has more of the
+  typed words whole. Rule 18 comes first if a word of a name is also a team or a number. The order
+  changes only when the search does.
+- A name is typed in full if every word of it is, in any order, and twice if it has a word twice.
+  Commas and periods don't matter there. Only spaces part words, so Álvarez-Reyes is one.
 - A search ignores case and accents, in a team too, and takes ss for ß, ae for æ and ' for ’. A team
   counts only as a whole word beside another word.
 - A search holds 100 bytes. More typing, or the rest of a paste, is dropped.

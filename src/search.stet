@@ -10,6 +10,9 @@ pub data Match { player: PlayerId, offsets: List<Size> }
 // Preparing a search costs much more than trying it, so it isn't done again for each player.
 type Pattern { query: fuzzy.Query, numbers: Set<Text>, has_team: Bool }
 
+// How much of a player's name was typed as whole words, in any order.
+type NameFit { is_full: Bool, is_full_and_alone: Bool, whole_words: Size }
+
 type Fit { has_number: Bool, has_team: Bool, score: Int, offsets: List<Size> }
 
 // Returns the players that match every typed word, with the best first. Nobody matches a blank.
@@ -27,15 +30,26 @@ pub fn rank(players: Roster, on_court: Set<PlayerId>, typed: Str) -> List<Match>
   named_teams = players.teams.keys().filter(team => words.size > 1 and words.has(folded(team)))
   team_patterns = Map.of(named_teams, team => (team, Pattern.new(words, folded(team))))
 
+  typed_words = name_words(typed)
   var fits = players.ids().filter_map(id => {
     player = players.player(id)
-    (id, try (team_patterns.get(player.team) else pattern).fit(player))
+    fit = try (team_patterns.get(player.team) else pattern).fit(player)
+    (id, fit, NameFit.new(name_words(player.name), typed_words))
   })
 
+  // A word of a name that's typed alone, as in "Keith Van Horn", doesn't stand for the team VAN.
   fits.sort_by(
-    ((id, fit)) => (not fit.has_number, not fit.has_team, -i128(fit.score), not on_court.has(id))
+    ((id, fit, name)) => (
+      not name.is_full_and_alone,
+      not fit.has_number,
+      not fit.has_team,
+      not name.is_full,
+      -i128(fit.score),
+      not on_court.has(id),
+      -name.whole_words,
+    )
   )
-  fits.map(((player, fit)) => Match { player, offsets: fit.offsets })
+  fits.map(((player, fit, _)) => Match { player, offsets: fit.offsets })
 }
 
 // For the players of a team that was typed, the word that named it doesn't have to match again.
@@ -58,6 +72,29 @@ fn Pattern.fit(self, player: Player) -> Fit? {
     score,
     offsets: offsets_in(title, @query.match_offsets(plain)),
   }
+}
+
+// A word that the name has twice, as in Bol Bol, has to be typed twice.
+fn NameFit.new(name: [Text], typed: [Text]) -> NameFit {
+  is_full =
+    name.all(word => typed.count(other => other == word) >= name.count(other => other == word))
+  NameFit {
+    is_full,
+    is_full_and_alone: is_full and typed.size == name.size,
+    whole_words: typed.count(word => name.has(word)),
+  }
+}
+
+// Commas and periods are left out, so that "gary trent jr" is all of Gary Trent, Jr.
+fn name_words(text: Str) -> List<Text> {
+  var plain = ""
+  for letter in folded(text).chars {
+    if letter is not ',' | '.' {
+      plain.push_char(if letter.is_space() { ' ' } else { letter })
+    }
+  }
+
+  plain.words().map(word => Text(word))
 }
 
 // Returns the text in lower case and without accents, with ss for ß, ' for ’ and the like.

@@ -120,7 +120,7 @@ table NameWord | written: Str  | plain: Str {
   number       | "1"           | "1"
 }
 
-type Name = List<NameWord> where 1 <= it.size <= 3
+type Name = List<NameWord> where 1 <= it.size <= 5
 
 data Signing { name: Name, is_visitor: Bool, is_on_court: Bool }
 
@@ -162,11 +162,43 @@ test "a whole word never loses to a longer one, unless only that one's player is
   is_on_court: (Bool, Bool),
 ) {
   (short, long) = each((NameWord.hart, NameWord.hartenstein), (NameWord.van, NameWord.vance))
-  others = [NameWord.number] + rest.filter(word => word != short)
+  others = [NameWord.number] + rest.filter(word => word != short).first_items(3)
   signings = [
     Signing { name: others + [long], is_visitor: false, is_on_court: is_on_court.0 },
     Signing { name: others + [short], is_visitor: false, is_on_court: is_on_court.1 },
   ]
   expect ranked(signings, [short.plain])
     == if is_on_court == (true, false) { [0, 1] } else { [1, 0] }
+}
+
+const namesakes_csv = """
+  team,number,name
+  HAW,1,Gary Trent Jrue
+  HAW,2,"Gary Trent, Jr."
+  HAW,3,Manute Bol
+  HAW,4,Bol Bol
+  HAW,5,Jalen Williamson
+  HAW,6,Jalen\u{a0}Williams
+  """
+
+// Those with odd numbers are on court.
+fn first_number(typed: Str) -> Text? {
+  players = Roster.parse(namesakes_csv)
+  on_court = players.ids().filter(id => players.player(id).number is "1" | "3" | "5")
+  rank(players, Set.of(on_court), typed).first().map(hit => players.player(hit.player).number)
+}
+
+test "a name is in full without its punctuation, but not without a word that it repeats" {
+  expect first_number(each("gary trent jr", "Gary Trent, Jr.")) == "2"
+  expect first_number("jalen williams") == "6"
+  expect first_number("bol") == "3" and first_number("bol bol") == "4"
+}
+
+test "beside other words, a name in full comes after a number and a team, and before the court" {
+  expect first_number("haw jalen williams") == "6"
+  players =
+    Roster.parse("team,number,name\nOWL,55,Al Hawes\nHAW,1,Alan Hawesby\nOWL,5,Alf Hawesly\n")
+  for (typed, place) in [("al hawes haw", 1), ("al hawes 5", 2), ("al hawes a", 0)] {
+    expect rank(players, Set.of(players.ids()[1..]), typed).first()?.player == players.ids()[place]
+  }
 }
