@@ -1332,3 +1332,134 @@ test "a name that's typed in full is queued, even from the bench" {
     press(ctrl_c)
   })
 }
+
+// The tests from here on freeze the terminal, which then takes no output but still sends keys.
+type Wire { is_frozen: Bool = false, stalled_at: Moment? = none }
+
+shared port Cable = Wire { freeze, thaw, is_stopped, note_stall, first_stall }
+
+with Cable = Wire {}
+
+const thawed = tasks.Notify.new()
+
+fn Wire.freeze(edit self) { @is_frozen = true }
+
+fn Wire.thaw(edit self) {
+  @is_frozen = false
+  thawed.wake_all()
+}
+
+fn Wire.is_stopped(self) -> Bool { @is_frozen }
+
+fn Wire.note_stall(edit self, now: Moment) { @stalled_at = @stalled_at else now }
+
+fn Wire.first_stall(self) -> Moment? { @stalled_at }
+
+data OverCable {}
+
+OverCable is Stdout {
+  forward flush
+
+  // On a real terminal this would stop every task, which a fake can't do.
+  fn write(self, data: [u8]) {
+    if Cable.is_stopped() { Cable.note_stall(Clock.now()) }
+    Stdout.write(data)
+  }
+
+  fn write_unbuffered(self, data: [u8], more_ms: Int) -> Stdout.write_unbuffered {
+    if not thawed.wait_until(test: () => not Cable.is_stopped()) { return :canceled }
+    Stdout.write_unbuffered(data, more_ms)
+  }
+}
+
+// Like `run_desk`, but the steps may freeze the terminal. It recovers once they're over.
+fn run_over_cable(keys: Str, steps: concurrent fn() fails io.Error | csv.ParseError) -> u8 {
+  (status, _) = tasks.all(
+    () => with Stdout = OverCable {} { main() },
+    () => {
+      wait(1s)
+      press(keys)
+      steps()
+      Cable.thaw()
+    },
+  )
+
+  status
+}
+
+fn freeze_after(time: Duration) {
+  wait(time)
+  Cable.freeze()
+}
+
+test "Ctrl-C stops the captions at once while the terminal is frozen" {
+  set_up_studio()
+  status = run_over_cable("okafor\rbell\rmaric\r", () => {
+    freeze_after(500ms)
+    wait(500ms)
+    press(ctrl_c)
+    for _ in 0..1000 {
+      wait(10ms)
+      expect in_output() == ""
+    }
+
+    expect logged()
+      == ["Jordan Okafor cut: quit after 1s", "Theo Bell removed", "Luka Marić removed"]
+  })
+
+  expect status == 130 and Terminal.mode is :normal
+}
+
+test "Ctrl-Q lets no other caption go up while the terminal is frozen" {
+  set_up_studio()
+  status = run_over_cable("okafor\rbell\rmaric\r", () => {
+    freeze_after(1s)
+    wait(500ms)
+    press(ctrl_q)
+    wait(2700ms)
+    expect in_output() == ""
+    expect logged() == ["Theo Bell removed", "Luka Marić removed", "Jordan Okafor aired after 4s"]
+  })
+
+  expect status == 0
+}
+
+test "Ctrl-X works while the terminal is frozen, which shows the desk as it is on recovering" {
+  set_up_studio()
+  _ = run_over_cable("okafor\rbell\rmaric\r", () => {
+    freeze_after(1s)
+    wait(500ms)
+    press("\t\x18")
+    wait(3500ms)
+    expect in_output() == "#3 Luka Marić · HAW\n" and shows_on_air("Okafor")
+    expect logged() == ["Theo Bell removed", "Jordan Okafor aired after 4s"]
+    Cable.thaw()
+    wait(50ms)
+    expect shows_on_air("Marić") and shows_row("Queue (0)") and queued().is_empty()
+    press(ctrl_c)
+  })
+}
+
+test "a replay cuts a caption in time as the terminal freezes" {
+  set_up_studio()
+  _ = run_over_cable("okafor\r", () => {
+    wait(100ms)
+    add_to_feed("replay {Clock.now() + 2900ms} {Clock.now() + 5900ms}")
+    freeze_after(2400ms)
+    wait(310ms)
+    expect in_output() == "" and logged()[0].starts_with("Jordan Okafor cut: replay")
+    press(ctrl_c)
+  })
+}
+
+test "a sub cuts a caption at the next tick as the terminal freezes" {
+  set_up_studio()
+  _ = run_over_cable("okafor\r", () => {
+    freeze_after(1s)
+    wait(each(60ms, 110ms, 160ms))
+    add_to_feed("sub HAW 23 33")
+    wait(tick_interval)
+    expect in_output() == ""
+    press(ctrl_c)
+  })
+}
