@@ -1334,9 +1334,9 @@ test "a name that's typed in full is queued, even from the bench" {
 }
 
 // The tests from here on freeze the terminal, which then takes no output but still sends keys.
-type Wire { is_frozen: Bool = false, stalled_at: Moment? = none }
+type Wire { is_frozen: Bool = false, at_stall: (Text, Text)? = none }
 
-shared port Cable = Wire { freeze, thaw, is_stopped, note_stall, first_stall }
+shared port Cable = Wire { freeze, thaw, is_stopped, note_stall, take_stall }
 
 with Cable = Wire {}
 
@@ -1351,9 +1351,14 @@ fn Wire.thaw(edit self) {
 
 fn Wire.is_stopped(self) -> Bool { @is_frozen }
 
-fn Wire.note_stall(edit self, now: Moment) { @stalled_at = @stalled_at else now }
+fn Wire.note_stall(edit self, take files: (Text, Text)) {
+  if @at_stall is none { @at_stall = files }
+}
 
-fn Wire.first_stall(self) -> Moment? { @stalled_at }
+// Returns the output and the log as they were when a write first had to block.
+fn Wire.take_stall(edit self) -> (Text, Text)? { @at_stall.take() }
+
+fn on_disk(name: Str) -> Text { Fs.files.get(name)?.utf8_lossy() else "" }
 
 data OverCable {}
 
@@ -1362,7 +1367,10 @@ OverCable is Stdout {
 
   // On a real terminal this would stop every task, which a fake can't do.
   fn write(self, data: [u8]) {
-    if Cable.is_stopped() { Cable.note_stall(Clock.now()) }
+    if Cable.is_stopped() {
+      Cable.note_stall((on_disk("gfx/caption.txt"), on_disk("logs/asrun.csv")))
+    }
+
     Stdout.write(data)
   }
 
@@ -1462,4 +1470,100 @@ test "a sub cuts a caption at the next tick as the terminal freezes" {
     expect in_output() == ""
     press(ctrl_c)
   })
+}
+
+type Act =
+  | call(Shirt)
+  | call_next(Shirt)
+  | remove_first
+  | sub(off: Shirt, on: Shirt)
+  | replay(PauseTicks)
+  | resize
+  | resume
+  | freeze
+  | thaw
+
+type Acts = List<(Act, PauseTicks)> where it.size <= 16
+type Stop = ctrl_c | ctrl_q | signal
+
+// What viewers and the log had at each tick, and what the screen showed after each recovery.
+data Seen { output: Text, outcomes: List<Text>, screen: List<Text>? = none }
+
+fn act_out(act: Act, can_freeze: Bool) {
+  match act {
+    :call(shirt) => press("haw {shirt.number}\r")
+    :call_next(shirt) => press("haw {shirt.number}{ctrl_n}")
+    :remove_first => press("\t\x18")
+    :sub(off, on) => type_into_feed("sub HAW {off.number} {on.number}\n")
+    :replay(delay) => {
+      start = Clock.now() + delay * tick_interval
+      type_into_feed("replay {start} {start + 200ms}\n")
+    }
+    :resize => Signals.after(0s, :winch)
+    :resume => Signals.after(0s, :cont)
+    :freeze => if can_freeze { Cable.freeze() }
+    :thaw => Cable.thaw()
+  }
+}
+
+// Acts and looks halfway between ticks, and no hold ends at a tick, so that two runs can't differ
+// by a rounding.
+fn broadcast_seen(acts: Acts, stop: Stop, can_freeze: Bool) -> List<Seen> {
+  Fs.write_file("feed.txt", lineup)
+  Fs.write_file("logs/asrun.csv", "")
+  Stdout.out.clear()
+  var seen = List<Seen>(), time = Clock.now() + 1s + tick_interval / 2
+  act_out(:freeze, can_freeze)
+  _ = tasks.all(
+    () => {
+      wait(time - Clock.now())
+      for (act, pause) in acts {
+        act_out(act, can_freeze)
+        for _ in 0..=pause { seen.push(look(edit time, at_screen: act is :thaw)) }
+      }
+
+      act_out(:freeze, can_freeze)
+      match stop {
+        :ctrl_c => press(ctrl_c)
+        :ctrl_q => press(ctrl_q)
+        :signal => Signals.after(0s, :term)
+      }
+
+      // Only the exit may wait for the terminal, so nothing is left to happen by then.
+      for _ in 0..20 { seen.push(look(edit time, at_screen: false)) }
+      if Cable.take_stall() is some(files) { expect files == ("", io.read_text(log_path)) }
+      Cable.thaw()
+    },
+    () => with Stdout = OverCable {} { main() },
+  )
+
+  seen
+}
+
+// The screen's third row is left out, since its bar shows even a microsecond.
+fn look(edit time: Moment, at_screen: Bool) -> Seen {
+  time += tick_interval
+  wait(time - Clock.now())
+  var seen = Seen {
+    output: in_output(),
+    outcomes: csv.rows(io.read_text(log_path), ',').map(cells => "{cells[4]} {cells[5]}"),
+  }
+
+  if at_screen {
+    var rows = screen().lines().map(row => Text(row))
+    _ = rows.remove(2)
+    seen.screen = rows
+  }
+
+  seen
+}
+
+test "whenever the terminal freezes, the output, the log and the recovered screen are as ever" (
+  acts: Acts,
+  stop: Stop,
+) {
+  set_up_studio()
+  Env.arguments.append(["--hold", "425ms"])
+  expect broadcast_seen(acts, stop, can_freeze: true)
+    == broadcast_seen(acts, stop, can_freeze: false)
 }
