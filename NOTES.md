@@ -30,6 +30,8 @@ None.
     operator or the scorer changes something.
 17. Ctrl-N never drops another caption, or changes the order of the others.
 18. A name typed in full, alone, never ranks below a name that wasn't.
+19. A terminal that takes no output never keeps a caption on air, or lets one go up that the
+    operator has stopped.
 
 ## Other rules
 - A caption comes down as soon as it has had its hold. The operator can't take it down sooner.

@@ -13,9 +13,9 @@ import extra/term_ui as ui
 import ./broadcast { State }
 import ./desk
 import ./destinations
-import ./last_words { LastWords, Postponer }
 import ./log_file { Backlog }
 import ./roster { Roster }
+import ./spool { Spool }
 
 // Queues player captions for a live basketball broadcast.
 data Options {
@@ -50,14 +50,13 @@ fn run_to_the_end(edit state: State, feed_path: Path) -> ui.Ending {
 // Takes over the terminal, runs the desk until it ends, and then puts the terminal back. The files
 // are finished before that, while a second signal can't kill the program.
 fn run_on_screen(edit state: State, feed_path: Path, log_path: Path?) -> ui.Ending {
-  (ending, received) = terminal.full_screen(time_to_stop, screen => with ScreenIo = screen.io() {
-    how = with ScreenIo = Postponer {} {
-      log_file.with_writer(log_path, () => run_to_the_end(edit state, feed_path))
-    }
-
-    ScreenIo.write(LastWords.text_so_far())
-    how
-  })
+  (ending, received) = with Spool = spool.Unsent.new(), Stdout = spool.SpooledWrites {} {
+    terminal.full_screen(time_to_stop, screen => with ScreenIo = screen.io() {
+      spool.with_sender(() => with ScreenIo = spool.SpooledFrames {} {
+        log_file.with_writer(log_path, () => run_to_the_end(edit state, feed_path))
+      })
+    })
+  }
 
   // If a signal stopped the program, it exits by that signal once main has returned.
   if received is some(signal) { Signals.exit_with_signal(signal) }

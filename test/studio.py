@@ -34,6 +34,7 @@ class Desk:
             os.execv(PROGRAM, [PROGRAM, *files, "--hold", hold])
         os.close(line)
         self.drawn = b""
+        self.is_read = True
         self.wait_for(lambda: b"Queue" in self.drawn)
 
     def wait_for(self, is_done):
@@ -43,7 +44,7 @@ class Desk:
             if time.monotonic() > deadline:
                 os.kill(self.pid, signal.SIGKILL)
                 raise TimeoutError(self.drawn[-500:])
-            if self.terminal is not None and select.select([self.terminal], [], [], 0)[0]:
+            if self.is_read and select.select([self.terminal], [], [], 0)[0]:
                 try:
                     self.drawn += os.read(self.terminal, 65536)
                 except OSError:  # The program has ended.
@@ -55,6 +56,26 @@ class Desk:
     def close_terminal(self):
         os.close(self.terminal)
         self.terminal = None
+        self.is_read = False
+
+    def set_flow(self, action):
+        line = os.open(self.line_name, os.O_RDWR | os.O_NOCTTY)
+        termios.tcflow(line, action)
+        os.close(line)
+
+    def stop_output(self):
+        self.set_flow(termios.TCOOFF)
+
+    def fill_buffer(self):
+        """Each Ctrl-L draws the whole screen again."""
+        self.is_read = False
+        for _ in range(60):
+            self.press(b"\x0c")
+            time.sleep(0.01)
+
+    def recover(self):
+        self.set_flow(termios.TCOON)
+        self.is_read = True
 
     def status(self):
         self.wait_for(lambda: self.terminal is None)
@@ -100,14 +121,38 @@ def a_stop_cuts_the_caption(stop, status):
     assert rows == ["Jordan Okafor,cut: quit", "Theo Bell,removed"], rows
 
 
-def signal_while_the_terminal_is_frozen(desk):
-    line = os.open(desk.line_name, os.O_RDWR | os.O_NOCTTY)
-    termios.tcflow(line, termios.TCOOFF)
+def while_frozen(freeze, stop):
+    def steps(desk):
+        freeze(desk)
+        time.sleep(0.2)
+        os.kill(desk.pid, signal.SIGCONT)  # A desk that's resumed enters the full screen again.
+        time.sleep(0.1)
+        stop(desk)
+        desk.wait_for(lambda: in_output() == "" and "removed" in LOG.read_text())
+        desk.recover()
+
+    return steps
+
+
+def a_frozen_screen_catches_up(freeze):
+    desk = Desk("1h")
+    freeze(desk)
+    desk.press(b"oka\r")
+    desk.wait_for(lambda: in_output() == OKAFOR)
+    desk.press(b"\x0c" * 3 + b"no such player")
     time.sleep(0.2)
+    desk.recover()
+    desk.wait_for(lambda: b"no such player" in desk.drawn)
+    ctrl_c(desk)
+    assert desk.status() == 130
+
+
+def ctrl_c(desk):
+    desk.press(b"\x03")
+
+
+def terminate(desk):
     os.kill(desk.pid, signal.SIGTERM)
-    desk.wait_for(lambda: in_output() == "" and "removed" in LOG.read_text())
-    termios.tcflow(line, termios.TCOON)
-    os.close(line)
 
 
 with tempfile.TemporaryDirectory() as folder:
@@ -117,7 +162,10 @@ with tempfile.TemporaryDirectory() as folder:
     Path("roster.csv").write_text("team,number,name\nHAW,23,Jordan Okafor\nHAW,0,Theo Bell\n")
     Path("feed.txt").write_text("lineup HAW 0 23\n")
     a_reader_sees_only_whole_captions()
-    a_stop_cuts_the_caption(lambda desk: desk.press(b"\x03"), 130)
-    a_stop_cuts_the_caption(lambda desk: os.kill(desk.pid, signal.SIGTERM), -signal.SIGTERM)
+    a_stop_cuts_the_caption(ctrl_c, 130)
+    a_stop_cuts_the_caption(terminate, -signal.SIGTERM)
     a_stop_cuts_the_caption(Desk.close_terminal, -signal.SIGHUP)
-    a_stop_cuts_the_caption(signal_while_the_terminal_is_frozen, -signal.SIGTERM)
+    for freeze in [Desk.stop_output, Desk.fill_buffer]:
+        a_stop_cuts_the_caption(while_frozen(freeze, ctrl_c), 130)
+        a_stop_cuts_the_caption(while_frozen(freeze, terminate), -signal.SIGTERM)
+        a_frozen_screen_catches_up(freeze)
