@@ -17,13 +17,9 @@ fn with_shared_disk(scene: fn()) {
   scenarios.run(main.main, autostart: false, files: files, () => {
     run_as_written()
     sim.set_max_delay(0ms)
-    main_host().edit_disk(disk => with Fs, Disk, FileInfo, FileControl = edit disk {
-      {
-        file_details.make_symlink("gfx/caption.txt", "link")
-        file_details.make_symlink("gfx", "linked_folder")
-      } catch e {
-        panic("{e}")
-      }
+    main_host().run_function(() => {
+      file_details.make_symlink("gfx/caption.txt", "link")
+      file_details.make_symlink("gfx", "linked_folder")
     })
 
     scene()
@@ -62,5 +58,86 @@ test "a second desk is refused the output of one that's running, until that's ki
     first.signal(:kill)
     next = start_desk("gfx/caption.txt")
     expect read_file("gfx/caption.txt") == "" and next.exit_code() is none
+  })
+}
+
+table Spelling  | written: Str                | file: Str {
+  plain         | "gfx/caption.txt"           | "gfx/caption.txt"
+  roundabout    | "./gfx/../gfx/caption.txt"  | "gfx/caption.txt"
+  link          | "link"                      | "gfx/caption.txt"
+  linked_folder | "linked_folder/caption.txt" | "gfx/caption.txt"
+  neighbor      | "gfx/other.txt"             | "gfx/other.txt"
+}
+
+type Ending = ctrl_c | terminate | kill
+
+type Move =
+  | start(Spelling)
+  | start_two_at_once(Spelling)
+  | start_logging_to(Spelling)
+  | end(Spelling, Ending)
+  | delete_extra_files
+
+type Moves = List<Move> where it.size <= 8
+
+fn delete_extra_files() {
+  for name in io.list_names("gfx") {
+    if not name.ends_with(".txt") { io.remove("gfx/{name}") }
+  }
+}
+
+// Each desk that starts puts Okafor up for an hour.
+fn make_move(move: Move, edit users: Map<Text, HostProcess>) {
+  match move {
+    :start(out) | :start_two_at_once(out) => {
+      log = read_file("asrun.csv")
+      arguments = "roster.csv feed.txt --out {out.written} --log asrun.csv --hold 1h"
+      count = if move is :start(_) { 1 } else { 2 }
+      desks = List.filled_by(count, _ => start_command(arguments, has_terminal: true))
+      wait(200ms)
+      running = desks.filter(process => not is_refused(process))
+      if users.has(out.file) {
+        expect running.is_empty() and read_file("asrun.csv") == log
+      } else {
+        expect running.size == 1 and read_file(out.file) == ""
+        running[0].type_text("okafor\r")
+        users[out.file] = running[0]
+      }
+    }
+    :start_logging_to(log) => if users.has(log.file) {
+      expect start_desk("third.txt", log.written).exit_code() == 1
+    }
+    :end(out, ending) => if users.swap_remove(out.file) is some(process) {
+      match ending {
+        :ctrl_c => process.type_text("\x03")
+        :terminate => process.signal(:term)
+        :kill => process.signal(:kill)
+      }
+    }
+    :delete_extra_files => main_host().run_function(() => delete_extra_files())
+  }
+}
+
+test "an output has one desk at a time, and no other changes it" (moves: Moves) with scenarios {
+  with_shared_disk(() => {
+    var users = Map<Text, HostProcess>()
+    for move in moves {
+      make_move(move, edit users)
+      wait(100ms)
+      for file, process in users {
+        expect process.exit_code() is none and read_file(file) == okafor_line
+      }
+    }
+  })
+}
+
+// An empty output would pass for a new log, and a new log for an output with one line.
+test "one desk's output can't be another's log, whichever starts first" with scenarios {
+  with_shared_disk(() => {
+    desk = start_desk("gfx/caption.txt")
+    expect is_refused(start_desk("third.txt", "link"), "the log is another desk's output")
+    expect is_refused(start_desk("asrun.csv", "third.csv"), "the output begins with a log's header")
+    expect read_file("gfx/caption.txt") == "" and read_file("asrun.csv") == "{header}\n"
+    expect desk.exit_code() is none
   })
 }
