@@ -32,6 +32,7 @@ None.
 18. A name typed in full, alone, never ranks below a name that wasn't.
 19. A terminal that takes no output never keeps a caption on air, or lets one go up that the
     operator has stopped.
+20. One desk never changes the output of another that's running.
 
 ## Other rules
 - A caption comes down as soon as it has had its hold. The operator can't take it down sooner.
@@ -99,3 +100,8 @@ None.
   checked only at the start.
 - The output and the log have to be ordinary files, or links to them. Neither may be the feed, even
   while that's missing. A start that's refused for a path leaves no new file behind.
+- A desk lets go of its output once it has emptied it for the last time, even if its exit still
+  waits for the log or the terminal.
+- An output that can't be locked, as on a disk with no locks, counts as one that can't be written.
+- A hard link to another desk's output isn't refused as an output, since a write replaces only the
+  name that it was given.

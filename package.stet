@@ -3,4 +3,7 @@ stet 55 sha384:26ddffcae810c9e652173bd82c143449b901fbec22662ef3d37be99e9c436ea6b
 // All that this program may access. If its code needs more, stet check says what to add.
 limits src/main.stet
   may read args
-  may edit $--out, $--log
+  // It edits --out, --log and the output's lock file. No narrower line covers a file that's beside
+  // whatever an option leads to.
+  may edit anything
+  only src/destinations, src/log_file, src/output, src/output_lock, test/ may use files except files.read

@@ -5,6 +5,7 @@ import io
 import ./as_run { header }
 import ./log_file
 import ./output
+import ./output_lock { InUse }
 
 pub table Role | title: LogLine {
   roster       | "the roster"
@@ -13,27 +14,43 @@ pub table Role | title: LogLine {
   log          | "the log"
 }
 
-pub type Refusal = cant_write(Role, io.Error) | same_file(Role, Role) | many_lines | no_header
+pub type Refusal =
+  | cant_write(Role, io.Error)
+  | same_file(Role, Role)
+  | output_in_use
+  | output_is_a_log
+  | log_is_an_output
+  | many_lines
+  | no_header
 
 pub Refusal is Shown {
   fn text(self) -> LogLine {
     match self {
       :cant_write(role, error) => "can't write {role.title}: {error}"
       :same_file(role, other) => "{role.title} is the same file as {other.title}"
+      :output_in_use => InUse {}.text()
+      :output_is_a_log => "the output begins with a log's header, so another desk may be using it"
+      :log_is_an_output => "another desk is using the log as its output"
       :many_lines => "the output has more than one line, so it may be some other file"
       :no_header => "the log doesn't begin with its header, so it may be some other file"
     }
   }
 }
 
-// Empties the output, and gives a new log its header.
+// Locks and empties the output, and gives a new log its header.
 pub fn prepare(roster_path: Path, feed_path: Path, out_path: Path?, log_path: Path?) fails Refusal {
   var known: List<(Role, Path)> = [(:roster, roster_path), (:feed, feed_path)]
   var created = List<Path>()
   {
     if out_path is some(path) { check(:output, path, edit known, edit created) }
     if log_path is some(path) { check(:log, path, edit known, edit created) }
-    output.save(out_path, "") catch e { fail Refusal.cant_write(:output, e) }
+    output.save(out_path, "") catch e {
+      fail match e {
+        io.Error(error) => Refusal.cant_write(:output, error)
+        InUse(_) => Refusal.output_in_use
+      }
+    }
+
     if log_path is some(path) {
       log_file.append(path, "") catch e { fail Refusal.cant_write(:log, e) }
     }
@@ -43,6 +60,7 @@ pub fn prepare(roster_path: Path, feed_path: Path, out_path: Path?, log_path: Pa
       io.remove(file_details.resolve_link(path)) catch _ {}
     }
 
+    output_lock.release()
     fail refusal
   }
 }
@@ -55,6 +73,10 @@ fn check(role: Role, path: Path, edit known: List<(Role, Path)>, edit created: L
     found = io.stat(path)
     if found is some(stat) and stat.kind is not :file {
       fail io.error(path, if stat.kind is :folder { :is_folder } else { :not_file })
+    }
+
+    if role is :output {
+      output_lock.hold(path) catch InUse(_) { fail Refusal.output_in_use }
     }
 
     file = io.open_to_write(path, durable: false)
@@ -70,6 +92,8 @@ fn check(role: Role, path: Path, edit known: List<(Role, Path)>, edit created: L
     }
 
     if role is :output and has_many_lines(file) { fail Refusal.many_lines }
+    if role is :output and has_header(file) { fail Refusal.output_is_a_log }
+    if role is :log and output_lock.is_an_output(path) { fail Refusal.log_is_an_output }
     if role is :log and file.size() > 0 and not has_header(file) { fail Refusal.no_header }
   } catch io.Error(e) {
     fail Refusal.cant_write(role, e)

@@ -135,7 +135,10 @@ test "an output has one desk at a time, and no other changes it" (moves: Moves) 
 test "one desk's output can't be another's log, whichever starts first" with scenarios {
   with_shared_disk(() => {
     desk = start_desk("gfx/caption.txt")
-    expect is_refused(start_desk("third.txt", "link"), "the log is another desk's output")
+    expect is_refused(
+      start_desk("third.txt", "link"),
+      "another desk is using the log as its output",
+    )
     expect is_refused(start_desk("asrun.csv", "third.csv"), "the output begins with a log's header")
     expect read_file("gfx/caption.txt") == "" and read_file("asrun.csv") == "{header}\n"
     expect desk.exit_code() is none

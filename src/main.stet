@@ -14,6 +14,7 @@ import ./broadcast { State }
 import ./desk
 import ./destinations
 import ./log_file { Backlog }
+import ./output_lock
 import ./roster { Roster }
 import ./spool { Spool }
 
@@ -44,6 +45,9 @@ fn run_to_the_end(edit state: State, feed_path: Path) -> ui.Ending {
   )
 
   broadcast.finish(edit state)
+
+  // The exit may still wait for the log or the terminal, but a new desk needn't.
+  output_lock.release()
   ending
 }
 
@@ -94,6 +98,7 @@ fn main() -> u8 {
 
   var state = broadcast.start(players, options.hold, feed_path, out_path, log_path is not none)
   ending = run_on_screen(edit state, feed_path, log_path) catch e {
+    output_lock.release()
     _ = report_loose_ends(state)
     return io.report(1, "cuedesk: can't use the terminal: {e}")
   }

@@ -1035,7 +1035,10 @@ test "the desk refuses a path that it can't write or might spoil, and changes no
   for word in arguments.words() { Env.arguments.push(word) }
   before = copy Fs.files
   expect main() == 1 and Log.lines.size == 1 and Log.lines[0].starts_with("cuedesk: {reason}")
-  expect Fs.files == before and io.exists("link") and not io.exists("nowhere")
+  expect io.exists("link") and not io.exists("nowhere")
+
+  // The fake disk lists a removed file until the call after it's closed, so this comes last.
+  expect Fs.files == before
 }
 
 test "the desk starts with an empty log, or one that a spreadsheet has saved" {

@@ -1,5 +1,6 @@
 // The file that the graphics system watches and shows.
 import io
+import ./output_lock
 import ./roster { Player, PlayerId, Roster }
 
 const line_breaks = ["\r\n", "\n", "\r", "\u{b}", "\u{c}", "\u{85}", "\u{2028}", "\u{2029}"]
@@ -43,7 +44,14 @@ pub fn Output.show(edit self, due: PlayerId?, players: Roster) {
   claim (save called) == (old @error is not none or old @caption != due)
   claim (@error is not none) == (save failed _)
 
-  if @error is none and @caption == due { return }
+  if @error is none and @caption == due {
+    // This replaces a lock whose file has been deleted. If it can't, the next write says why.
+    if @path is some(file) {
+      output_lock.hold(file) catch _ {}
+    }
+
+    return
+  }
 
   player = due else return @clear()
   save(@path, line_for(players.player(player))) catch e {
@@ -81,5 +89,12 @@ pub fn save(path: Path?, text: Str) {
     any io.save(_, saved, _) returned _ { saved == text }
   }
 
-  if path is some(file) { as_cleanup(() => io.save(file, text, durable: false)) }
+  // A desk never writes an output without its lock.
+  claim before io.save(saved_path, _, _) { last output_lock.hold(out_path: saved_path) returned _ }
+
+  file = path else return
+  as_cleanup(() => {
+    output_lock.hold(file)
+    io.save(file, text, durable: false)
+  })
 }

@@ -6,6 +6,7 @@ import pty
 import select
 import signal
 import struct
+import subprocess
 import tempfile
 import termios
 import time
@@ -147,6 +148,26 @@ def a_frozen_screen_catches_up(freeze):
     assert desk.status() == 130
 
 
+def a_second_desk_is_refused():
+    desk = Desk("1h")
+    desk.press(b"oka\r")
+    desk.wait_for(lambda: in_output() == OKAFOR)
+    os.symlink(OUT, "link")
+    for out in [OUT, OUT.resolve(), "link"]:
+        command = [PROGRAM, "roster.csv", "feed.txt", "--out", out, "--log", LOG]
+        second = subprocess.run(command, stdin=subprocess.DEVNULL, capture_output=True, timeout=30)
+        assert second.returncode == 1
+        assert second.stderr == b"cuedesk: another desk is using the output\n", second.stderr
+        assert in_output() == OKAFOR and LOG.read_text() == HEADER
+
+    os.kill(desk.pid, signal.SIGKILL)
+    assert desk.status() == -signal.SIGKILL
+    desk = Desk("1h")
+    assert in_output() == ""
+    ctrl_c(desk)
+    assert desk.status() == 130 and list(OUT.parent.iterdir()) == [OUT]
+
+
 def ctrl_c(desk):
     desk.press(b"\x03")
 
@@ -165,6 +186,7 @@ with tempfile.TemporaryDirectory() as folder:
     a_stop_cuts_the_caption(ctrl_c, 130)
     a_stop_cuts_the_caption(terminate, -signal.SIGTERM)
     a_stop_cuts_the_caption(Desk.close_terminal, -signal.SIGHUP)
+    a_second_desk_is_refused()
     for freeze in [Desk.stop_output, Desk.fill_buffer]:
         a_stop_cuts_the_caption(while_frozen(freeze, ctrl_c), 130)
         a_stop_cuts_the_caption(while_frozen(freeze, terminate), -signal.SIGTERM)
