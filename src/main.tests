@@ -1570,3 +1570,30 @@ test "whenever the terminal freezes, the output, the log and the recovered scree
   expect broadcast_seen(acts, stop, can_freeze: true)
     == broadcast_seen(acts, stop, can_freeze: false)
 }
+
+// The tests from here on end the desk while another program has the log locked.
+type Exit = ctrl_c | ctrl_q | close_terminal | terminate
+
+fn end_desk(exit: Exit) {
+  match exit {
+    :ctrl_c => press(ctrl_c)
+    :ctrl_q => press(ctrl_q)
+    :close_terminal => Signals.after(0s, :hup)
+    :terminate => Signals.after(0s, :term)
+  }
+}
+
+test "the desk empties the output, and then waits for a log that's locked for a moment" {
+  set_up_studio()
+  _ = run_desk("okafor\rbell\r", () => {
+    _lock = io.lock(log_path)
+    wait(5s)
+    end_desk(each(:close_terminal, :ctrl_c, :terminate))
+    wait(1ms)
+    expect in_output() == ""
+    wait(499ms)
+  })
+
+  expect logged() == ["Jordan Okafor aired after 4s", "Theo Bell cut: quit after 1s"]
+  expect on_stderr() == ""
+}
