@@ -1597,3 +1597,40 @@ test "the desk empties the output, and then waits for a log that's locked for a 
   expect logged() == ["Jordan Okafor aired after 4s", "Theo Bell cut: quit after 1s"]
   expect on_stderr() == ""
 }
+
+type LockedMs = Int where 0 <= it <= 4000
+
+// A signal may come on top of that, as when the terminal is closed after Ctrl-C.
+test "however the desk ends, its rows reach a log that's free within 2 seconds, or are printed then" (
+  exit: Exit,
+  locked: LockedMs,
+  later_signal: LockedMs?,
+  has_failed_before: Bool,
+) {
+  set_up_studio()
+  stop_time = Clock.now() + 2s
+  (ended_at, _) = tasks.all(
+    () => {
+      _ = main()
+      Clock.now()
+    },
+    () => {
+      wait(1s)
+      _lock = io.lock(log_path)
+      press("sam johnson\rmorita\r" + if has_failed_before { "\t\x18" } else { "" })
+      wait(stop_time - Clock.now())
+      end_desk(exit)
+      if later_signal is some(delay) { Signals.after(delay * 1ms + 1ms, :hup) }
+      wait(locked * 1ms)
+    },
+  )
+
+  printed = on_stderr().lines().filter(line => line.ends_with(",removed"))
+  if printed.is_empty() {
+    expect logged() == ["Sam Johnson removed", "Kenji Morita removed"] and locked <= 2100
+  } else {
+    expect logged().is_empty() and printed.size == 2 and locked >= 2000
+  }
+
+  expect ended_at - stop_time <= min(locked * 1ms, 2s) + 100ms
+}
