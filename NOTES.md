@@ -94,8 +94,9 @@ None.
 - A caption that has had its whole hold when the desk is stopped has aired, and isn't "cut: quit".
 - Rows that wait for a caption to be taken out keep their own times. They bring no warning about the
   log, and are written when the desk ends.
-- A log that another program has locked counts as one that can't be written. A slow one holds up
-  nothing but the desk's exit.
+- A log that another program has locked counts as one that can't be written, and is waited for only
+  at the end. A slow one holds up nothing but the desk's exit.
+- A second SIGINT kills the desk outright, even while it waits for the log. Ctrl-C is only a key.
 - The log's rows end in LF. An old log's header may end in CR LF, or follow a byte-order mark. It's
   checked only at the start.
 - The output and the log have to be ordinary files, or links to them. Neither may be the feed, even

@@ -5,6 +5,10 @@ import tasks
 import ./as_run { header }
 
 const retry_interval = 50ms
+
+// How long the last write waits for a log that another program has locked.
+const last_wait = 2s
+
 const rows_added = tasks.Notify.new()
 
 // The rows that aren't in the log yet, and why the last write failed, if it did.
@@ -59,11 +63,12 @@ pub fn with_writer<R: Plain>(log_path: Path?, work: fn() -> R) -> R {
     },
   )
 
-  write_backlog(path)
+  write_backlog(path, last_wait)
   result
 }
 
-fn write_backlog(path: Path) {
+// `wait` is how long to keep trying if the log is locked.
+fn write_backlog(path: Path, wait: Duration = 0s) {
   // Rows are let go only once they've been written.
   claim after Backlog.take_rows() returned taken {
     taken.is_empty()
@@ -77,9 +82,12 @@ fn write_backlog(path: Path) {
 
   lines = rows.join("")
   is_retry = Backlog.last_error() is not none
+  deadline = Clock.monotonic() + wait
 
   // A signal mustn't interrupt this, or the last rows would be lost.
-  as_cleanup(() => if not (is_retry and resume(path, lines)) { append(path, lines) }) catch e {
+  as_cleanup(() => if not (is_retry and resume(path, lines, wait)) {
+    append(path, lines, wait: max(deadline - Clock.monotonic(), 0s))
+  }) catch e {
     return Backlog.put_back(rows, "{e}")
   }
 
@@ -88,8 +96,8 @@ fn write_backlog(path: Path) {
 
 // A write that fails is undone, but that can fail too, as when a network disk goes away. If the log
 // ends with the beginning of these lines, this adds the rest and returns true.
-fn resume(path: Path, lines: Str) -> Bool {
-  var log = io.open_appender(path, wait: 0s)
+fn resume(path: Path, lines: Str, wait: Duration) -> Bool {
+  var log = io.open_appender(path, wait: wait)
   new_log = "{header}\n{lines}"
   from = max(log.size - new_log.size, 0)
   tail = log.file.read_exact(from, log.size - from) else fail io.error(path, :changed)
@@ -112,8 +120,8 @@ fn rest_after(tail: [u8], lines: [u8]) -> [u8]? {
 
 // A log that's missing or empty gets the header first. It's opened by name each time, so it may be
 // moved or deleted.
-pub fn append(path: Path, lines: Str) {
+pub fn append(path: Path, lines: Str, wait: Duration = 0s) {
   claim if succeeds { io.append_lines returned _ }
 
-  io.append_lines(path, lines, header: "{header}\n", wait: 0s)
+  io.append_lines(path, lines, header: "{header}\n", wait: wait)
 }

@@ -955,7 +955,7 @@ test "a desk that ends with rows unwritten prints them" {
     _lock = io.lock(log_path)
     wait(1s)
     press(ctrl_q)
-    wait(4s)
+    wait(6s)
   })
 
   expect status == 1 and in_output() == "" and logged().is_empty()

@@ -135,6 +135,17 @@ def while_frozen(freeze, stop):
     return steps
 
 
+def while_the_log_is_locked(stop):
+    def steps(desk):
+        with LOG.open() as log:
+            fcntl.flock(log, fcntl.LOCK_EX)
+            stop(desk)
+            desk.wait_for(lambda: in_output() == "")
+            time.sleep(0.2)
+
+    return steps
+
+
 def a_frozen_screen_catches_up(freeze):
     desk = Desk("1h")
     freeze(desk)
@@ -183,9 +194,10 @@ with tempfile.TemporaryDirectory() as folder:
     Path("roster.csv").write_text("team,number,name\nHAW,23,Jordan Okafor\nHAW,0,Theo Bell\n")
     Path("feed.txt").write_text("lineup HAW 0 23\n")
     a_reader_sees_only_whole_captions()
-    a_stop_cuts_the_caption(ctrl_c, 130)
-    a_stop_cuts_the_caption(terminate, -signal.SIGTERM)
-    a_stop_cuts_the_caption(Desk.close_terminal, -signal.SIGHUP)
+    stops = [(ctrl_c, 130), (terminate, -signal.SIGTERM), (Desk.close_terminal, -signal.SIGHUP)]
+    for stop, status in stops:
+        a_stop_cuts_the_caption(stop, status)
+        a_stop_cuts_the_caption(while_the_log_is_locked(stop), status)
     a_second_desk_is_refused()
     for freeze in [Desk.stop_output, Desk.fill_buffer]:
         a_stop_cuts_the_caption(while_frozen(freeze, ctrl_c), 130)
