@@ -1634,3 +1634,49 @@ test "however the desk ends, its rows reach a log that's free within 2 seconds, 
 
   expect ended_at - stop_time <= min(locked * 1ms, 2s) + 100ms
 }
+
+// The tests from here on are about a scorer's slips.
+test "a sub for a player who was already on court is reported until it's mended" {
+  set_up_studio()
+  _ = run_desk("okafor\rbell\r", () => {
+    wait(1s)
+    add_to_feed("sub HAW 0 23")
+    wait(60ms)
+    expect shows_row("Feed line 2: #23 of HAW was already on court")
+    wait(3100ms)
+    expect logged() == ["Theo Bell pulled: went off", "Jordan Okafor aired after 4s"]
+    io.save("feed.txt", lineup + "sub HAW 0 33\n")
+    wait(600ms)
+    expect not shows_row("Feed line")
+    press(ctrl_q)
+  })
+}
+
+test "a sub of a player for themselves is reported, and costs nobody the air" {
+  set_up_studio()
+  _ = run_desk("okafor\rbell\r", () => {
+    wait(1s)
+    add_to_feed("sub HAW 23 23")
+    wait(60ms)
+    expect shows_row("Feed line 2: #23 of HAW was already on court")
+    wait(7200ms)
+    expect logged() == ["Jordan Okafor aired after 4s", "Theo Bell aired after 4s"]
+    press(ctrl_q)
+  })
+}
+
+test "a lineup that names a player twice is reported, and other lines say what they did" {
+  set_up_studio()
+  (line, message, count) = each(
+    ("lineup HAW 0 3 11 23 23", "Feed line 2: #23 of HAW is named twice", 4),
+    ("sub HAW 5 23", "Feed line 2: #5 of HAW wasn't on court", 5),
+    ("lineup HAW 0 3 11 23 34", "↑↓ pick", 5),
+  )
+  _ = run_desk("", () => {
+    add_to_feed(line)
+    wait(60ms)
+    expect screen().cut_text("Feed: 2 lines read").1?.trim().starts_with(message) == true
+    expect screen().count("HAW on court") == count
+    press(ctrl_q)
+  })
+}
