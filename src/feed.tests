@@ -278,3 +278,41 @@ test "a replay in a correction neither raises nor clears the warning" {
   feed.correct(edit desk, replay_ending(1m) + each("", "\n"))
   expect feed.lateness == 1h and desk.replays.size == 1
 }
+
+// Nobody wears 99.
+table Jersey | number: Str {
+  okafor     | "23"
+  maric      | "3"
+  johnson    | "33"
+  bell       | "0"
+  nobody     | "99"
+}
+
+type Jerseys = List<Jersey> where it.size <= 5
+
+fn lineup_of(jerseys: [Jersey]) -> Text {
+  "lineup HAW {jerseys.map(shirt => shirt.number).join(" ")}"
+}
+
+test "a sub goes unreported just when one player leaves the court and another joins it" (
+  starters: Jerseys,
+  off: Jersey,
+  on: Jersey,
+) {
+  var desk = empty_desk()
+  _ = apply_line(edit desk, lineup_of(starters))
+  before = court(desk)
+  problem = apply_line(edit desk, "sub HAW {off.number} {on.number}")
+  after = court(desk)
+  expect (problem is none) == (after != before and after.size == before.size)
+}
+
+test "a lineup goes unreported just when it leaves as many on court as it has numbers" (
+  starters: Jerseys,
+  next: Jerseys,
+) {
+  var desk = empty_desk()
+  _ = apply_line(edit desk, lineup_of(starters))
+  problem = apply_line(edit desk, lineup_of(next))
+  expect (problem is none) == (court(desk).size == next.size)
+}
