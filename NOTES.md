@@ -65,6 +65,8 @@ None.
   the feed can't name one.
 - The latest bad feed line is shown until it's corrected, with a count of earlier ones, and captions
   carry on. If it names an unknown player, it still counts for the others.
+- A sub that brings on a player who was already on court, and a lineup that names one twice, are bad
+  lines, but still count. An unknown player, or one who wasn't on court, is reported in their place.
 - When the feed no longer begins with the lines already read, the desk waits until it has stayed
   unchanged for half a second, and takes it as one correction, even if it's empty. The court and the
   replays become what it now says. Only the captions of players who are then no longer on court are

@@ -17,6 +17,8 @@ pub type Problem =
   | unknown_team(Text)
   | unknown_player(team: Text, number: Text)
   | was_not_on_court(team: Text, number: Text)
+  | was_already_on_court(team: Text, number: Text)
+  | named_twice(team: Text, number: Text)
 
 pub fn Problem.message(self) -> Text {
   match self {
@@ -26,6 +28,8 @@ pub fn Problem.message(self) -> Text {
     :unknown_team(team) => "the roster has no team {team}"
     :unknown_player(team, number) => "the roster has no #{number} for {team}"
     :was_not_on_court(team, number) => "#{number} of {team} wasn't on court"
+    :was_already_on_court(team, number) => "#{number} of {team} was already on court"
+    :named_twice(team, number) => "#{number} of {team} is named twice"
   }
 }
 
@@ -384,7 +388,9 @@ fn set_lineup(edit desk: Desk, team: Str, numbers: [Str]) -> Problem? {
   off = desk.on_court.keys().filter(id => desk.roster.player(id).team == code and not on.has(id))
   desk.substitute(off, on)
   proof meaning.pulls_those_who_left(old desk, desk, off)
-  unknown_name(desk.roster, team, numbers)
+  if unknown_name(desk.roster, team, numbers) is some(problem) { return problem }
+  repeated = try numbers.first_where(number => numbers.count(other => other == number) > 1)
+  :named_twice(code, repeated)
 }
 
 fn substitute(edit desk: Desk, team: Str, off_number: Str, on_number: Str) -> Problem? {
@@ -403,9 +409,11 @@ fn substitute(edit desk: Desk, team: Str, off_number: Str, on_number: Str) -> Pr
   off = [off_number].filter_map(number => desk.roster.find(team, number))
   on = [on_number].filter_map(number => desk.roster.find(team, number))
   was_on_court = off.all(id => desk.on_court.has(id))
+  was_already_on = on.any(id => desk.on_court.has(id))
   desk.substitute(off, on)
   if not was_on_court { return :was_not_on_court(roster.team_code(team), off_number) }
-  unknown_name(desk.roster, team, [off_number, on_number])
+  if unknown_name(desk.roster, team, [off_number, on_number]) is some(problem) { return problem }
+  if was_already_on { :was_already_on_court(roster.team_code(team), on_number) } else { none }
 }
 
 fn unknown_name(players: roster.Roster, team: Str, numbers: [Str]) -> Problem? {

@@ -39,6 +39,20 @@ test "a sub for a player who wasn't on court is reported" {
   expect apply_line(edit desk, "sub OWL 7 23") == :was_not_on_court("OWL", "7")
 }
 
+test "a player who is unknown or wasn't on court is reported ahead of one who is repeated" {
+  cases: List<(Text, Problem)> = [
+    ("sub haw 3 23", :was_already_on_court("HAW", "23")),
+    ("sub HAW 99 23", :unknown_player("HAW", "99")),
+    ("sub HAW 33 33", :was_not_on_court("HAW", "33")),
+    ("lineup haw 3 23 0 23", :named_twice("HAW", "23")),
+    ("lineup HAW 23 23 99", :unknown_player("HAW", "99")),
+  ]
+  for (line, problem) in cases {
+    var desk = desk_at_tip_off()
+    expect apply_line(edit desk, line) == problem
+  }
+}
+
 test "a replay's times may have fractions and offsets" {
   var desk = desk_at_tip_off()
   expect apply_line(edit desk, "replay 1970-01-01T00:00:01.5Z 1970-01-01T01:00:09+01:00") is none
