@@ -389,8 +389,16 @@ fn set_lineup(edit desk: Desk, team: Str, numbers: [Str]) -> Problem? {
   desk.substitute(off, on)
   proof meaning.pulls_those_who_left(old desk, desk, off)
   if unknown_name(desk.roster, team, numbers) is some(problem) { return problem }
-  repeated = try numbers.first_where(number => numbers.count(other => other == number) > 1)
-  :named_twice(code, repeated)
+  :named_twice(code, try first_repeated(numbers))
+}
+
+fn first_repeated(numbers: [Str]) -> Text? {
+  var seen = Set<Text>()
+  for number in numbers {
+    if not seen.add(number) { return number }
+  }
+
+  none
 }
 
 fn substitute(edit desk: Desk, team: Str, off_number: Str, on_number: Str) -> Problem? {
