@@ -1451,6 +1451,21 @@ test "Ctrl-X works while the terminal is frozen, which shows the desk as it is o
   })
 }
 
+test "dropped frames are made up for, even if the terminal recovers just at a key or a tick" {
+  set_up_studio()
+  _ = run_over_cable("okafor\rbell\r", () => {
+    freeze_after(1s)
+    wait(4s)
+    delay = each(0..=50) * 1ms
+    Stdin.after(delay, "zz")
+    wait(delay)
+    Cable.thaw()
+    wait(10ms)
+    expect shows_on_air("Bell") and shows_row("Okafor aired") and shows_row("Nobody matches")
+    press(ctrl_c)
+  })
+}
+
 test "a replay cuts a caption in time as the terminal freezes" {
   set_up_studio()
   _ = run_over_cable("okafor\r", () => {
