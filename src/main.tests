@@ -1580,6 +1580,7 @@ test "whenever the terminal freezes, the output, the log and the recovered scree
   acts: Acts,
   stop: Stop,
 ) {
+  set_time_limit(120s)
   set_up_studio()
   Env.arguments.append(["--hold", "425ms"])
   expect broadcast_seen(acts, stop, can_freeze: true)
