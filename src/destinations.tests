@@ -2,15 +2,11 @@
 import sim
 import tasks
 import server/scenarios { HostProcess, main_host, read_file, start_command }
+import ./end_to_end/studio { Ending, wait }
 import ./main
+import ./samples { bell_line, demo_roster, header_line, lineup, okafor_line }
 
-const demo_roster: [u8] = embed "../demo/roster.csv"
-const lineup = "lineup HAW 0 3 11 23 34\n"
-const okafor_line = "#23 Jordan Okafor · HAW\n"
-const bell_line = "#0 Theo Bell · HAW\n"
 const in_use = "cuedesk: another desk is using the output"
-
-fn wait(time: Duration) { _ = tasks.sleep(time) }
 
 fn with_shared_disk(scene: fn()) {
   files: List<(Str, [u8])> = [("roster.csv", demo_roster), ("feed.txt", lineup), ("gfx/readme", "")]
@@ -44,7 +40,7 @@ test "a second desk is refused the output of one that's running, until that's ki
     wait(500ms)
     second = start_desk(each("gfx/caption.txt", "link"), has_terminal: each(true, false))
     expect read_file("gfx/caption.txt") == okafor_line and is_refused(second)
-    expect read_file("asrun.csv") == "{header}\n"
+    expect read_file("asrun.csv") == header_line
 
     other = start_desk("gfx/other.txt")
     wait(3050ms)
@@ -69,13 +65,14 @@ table Spelling  | written: Str                | file: Str {
   neighbor      | "gfx/other.txt"             | "gfx/other.txt"
 }
 
-type Ending = ctrl_c | terminate | kill
+// After Ctrl-Q, a desk keeps its output until the hold is over.
+type SuddenEnding = Ending where it is not :ctrl_q
 
 type Move =
   | start(Spelling)
   | start_two_at_once(Spelling)
   | start_logging_to(Spelling)
-  | end(Spelling, Ending)
+  | end(Spelling, SuddenEnding)
   | delete_extra_files
 
 type Moves = List<Move> where it.size <= 8
@@ -108,11 +105,7 @@ fn make_move(move: Move, edit users: Map<Text, HostProcess>) {
       expect start_desk("third.txt", log.written).exit_code() == 1
     }
     :end(out, ending) => if users.swap_remove(out.file) is some(process) {
-      match ending {
-        :ctrl_c => process.type_text("\x03")
-        :terminate => process.signal(:term)
-        :kill => process.signal(:kill)
-      }
+      if ending.signal is some(kind) { process.signal(kind) } else { process.type_text(ending.key) }
     }
     :delete_extra_files => main_host().run_function(() => delete_extra_files())
   }
@@ -140,7 +133,7 @@ test "one desk's output can't be another's log, whichever starts first" with sce
       "another desk is using the log as its output",
     )
     expect is_refused(start_desk("asrun.csv", "third.csv"), "the output begins with a log's header")
-    expect read_file("gfx/caption.txt") == "" and read_file("asrun.csv") == "{header}\n"
+    expect read_file("gfx/caption.txt") == "" and read_file("asrun.csv") == header_line
     expect desk.exit_code() is none
   })
 }

@@ -2,42 +2,32 @@
 import csv
 import file_details
 import sim
-import sockets { FakeSignals }
-import system { FakeDisk, FakeEnv, FakeLog, FakeStdin, FakeStdout }
 import tasks
-import time
-import unix { FakeStderr, FakeTerminal }
-import extra/tui
+import unix
 import ./broadcast { tick, tick_interval }
-import ./samples { jersey, roster_csv, sample_roster }
-
-fn disk_with_game() -> FakeDisk {
-  var disk = FakeDisk.new()
-  disk.write_file("roster.csv", roster_csv)
-  disk.write_file("feed.txt", "lineup HAW 23 3\n")
-  disk
+import ./end_to_end/studio {
+  OrderlyEnding, add_to_feed, end_desk, in_output, log_path, logged, moment, on_stderr, out_path,
+  play, press, queued, run_desk, screen, set_up_demo, set_up_studio, shows_on_air, shows_row,
+  start_of_row, type_into_feed, wait,
+}
+import ./samples {
+  Shirt, bell_line, ctrl_c, ctrl_n, ctrl_q, ctrl_x, demo_roster, down, header_line, jersey, lineup,
+  maric_line, okafor_line, sample_roster, whitfield_line,
 }
 
-with Env = FakeEnv { vars: Map(), arguments: ["roster.csv", "feed.txt"] },
-  Fs, Disk, FileInfo, FileControl = disk_with_game(),
-  Log = FakeLog.new(),
-  Signals = FakeSignals.new(),
-  Stderr = FakeStderr {},
-  Stdin = FakeStdin { input: [], stays_open: true },
-  Stdout, Console = FakeStdout.new(),
-  Terminal = FakeTerminal.new()
+with main
 
 test "Ctrl-Q quits, and the terminal is put back" {
   // If the key were lost, the program would rightly keep running.
   run_as_written()
-  Stdin.after(1s, "\x11")
+  press(ctrl_q, after: 1s)
   expect main() == 0 and Terminal.mode is :normal
   expect Stdout.out.contains("Find a player")
 }
 
 test "Ctrl-C isn't a success" {
   run_as_written()
-  Stdin.after(1s, "\x03")
+  press(ctrl_c, after: 1s)
   expect main() == 130
 }
 
@@ -66,35 +56,11 @@ test "a roster with no players is refused" {
   expect main() == 1 and Log.lines == ["cuedesk: can't read the roster: it has no players"]
 }
 
-fn screen() -> Text {
-  var pane = tui.Pane.new(80, 24, 0)
-  _ = pane.push(Stdout.out)
-  pane.frame(0).text()
-}
-
-fn shows_on_air(text: Str) -> Bool { screen().lines()[1].contains(text) }
-
-fn wait(time: Duration) { _ = tasks.sleep(time) }
-
-fn add_to_feed(line: Str) { io.append_lines("feed.txt", "{line}\n") }
-
-// Runs main beside the steps of a test, which begin once the screen is up.
-fn play(steps: concurrent fn() fails io.Error) {
-  _ = tasks.all(
-    () => main(),
-    () => {
-      wait(1s)
-      steps()
-      Stdin.after(0s, "\x03")
-    },
-  )
-}
-
 test "the operator, the scorer and the replays act together" {
   run_as_written()  // The steps look at the screen at exact times.
-  play(() => {
+  play("", () => {
     add_to_feed("replay {Clock.now() + 6s} {Clock.now() + 9s}")
-    Stdin.after(0s, "oka\rmaric\r33\r")
+    press("oka\rmaric\r33\r")
     wait(3900ms)
     expect shows_on_air("Okafor") and screen().contains("Queue (2)")
     wait(300ms)
@@ -122,8 +88,7 @@ test "the screen is clear all through a replay that's announced late" (
   length: LengthMs,
 ) {
   run_as_written()
-  play(() => {
-    Stdin.after(0s, "oka\rmaric\r")
+  play("oka\rmaric\r", () => {
     wait(100ms)
     expect shows_on_air("Okafor")
     start = Clock.now() + notice * 1ms
@@ -142,8 +107,7 @@ test "the screen is clear all through a replay that's announced late" (
 
 test "a replay that's over when it's first read cuts no caption" {
   run_as_written()
-  play(() => {
-    Stdin.after(0s, "oka\r")
+  play("oka\r", () => {
     wait(1025ms)
     add_to_feed("replay {Clock.now() - 8s} {Clock.now()}")
     wait(2900ms)
@@ -168,8 +132,7 @@ test "a caption that has had its hold has aired, even if its player goes off bef
 
 test "nothing new goes on air while the feed is lost" {
   run_as_written()
-  play(() => {
-    Stdin.after(0s, "oka\rmaric\r")
+  play("oka\rmaric\r", () => {
     wait(1s)
     io.rename("feed.txt", "moved.txt")
     wait(1s)
@@ -184,10 +147,10 @@ test "nothing new goes on air while the feed is lost" {
 
 test "a feed that can no longer be opened is lost, though nothing was written to it" {
   run_as_written()
-  play(() => {
+  play("", () => {
     file_details.chmod("feed.txt", 0o000)
     wait(100ms)
-    Stdin.after(0s, "oka\r")
+    press("oka\r")
     wait(1s)
     expect shows_on_air("No caption") and screen().contains("Feed lost")
     file_details.chmod("feed.txt", 0o644)
@@ -198,10 +161,10 @@ test "a feed that can no longer be opened is lost, though nothing was written to
 
 test "a feed that isn't an ordinary file is lost" {
   run_as_written()
-  play(() => {
+  play("", () => {
     io.remove("feed.txt")
     io.make_folders("feed.txt")
-    Stdin.after(100ms, "oka\r")
+    press("oka\r", after: 100ms)
     wait(1s)
     expect shows_on_air("No caption") and screen().contains("held: the feed can't be read")
   })
@@ -209,7 +172,7 @@ test "a feed that isn't an ordinary file is lost" {
 
 test "mistakes in the feed are shown" {
   run_as_written()
-  play(() => {
+  play("", () => {
     add_to_feed("oops\nsub HAW 3 99")
     wait(100ms)
     expect screen().contains("Feed line 3 (and 1 earlier): the roster has no #99 for HAW")
@@ -219,8 +182,7 @@ test "mistakes in the feed are shown" {
 test "--hold sets how long a caption stays" {
   run_as_written()
   Env.arguments.append(["--hold", "10s"])
-  play(() => {
-    Stdin.after(0s, "oka\r")
+  play("oka\r", () => {
     wait(9900ms)
     expect shows_on_air("Okafor")
     wait(300ms)
@@ -231,8 +193,7 @@ test "--hold sets how long a caption stays" {
 test "a hold of thousands of years doesn't break the screen" {
   run_as_written()
   Env.arguments.append(["--hold", "100000000h"])
-  play(() => {
-    Stdin.after(0s, "oka\r")
+  play("oka\r", () => {
     wait(1s)
     expect shows_on_air("Okafor")
   })
@@ -245,10 +206,7 @@ test "a hold of no time is refused" {
 
 test "Ctrl-Z doesn't suspend the desk" {
   run_as_written()
-  play(() => {
-    Stdin.after(0s, "\x1a")
-    wait(1s)
-  })
+  play("\x1a", () => { wait(1s) })
 
   // It leaves the full screen only at the end.
   expect Stdout.out.utf8_lossy().count("\x1b[?1049l") == 1
@@ -256,20 +214,6 @@ test "Ctrl-Z doesn't suspend the desk" {
 
 // The tests from here on save over the feed. They use the demo roster, in which Bell is 0, Okafor
 // is 23 and Johnson is 33.
-const demo_roster: [u8] = embed "../demo/roster.csv"
-const lineup = "lineup HAW 0 3 11 23 34\n"
-
-// Starts the desk on this feed, and types these keys just before the steps.
-fn play_demo(feed: Str, keys: Str, steps: concurrent fn() fails io.Error) {
-  sim.set_max_delay(0ms)  // The steps allow one tick, and nothing for a slow disk.
-  Fs.write_file("roster.csv", demo_roster)
-  Fs.write_file("feed.txt", feed)
-  play(() => {
-    Stdin.after(0s, keys)
-    steps()
-  })
-}
-
 // Opens the feed and empties it, as an editor or a shell's redirect does.
 fn begin_save() -> io.File {
   file = io.open_to_write("feed.txt", durable: false)
@@ -287,14 +231,9 @@ fn save_slowly(first: Str, rest: Str) {
 // The replay has 30 seconds left when the steps of `play` begin.
 fn running_replay() -> Text { "replay {Clock.now()} {Clock.now() + 31s}\n" }
 
-// Returns true if a row has these words, however they're spaced.
-fn shows_row(text: Str) -> Bool {
-  screen().lines().any(line => line.words().list().join(" ").contains(text))
-}
-
 test "a slow save that empties the feed costs no caption" {
-  run_as_written()
-  play_demo(lineup, "okafor\rbell\r", () => {
+  set_up_demo()
+  play("okafor\rbell\r", () => {
     wait(1s)
     save_slowly("", lineup)
     wait(2700ms)
@@ -305,9 +244,9 @@ test "a slow save that empties the feed costs no caption" {
 }
 
 test "a slow save puts no caption over a running replay" {
-  run_as_written()
   replay = running_replay()
-  play_demo(lineup + replay, "okafor\r", () => {
+  set_up_demo(lineup + replay)
+  play("okafor\r", () => {
     wait(1s)
     save_slowly(lineup, replay)
     expect shows_on_air("No caption")
@@ -319,9 +258,9 @@ test "a slow save puts no caption over a running replay" {
 }
 
 test "a slow save doesn't repeat old substitutions" {
-  run_as_written()
   subs = "sub HAW 23 33\nsub HAW 33 23\n"
-  play_demo(lineup + subs, "bell\rokafor\r", () => {
+  set_up_demo(lineup + subs)
+  play("bell\rokafor\r", () => {
     wait(1s)
     save_slowly(lineup, subs)
     wait(3s)
@@ -332,8 +271,8 @@ test "a slow save doesn't repeat old substitutions" {
 const being_changed = "held: the feed is being changed"
 
 test "cancelling a replay counts after half a second" {
-  run_as_written()
-  play_demo(lineup + running_replay(), "okafor\r", () => {
+  set_up_demo(lineup + running_replay())
+  play("okafor\r", () => {
     wait(1s)
     io.save("feed.txt", lineup)
     wait(60ms)
@@ -346,8 +285,8 @@ test "cancelling a replay counts after half a second" {
 }
 
 test "a line that a slow save adds counts as soon as the save ends" {
-  run_as_written()
-  play_demo(lineup, "okafor\rbell\r", () => {
+  set_up_demo()
+  play("okafor\rbell\r", () => {
     wait(1s)
     save_slowly("", lineup + "sub HAW 0 5\n")
     expect shows_row("Queue (1)")
@@ -361,8 +300,8 @@ test "a line that a slow save adds counts as soon as the save ends" {
 }
 
 test "a line that a slow save mends counts half a second after the save ends" {
-  run_as_written()
-  play_demo(lineup + "sub HAW 23 33\n", "bell\rsam johnson\r", () => {
+  set_up_demo(lineup + "sub HAW 23 33\n")
+  play("bell\rsam johnson\r", () => {
     wait(1s)
     save_slowly(lineup, "sub HAW 23 5\n")
     wait(490ms)
@@ -377,8 +316,8 @@ test "a line that a slow save mends counts half a second after the save ends" {
 }
 
 test "a feed that's left empty clears the court after half a second" {
-  run_as_written()
-  play_demo(lineup, "okafor\rbell\r", () => {
+  set_up_demo()
+  play("okafor\rbell\r", () => {
     wait(1s)
     _ = begin_save()
     wait(490ms)
@@ -390,8 +329,8 @@ test "a feed that's left empty clears the court after half a second" {
 }
 
 test "the wait starts again when a missing feed comes back" {
-  run_as_written()
-  play_demo(lineup, "okafor\rbell\r", () => {
+  set_up_demo()
+  play("okafor\rbell\r", () => {
     wait(1s)
     _ = begin_save()
     wait(200ms)
@@ -406,11 +345,9 @@ test "the wait starts again when a missing feed comes back" {
   })
 }
 
-fn type_into_feed(text: Str) { io.open_to_write("feed.txt", durable: false).add(text) }
-
 test "a sub without its newline counts after half a second, and only once" {
-  run_as_written()
-  play_demo(lineup, "bell\rokafor\r", () => {
+  set_up_demo()
+  play("bell\rokafor\r", () => {
     wait(1s)
     type_into_feed("sub HAW 23 33")
     wait(60ms)
@@ -424,7 +361,7 @@ test "a sub without its newline counts after half a second, and only once" {
     wait(200ms)
     expect shows_row("Bell aired") and shows_on_air("No caption")
 
-    Stdin.after(0s, "okafor\r")
+    press("okafor\r")
     wait(100ms)
     type_into_feed(each("\n", "\r\n"))
     for pause in [60ms, 1s] {
@@ -436,9 +373,9 @@ test "a sub without its newline counts after half a second, and only once" {
 }
 
 test "a save that drops the last newline doesn't cancel a replay" {
-  run_as_written()
   feed = lineup + running_replay()
-  play_demo(feed, "okafor\r", () => {
+  set_up_demo(feed)
+  play("okafor\r", () => {
     wait(1s)
     io.save("feed.txt", feed.trim_end())
     wait(28900ms)
@@ -449,8 +386,8 @@ test "a save that drops the last newline doesn't cancel a replay" {
 }
 
 test "a save that drops the last newline doesn't cancel a lineup" {
-  run_as_written()
-  play_demo(lineup, "okafor\rbell\r", () => {
+  set_up_demo()
+  play("okafor\rbell\r", () => {
     wait(1s)
     io.save("feed.txt", lineup.trim_end())
     wait(2900ms)
@@ -463,16 +400,16 @@ test "a save that drops the last newline doesn't cancel a lineup" {
 }
 
 test "a desk that starts on a feed with no last newline has its court within a second" {
-  run_as_written()
-  play_demo(lineup.trim_end(), "", () => { expect screen().count("on court") == 5 })
+  set_up_demo(lineup.trim_end())
+  play("", () => { expect screen().count("on court") == 5 })
 }
 
 test "no caption goes up while a line is half written" {
-  run_as_written()
-  play_demo(lineup, "", () => {
+  set_up_demo()
+  play("", () => {
     type_into_feed("sub HAW 23 3")
     wait(100ms)
-    Stdin.after(0s, "okafor\rsam johnson\r")
+    press("okafor\rsam johnson\r")
     wait(200ms)
     expect shows_on_air("No caption") and shows_row(being_changed)
     type_into_feed("3\n")
@@ -482,12 +419,12 @@ test "no caption goes up while a line is half written" {
 }
 
 test "a scorer who stalls in a line is taken at their word, and the rest is a correction" {
-  run_as_written()
-  play_demo(lineup, "", () => {
+  set_up_demo()
+  play("", () => {
     type_into_feed("sub HAW 23 3")
     wait(1s)
     expect not shows_row("Okafor")
-    Stdin.after(0s, "sam johnson\r")
+    press("sam johnson\r")
     wait(100ms)
     expect shows_row("held: not on court")
     type_into_feed("3\n")
@@ -501,8 +438,8 @@ test "a scorer who stalls in a line is taken at their word, and the rest is a co
 }
 
 test "a number in a lineup's comment isn't on court" {
-  run_as_written()
-  play_demo("lineup HAW 0 3 11 33 34 # 23 is out\n", "okafor\r", () => {
+  set_up_demo("lineup HAW 0 3 11 33 34 # 23 is out\n")
+  play("okafor\r", () => {
     wait(1s)
     expect shows_on_air("No caption") and shows_row("held: not on court")
     expect not shows_row("Feed line")
@@ -510,8 +447,8 @@ test "a number in a lineup's comment isn't on court" {
 }
 
 test "a sub and a replay count with a comment, but #7 doesn't start one" {
-  run_as_written()
-  play_demo(lineup, "bell\rokafor\r", () => {
+  set_up_demo()
+  play("bell\rokafor\r", () => {
     wait(1s)
     add_to_feed("sub HAW 23 33 #fouls")
     add_to_feed("replay {Clock.now() + 20s} {Clock.now() + 25s} # dunk")
@@ -531,9 +468,9 @@ fn replay_that_ended(ago: Duration) -> Text {
 const clock_warning = "after its end. Check the scorer's clock."
 
 test "an added replay that's long over brings a warning, which stays until the next one" {
-  run_as_written()
   first = replay_that_ended(1h) + "\n"
-  play_demo(lineup + first, "", () => {
+  set_up_demo(lineup + first)
+  play("", () => {
     expect not shows_row(clock_warning)
     add_to_feed(replay_that_ended(5s))
     wait(60ms)
@@ -543,7 +480,7 @@ test "an added replay that's long over brings a warning, which stays until the n
     wait(60ms)
     warning = "A replay came in 1m31s {clock_warning}"  // The tick comes a little later.
     expect shows_row(warning) and not shows_row("Feed line")
-    Stdin.after(0s, "okafor\r")
+    press("okafor\r")
     wait(100ms)
     expect shows_on_air("Okafor")
 
@@ -559,20 +496,12 @@ test "an added replay that's long over brings a warning, which stays until the n
 test "a feed that's missing at the start brings no warning for the replays that it comes with" {
   run_as_written()
   io.remove("feed.txt")
-  play(() => {
+  play("", () => {
     io.save("feed.txt", lineup + replay_that_ended(1h) + each("", "\n"))
     wait(1s)
     expect shows_row("2 lines read") and not shows_row(clock_warning)
   })
 }
-
-table Shirt | number: Str {
-  okafor    | "23"
-  maric     | "3"
-  johnson   | "33"
-}
-
-fn Shirt.player(self) -> roster.PlayerId { jersey("HAW", @number) }
 
 type Line = lineup(Shirt, Shirt) | sub(off: Shirt, on: Shirt) | endless_replay
 type Lines = List<Line> where it.size <= 4
@@ -702,64 +631,8 @@ test "any save costs just the captions that its finished text calls for" (
 }
 
 // The tests from here on use the output and the log, with the demo roster.
-const out_path: Path = "gfx/caption.txt"
-const log_path: Path = "logs/asrun.csv"
-const header_line = "start,end,team,number,name,outcome\n"
-const okafor_line = "#23 Jordan Okafor · HAW\n"
-const bell_line = "#0 Theo Bell · HAW\n"
 const no_output = "held: the output can't be written"
 const still_on_air = "#23 Jordan Okafor may still be on air"
-
-const ctrl_c = "\x03"
-const ctrl_q = "\x11"
-
-fn set_up_studio() {
-  run_as_written()
-  sim.set_max_delay(0ms)  // The steps allow one tick, and nothing for a slow disk.
-  Fs.write_file("roster.csv", demo_roster)
-  Fs.write_file("feed.txt", lineup)
-  io.make_folders("gfx")
-  io.make_folders("logs")
-  Env.arguments.append(["--out", "gfx/caption.txt", "--log", "logs/asrun.csv"])
-}
-
-// Types these keys and takes the steps, which have to stop the desk. Returns its exit status.
-fn run_desk(keys: Str, steps: concurrent fn() fails io.Error | csv.ParseError) -> u8 {
-  (status, _) = tasks.all(
-    () => main(),
-    () => {
-      wait(1s)
-      press(keys)
-      steps()
-    },
-  )
-
-  status
-}
-
-fn press(keys: Str) { Stdin.after(0s, keys) }
-
-fn in_output() -> Text { io.read_text(out_path) }
-
-// Returns the log's rows as in "Theo Bell aired after 4s". A caption's time up may be two ticks
-// over.
-fn logged() -> List<Text> {
-  text = io.read_text(log_path)
-  expect text.starts_with(header_line)
-  csv.rows(text, ',')[1..].map(cells => "{cells[4]} {cells[5]}{time_up(cells[0], cells[1])}")
-}
-
-fn time_up(start: Str, end: Str) -> Text {
-  if end.is_empty() { return " with no end" }
-  if start.is_empty() { return "" }
-  length = moment(end) - moment(start)
-  nearest = (length + 500ms).seconds()
-  " after {if -50ms <= length - nearest * 1s <= 100ms { nearest * 1s } else { length }}"
-}
-
-fn moment(cell: Str) -> Moment { time.parse(cell) else panic("{cell} isn't a time") }
-
-fn on_stderr() -> Text { Stderr.bytes.utf8_lossy() }
 
 test "the output is emptied at the start, and then holds each caption for its hold" {
   set_up_studio()
@@ -773,7 +646,6 @@ test "the output is emptied at the start, and then holds each caption for its ho
       seen.push(in_output())
     }
 
-    maric_line = "#3 Luka Marić · HAW\n"
     for line in [okafor_line, maric_line] { expect 400 <= seen.count(text => text == line) <= 406 }
     seen.dedup()
     expect seen == ["", okafor_line, maric_line, ""]
@@ -790,12 +662,12 @@ test "the output follows a sub and a replay" {
     wait(1s)
     add_to_feed("sub HAW 0 5")
     wait(100ms)
-    press("\t\t\x18")
+    press("\t\t{ctrl_x}")
     wait(900ms)
     expect in_output() == okafor_line
     add_to_feed("sub HAW 23 42")
     wait(60ms)
-    expect in_output() == "#11 Andre Whitfield · HAW\n"
+    expect in_output() == whitfield_line
     wait(940ms)
     add_to_feed("replay {Clock.now() - 1s} {Clock.now() + 10s}")
     wait(60ms)
@@ -859,15 +731,14 @@ test "captions wait for an output that can't be written, and subs still count" {
     wait(150ms)
     expect in_output() == "" and shows_row("Okafor aired")
     expect logged() == ["Theo Bell pulled: went off", "Jordan Okafor aired after 4s"]
-    start = moment(csv.rows(io.read_text(log_path), ',')[2][0])
-    expect back_at - 1ms <= start <= back_at + 60ms
+    expect back_at - 1ms <= start_of_row(2) <= back_at + 60ms
     press(ctrl_q)
   })
 }
 
 test "a caption that can't be taken out may still be on air, until a write succeeds" {
   set_up_studio()
-  _ = run_desk("okafor\rbell\r", () => {
+  play("okafor\rbell\r", () => {
     wait(1s)
     io.rename("gfx", "moved")
     wait(2900ms)
@@ -881,7 +752,6 @@ test "a caption that can't be taken out may still be on air, until a write succe
     wait(60ms)
     expect in_output() == bell_line and logged() == ["Jordan Okafor aired after 7s"]
     expect not shows_row(still_on_air) and not screen().contains("output")
-    press(ctrl_c)
   })
 }
 
@@ -918,10 +788,9 @@ test "a line break in a name is a space in the output" {
   set_up_studio()
   line_break = each("\n", "\r\n", "\r", "\u{2028}")
   Fs.write_file("roster.csv", "team,number,name\nHAW,23,\"Jordan{line_break}Okafor\"\n")
-  _ = run_desk("23\r", () => {
+  play("23\r", () => {
     wait(1s)
     expect in_output() == okafor_line
-    press(ctrl_c)
   })
 }
 
@@ -1084,12 +953,10 @@ test "a log whose disk is slow holds up no caption, and loses no row" {
 fn queue_okafor_before_replay(lead: Duration) -> Moment {
   first_chance = Clock.now() + 2 * tick_interval
   type_into_feed("replay {first_chance + lead} {first_chance + lead + 2s}\n")
-  Stdin.after(tick_interval * 3 / 2, "okafor\r")
+  press("okafor\r", after: tick_interval * 3 / 2)
   wait(tick_interval * 3 / 2)
   first_chance
 }
-
-fn first_row_start() -> Moment { moment(csv.rows(io.read_text(log_path), ',')[1][0]) }
 
 test "a caption won't fit with 0.3 seconds to spare before a replay" {
   set_up_studio()
@@ -1099,7 +966,7 @@ test "a caption won't fit with 0.3 seconds to spare before a replay" {
     expect shows_row("held: won't fit") and in_output() == ""
     wait(11s)
     expect logged() == ["Jordan Okafor aired after 4s"]
-    expect replay_end - 1ms <= first_row_start() <= replay_end + tick_interval
+    expect replay_end - 1ms <= start_of_row(1) <= replay_end + tick_interval
     press(ctrl_q)
   })
 }
@@ -1113,7 +980,7 @@ test "a caption with 0.36 seconds to spare has its hold after a write of a tenth
     expect in_output() == okafor_line
     wait(100ms)
     expect in_output() == "" and logged() == ["Jordan Okafor aired after 4s"]
-    expect written_at - 1ms <= first_row_start() <= written_at + 1ms
+    expect written_at - 1ms <= start_of_row(1) <= written_at + 1ms
     press(ctrl_q)
   })
 }
@@ -1154,14 +1021,6 @@ test "whatever the disk does, and whenever a signal comes, each caption has one 
 }
 
 // The tests from here on are about Ctrl-N.
-const ctrl_n = "\x0e"
-
-// Returns the names in the Queue panel, from its top.
-fn queued() -> List<Text> {
-  rows = screen().lines().filter_map(line => line.cut_text("││").1)
-  rows.filter(row => row.contains(". #")).map(row => row.words().list()[2..4].join(" "))
-}
-
 test "Ctrl-N's caption goes next, and is then an ordinary one" {
   set_up_studio()
   _ = run_desk("okafor\rbell\rwhitfield\r", () => {
@@ -1178,8 +1037,6 @@ test "Ctrl-N's caption goes next, and is then an ordinary one" {
       seen.push(in_output())
     }
 
-    maric_line = "#3 Luka Marić · HAW\n"
-    whitfield_line = "#11 Andre Whitfield · HAW\n"
     for line in [okafor_line, maric_line, bell_line, whitfield_line] {
       expect 400 <= seen.count(text => text == line) <= 406
     }
@@ -1198,19 +1055,18 @@ test "Ctrl-N's caption goes next, and is then an ordinary one" {
 
 test "a later Ctrl-N goes ahead of an earlier one, and Enter still adds at the back" {
   set_up_studio()
-  _ = run_desk("okafor\rbell\r", () => {
+  play("okafor\rbell\r", () => {
     wait(200ms)
     press("maric{ctrl_n}whitfield{ctrl_n}ostergaard\r")
     wait(100ms)
     expect queued() == ["Andre Whitfield", "Luka Marić", "Theo Bell", "Nils Østergaard"]
-    press(ctrl_c)
   })
 }
 
 test "on an idle desk, Ctrl-N's caption goes up at the next tick" {
   set_up_studio()
   _ = run_desk("", () => {
-    Stdin.after(75ms, "bell{ctrl_n}")
+    press("bell{ctrl_n}", after: 75ms)
     wait(110ms)
     expect in_output() == bell_line
     wait(4100ms)
@@ -1262,17 +1118,16 @@ test "Ctrl-N queues nobody with nothing typed, with no match or after Ctrl-Q" {
 
 test "Ctrl-N takes the player who was picked and clears the mark, and the help line has it" {
   set_up_studio()
-  _ = run_desk("okafor\rbell\r", () => {
+  play("okafor\rbell\r", () => {
     wait(200ms)
-    press("\t23\x1b[B{ctrl_n}")
+    press("\t23{down}{ctrl_n}")
     wait(200ms)
     expect queued() == ["Mike Jones", "Theo Bell"]
     expect screen().lines()[23]
       == "↑↓ pick  Enter add  Ctrl-N next  Esc clear  Tab mark  Ctrl-X remove  Ctrl-Q quit"
-    press("\x18")
+    press(ctrl_x)
     wait(200ms)
     expect shows_row("No queued caption is marked") and queued().size == 2
-    press(ctrl_c)
   })
 }
 
@@ -1310,94 +1165,30 @@ test "of two on court who match alike, Enter airs the one whose whole word was t
     ("williams", "#8 Jalen Williams"),
     ("Jalen Williams", "#8 Jalen Williams"),
   )
-  _ = run_desk("{typed}\r", () => {
+  play("{typed}\r", () => {
     wait(200ms)
     expect in_output() == "{title} · HAW\n"
-    press(ctrl_c)
   })
 }
 
 test "one whole word doesn't lift a player on the bench over one on court" {
   set_up_namesakes("55 6 0 3 33")
   (typed, title) = each(("hart", "#55 Isaiah Hartenstein"), ("williams", "#6 Jalen Williamson"))
-  _ = run_desk("{typed}\r", () => {
+  play("{typed}\r", () => {
     wait(200ms)
     expect in_output() == "{title} · HAW\n"
-    press(ctrl_c)
   })
 }
 
 test "a name that's typed in full is queued, even from the bench" {
   set_up_namesakes("55 6 0 3 33")
-  _ = run_desk(each("jalen williams\r", "williams jalen\r"), () => {
+  play(each("jalen williams\r", "williams jalen\r"), () => {
     wait(200ms)
     expect queued() == ["Jalen Williams"] and shows_row("held: not on court") and in_output() == ""
-    press(ctrl_c)
   })
 }
 
 // The tests from here on freeze the terminal, which then takes no output but still sends keys.
-type Wire { is_frozen: Bool = false, at_stall: (Text, Text)? = none }
-
-shared port Cable = Wire { freeze, thaw, is_stopped, note_stall, take_stall }
-
-with Cable = Wire {}
-
-const thawed = tasks.Notify.new()
-
-fn Wire.freeze(edit self) { @is_frozen = true }
-
-fn Wire.thaw(edit self) {
-  @is_frozen = false
-  thawed.wake_all()
-}
-
-fn Wire.is_stopped(self) -> Bool { @is_frozen }
-
-fn Wire.note_stall(edit self, take files: (Text, Text)) {
-  if @at_stall is none { @at_stall = files }
-}
-
-// Returns the output and the log as they were when a write first had to block.
-fn Wire.take_stall(edit self) -> (Text, Text)? { @at_stall.take() }
-
-fn on_disk(name: Str) -> Text { Fs.files.get(name)?.utf8_lossy() else "" }
-
-data OverCable {}
-
-OverCable is Stdout {
-  forward flush
-
-  // On a real terminal this would stop every task, which a fake can't do.
-  fn write(self, data: [u8]) {
-    if Cable.is_stopped() {
-      Cable.note_stall((on_disk("gfx/caption.txt"), on_disk("logs/asrun.csv")))
-    }
-
-    Stdout.write(data)
-  }
-
-  fn write_unbuffered(self, data: [u8], more_ms: Int) -> Stdout.write_unbuffered {
-    if not thawed.wait_until(test: () => not Cable.is_stopped()) { return :canceled }
-    Stdout.write_unbuffered(data, more_ms)
-  }
-}
-
-// Like `run_desk`, but the steps may freeze the terminal. It recovers once they're over.
-fn run_over_cable(keys: Str, steps: concurrent fn() fails io.Error | csv.ParseError) -> u8 {
-  (status, _) = tasks.all(
-    () => with Stdout = OverCable {} { main() },
-    () => {
-      wait(1s)
-      press(keys)
-      steps()
-      Cable.thaw()
-    },
-  )
-
-  status
-}
-
 fn freeze_after(time: Duration) {
   wait(time)
   Cable.freeze()
@@ -1405,7 +1196,7 @@ fn freeze_after(time: Duration) {
 
 test "Ctrl-C stops the captions at once while the terminal is frozen" {
   set_up_studio()
-  status = run_over_cable("okafor\rbell\rmaric\r", () => {
+  status = run_desk("okafor\rbell\rmaric\r", () => {
     freeze_after(500ms)
     wait(500ms)
     press(ctrl_c)
@@ -1423,7 +1214,7 @@ test "Ctrl-C stops the captions at once while the terminal is frozen" {
 
 test "Ctrl-Q lets no other caption go up while the terminal is frozen" {
   set_up_studio()
-  status = run_over_cable("okafor\rbell\rmaric\r", () => {
+  status = run_desk("okafor\rbell\rmaric\r", () => {
     freeze_after(1s)
     wait(500ms)
     press(ctrl_q)
@@ -1437,56 +1228,52 @@ test "Ctrl-Q lets no other caption go up while the terminal is frozen" {
 
 test "Ctrl-X works while the terminal is frozen, which shows the desk as it is on recovering" {
   set_up_studio()
-  _ = run_over_cable("okafor\rbell\rmaric\r", () => {
+  play("okafor\rbell\rmaric\r", () => {
     freeze_after(1s)
     wait(500ms)
-    press("\t\x18")
+    press("\t{ctrl_x}")
     wait(3500ms)
-    expect in_output() == "#3 Luka Marić · HAW\n" and shows_on_air("Okafor")
+    expect in_output() == maric_line and shows_on_air("Okafor")
     expect logged() == ["Theo Bell removed", "Jordan Okafor aired after 4s"]
     Cable.thaw()
     wait(50ms)
     expect shows_on_air("Marić") and shows_row("Queue (0)") and queued().is_empty()
-    press(ctrl_c)
   })
 }
 
 test "dropped frames are made up for, even if the terminal recovers just at a key or a tick" {
   set_up_studio()
-  _ = run_over_cable("okafor\rbell\r", () => {
+  play("okafor\rbell\r", () => {
     freeze_after(1s)
     wait(4s)
     delay = each(0..=50) * 1ms
-    Stdin.after(delay, "zz")
+    press("zz", after: delay)
     wait(delay)
     Cable.thaw()
     wait(10ms)
     expect shows_on_air("Bell") and shows_row("Okafor aired") and shows_row("Nobody matches")
-    press(ctrl_c)
   })
 }
 
 test "a replay cuts a caption in time as the terminal freezes" {
   set_up_studio()
-  _ = run_over_cable("okafor\r", () => {
+  play("okafor\r", () => {
     wait(100ms)
     add_to_feed("replay {Clock.now() + 2900ms} {Clock.now() + 5900ms}")
     freeze_after(2400ms)
     wait(310ms)
     expect in_output() == "" and logged()[0].starts_with("Jordan Okafor cut: replay")
-    press(ctrl_c)
   })
 }
 
 test "a sub cuts a caption at the next tick as the terminal freezes" {
   set_up_studio()
-  _ = run_over_cable("okafor\r", () => {
+  play("okafor\r", () => {
     freeze_after(1s)
     wait(each(60ms, 110ms, 160ms))
     add_to_feed("sub HAW 23 33")
     wait(tick_interval)
     expect in_output() == ""
-    press(ctrl_c)
   })
 }
 
@@ -1502,7 +1289,6 @@ type Act =
   | thaw
 
 type Acts = List<(Act, PauseTicks)> where it.size <= 16
-type Stop = ctrl_c | ctrl_q | signal
 
 // What viewers and the log had at each tick, and what the screen showed after each recovery.
 data Seen { output: Text, outcomes: List<Text>, screen: List<Text>? = none }
@@ -1511,7 +1297,7 @@ fn act_out(act: Act, can_freeze: Bool) {
   match act {
     :call(shirt) => press("haw {shirt.number}\r")
     :call_next(shirt) => press("haw {shirt.number}{ctrl_n}")
-    :remove_first => press("\t\x18")
+    :remove_first => press("\t{ctrl_x}")
     :sub(off, on) => type_into_feed("sub HAW {off.number} {on.number}\n")
     :replay(delay) => {
       start = Clock.now() + delay * tick_interval
@@ -1526,34 +1312,26 @@ fn act_out(act: Act, can_freeze: Bool) {
 
 // Acts and looks halfway between ticks, and no hold ends at a tick, so that two runs can't differ
 // by a rounding.
-fn broadcast_seen(acts: Acts, stop: Stop, can_freeze: Bool) -> List<Seen> {
+fn broadcast_seen(acts: Acts, ending: OrderlyEnding, can_freeze: Bool) -> List<Seen> {
   Fs.write_file("feed.txt", lineup)
   Fs.write_file("logs/asrun.csv", "")
   Stdout.out.clear()
   var seen = List<Seen>(), time = Clock.now() + 1s + tick_interval / 2
   act_out(:freeze, can_freeze)
-  _ = tasks.all(
-    () => {
-      wait(time - Clock.now())
-      for (act, pause) in acts {
-        act_out(act, can_freeze)
-        for _ in 0..=pause { seen.push(look(edit time, at_screen: act is :thaw)) }
-      }
+  _ = run_desk("", () => {
+    wait(time - Clock.now())
+    for (act, pause) in acts {
+      act_out(act, can_freeze)
+      for _ in 0..=pause { seen.push(look(edit time, at_screen: act is :thaw)) }
+    }
 
-      act_out(:freeze, can_freeze)
-      match stop {
-        :ctrl_c => press(ctrl_c)
-        :ctrl_q => press(ctrl_q)
-        :signal => Signals.after(0s, :term)
-      }
+    act_out(:freeze, can_freeze)
+    end_desk(ending)
 
-      // Only the exit may wait for the terminal, so nothing is left to happen by then.
-      for _ in 0..20 { seen.push(look(edit time, at_screen: false)) }
-      if Cable.take_stall() is some(files) { expect files == ("", io.read_text(log_path)) }
-      Cable.thaw()
-    },
-    () => with Stdout = OverCable {} { main() },
-  )
+    // Only the exit may wait for the terminal, so nothing is left to happen by then.
+    for _ in 0..20 { seen.push(look(edit time, at_screen: false)) }
+    if Cable.take_stall() is some(files) { expect files == ("", io.read_text(log_path)) }
+  })
 
   seen
 }
@@ -1578,27 +1356,16 @@ fn look(edit time: Moment, at_screen: Bool) -> Seen {
 
 test "whenever the terminal freezes, the output, the log and the recovered screen are as ever" (
   acts: Acts,
-  stop: Stop,
+  ending: OrderlyEnding,
 ) {
   set_time_limit(120s)
   set_up_studio()
   Env.arguments.append(["--hold", "425ms"])
-  expect broadcast_seen(acts, stop, can_freeze: true)
-    == broadcast_seen(acts, stop, can_freeze: false)
+  expect broadcast_seen(acts, ending, can_freeze: true)
+    == broadcast_seen(acts, ending, can_freeze: false)
 }
 
 // The tests from here on end the desk while another program has the log locked.
-type Exit = ctrl_c | ctrl_q | close_terminal | terminate
-
-fn end_desk(exit: Exit) {
-  match exit {
-    :ctrl_c => press(ctrl_c)
-    :ctrl_q => press(ctrl_q)
-    :close_terminal => Signals.after(0s, :hup)
-    :terminate => Signals.after(0s, :term)
-  }
-}
-
 test "the desk empties the output, and then waits for a log that's locked for a moment" {
   set_up_studio()
   _ = run_desk("okafor\rbell\r", () => {
@@ -1618,7 +1385,7 @@ type LockedMs = Int where 0 <= it <= 4000
 
 // A signal may come on top of that, as when the terminal is closed after Ctrl-C.
 test "however the desk ends, its rows reach a log that's free within 2 seconds, or are printed then" (
-  exit: Exit,
+  ending: OrderlyEnding,
   locked: LockedMs,
   later_signal: LockedMs?,
   has_failed_before: Bool,
@@ -1633,9 +1400,9 @@ test "however the desk ends, its rows reach a log that's free within 2 seconds, 
     () => {
       wait(1s)
       _lock = io.lock(log_path)
-      press("sam johnson\rmorita\r" + if has_failed_before { "\t\x18" } else { "" })
+      press("sam johnson\rmorita\r" + if has_failed_before { "\t{ctrl_x}" } else { "" })
       wait(stop_time - Clock.now())
-      end_desk(exit)
+      end_desk(ending)
       if later_signal is some(delay) { Signals.after(delay * 1ms + 1ms, :hup) }
       wait(locked * 1ms)
     },

@@ -1,5 +1,5 @@
 // A Session runs the view with no terminal.
-import ./samples { at, sample_roster }
+import ./samples { at, ctrl_n, ctrl_q, ctrl_x, down, sample_roster }
 
 type Rig { app: App, session: ui.Session, feed: Text = "" }
 
@@ -26,10 +26,6 @@ fn Rig.press(edit self, keys: Str) -> Text {
 }
 
 fn Rig.queued(self) -> List<Text> { @app.desk.queue.map(id => @app.desk.roster.player(id).name) }
-
-const down = "\x1b[B"
-const ctrl_n = "\x0e"
-const ctrl_x = "\x18"
 
 test "the list follows each key, and shows the court when nothing is typed" {
   var rig = Rig()
@@ -83,7 +79,7 @@ test "Ctrl-N changes nothing with nothing typed, with no match or after Ctrl-Q" 
   var rig = Rig()
   _ = rig.press("oka\rmaric\r")
   rig.app.advance(at(0s))
-  screen = rig.press(each("\t", "\t ", "\tzzzz", "\x11jones"))
+  screen = rig.press(each("\t", "\t ", "\tzzzz", "{ctrl_q}jones"))
   marked = rig.app.marked_row()
   expect rig.press(ctrl_n) == screen and rig.app.marked_row() == marked
 }
@@ -189,7 +185,7 @@ test "Ctrl-Q lets the caption on air finish, and airs no more" {
   var rig = Rig()
   _ = rig.press("oka\rmaric\r")
   rig.app.advance(at(0s))
-  expect rig.press("\x11jones\r").contains("Quitting") and not rig.session.has_quit()
+  expect rig.press("{ctrl_q}jones\r").contains("Quitting") and not rig.session.has_quit()
   rig.app.advance(at(4s))
   _ = rig.press("")
   expect rig.session.has_quit() and rig.app.desk.on_air is none
