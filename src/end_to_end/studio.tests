@@ -6,9 +6,11 @@ import sim
 import tasks
 import time
 import unix
+import extra/term_ui as ui
 import extra/tui
+import ../broadcast { State }
 import ../main { Cable, OverCable }
-import ../samples { ctrl_c, ctrl_q, demo_roster, header_line, lineup }
+import ../samples { Shirt, ctrl_c, ctrl_q, demo_roster, header_line, lineup }
 
 with main
 
@@ -55,9 +57,23 @@ pub fn play(keys: Str, steps: fn() fails io.Error | csv.ParseError) {
   })
 }
 
+// A pause that's shorter than the half second for which the desk waits on the feed.
+pub type PauseTicks = Int where 0 <= it <= 9
+
 pub fn wait(time: Duration) { _ = tasks.sleep(time) }
 
 pub fn press(keys: Str, after: Duration = 0s) { Stdin.after(after, keys) }
+
+// Queues them by the keys, for a test that runs the ticks itself.
+pub fn queue_every_shirt(edit state: State) {
+  var session = ui.Session.new((80, 24))
+  for shirt in Shirt.all { session.send_keys("haw {shirt.number}\r") }
+  _ = session.render((edit provider) => with ui.View = edit provider {
+    broadcast.handle_event(edit state, "feed.txt")
+  })
+
+  expect state.app.desk.queue == Shirt.all.map(shirt => shirt.player())
+}
 
 // Each way to end a desk is either a key or a signal.
 pub table Ending | key: Str | signal: unix.SignalKind? {
