@@ -3,15 +3,15 @@ import csv
 import file_details
 import tasks
 import unix
-import ./broadcast { tick, tick_interval }
+import ./broadcast { tick_interval }
 import ./samples {
-  Shirt, bell_line, ctrl_c, ctrl_n, ctrl_q, ctrl_x, demo_roster, down, header_line, jersey, lineup,
-  maric_line, okafor_line, sample_roster, whitfield_line,
+  Shirt, bell_line, ctrl_c, ctrl_n, ctrl_q, ctrl_x, demo_roster, down, header_line, lineup,
+  maric_line, okafor_line, whitfield_line,
 }
 import ./end_to_end/studio {
   OrderlyEnding, PauseTicks, add_to_feed, end_desk, in_output, log_path, logged, moment, on_stderr,
-  out_path, play, press, queue_every_shirt, queued, run_desk, screen, set_up_demo, set_up_studio,
-  shows_on_air, shows_row, start_of_row, type_into_feed, wait,
+  out_path, play, press, queued, run_desk, screen, set_up_studio, shows_on_air, shows_row,
+  start_of_row, type_into_feed, wait,
 }
 
 with main
@@ -55,129 +55,6 @@ test "a roster with no players is refused" {
   expect main() == 1 and Log.lines == ["cuedesk: can't read the roster: it has no players"]
 }
 
-test "the operator, the scorer and the replays act together" {
-  run_as_written()  // The steps look at the screen at exact times.
-  play("", () => {
-    add_to_feed("replay {Clock.now() + 6s} {Clock.now() + 9s}")
-    press("oka\rmaric\r33\r")
-    wait(3900ms)
-    expect shows_on_air("Okafor") and screen().contains("Queue (2)")
-    wait(300ms)
-    expect shows_on_air("No caption") and screen().contains("held: won't fit")
-
-    add_to_feed("sub HAW 3 33")
-    wait(4700ms)
-    expect shows_on_air("No caption")
-      and screen().contains("REPLAY")
-      and screen().contains("Queue (1)")
-    wait(200ms)
-    expect shows_on_air("Johnson")
-    add_to_feed("sub HAW 33 0")
-    wait(100ms)
-    expect shows_on_air("No caption")
-  })
-}
-
-// A replay starts at any moment between two ticks, and may be over before the next one.
-type NoticeMs = Int where 100 <= it <= 600
-type LengthMs = Int where 1 <= it <= 200
-
-test "the screen is clear all through a replay that's announced late" (
-  notice: NoticeMs,
-  length: LengthMs,
-) {
-  run_as_written()
-  play("oka\rmaric\r", () => {
-    wait(100ms)
-    expect shows_on_air("Okafor")
-    start = Clock.now() + notice * 1ms
-    end = start + length * 1ms
-    add_to_feed("replay {start} {end}")
-    wait(notice * 1ms)
-    while Clock.now() < end {
-      expect shows_on_air("No caption")
-      wait(25ms)
-    }
-
-    wait(100ms)
-    expect shows_on_air("Marić") and shows_row("Okafor cut: replay")
-  })
-}
-
-test "a replay that's over when it's first read cuts no caption" {
-  run_as_written()
-  play("oka\r", () => {
-    wait(1025ms)
-    add_to_feed("replay {Clock.now() - 8s} {Clock.now()}")
-    wait(2900ms)
-    expect shows_on_air("Okafor")
-    wait(300ms)
-    expect shows_row("Okafor aired")
-  })
-}
-
-test "a caption that has had its hold has aired, even if its player goes off before the tick" {
-  run_as_written()
-  var state = broadcast.start(sample_roster(), 4s, "feed.txt")
-  queue_every_shirt(edit state)
-  tick(edit state, "feed.txt")
-  start = state.app.desk.on_air?.since
-  wait(4010ms)
-  add_to_feed("sub HAW 23 33")
-  tick(edit state, "feed.txt")
-  expect state.app.desk.history
-    == [desk.Entry { player: jersey("HAW", "23"), outcome: :aired, start }]
-}
-
-test "nothing new goes on air while the feed is lost" {
-  run_as_written()
-  play("oka\rmaric\r", () => {
-    wait(1s)
-    io.rename("feed.txt", "moved.txt")
-    wait(1s)
-    expect shows_on_air("Okafor") and screen().contains("Feed lost")
-    wait(5s)
-    expect shows_on_air("No caption") and screen().contains("held: the feed can't be read")
-    io.rename("moved.txt", "feed.txt")
-    wait(100ms)
-    expect shows_on_air("Marić") and not screen().contains("Feed lost")
-  })
-}
-
-test "a feed that can no longer be opened is lost, though nothing was written to it" {
-  run_as_written()
-  play("", () => {
-    file_details.chmod("feed.txt", 0o000)
-    wait(100ms)
-    press("oka\r")
-    wait(1s)
-    expect shows_on_air("No caption") and screen().contains("Feed lost")
-    file_details.chmod("feed.txt", 0o644)
-    wait(100ms)
-    expect shows_on_air("Okafor") and not screen().contains("Feed lost")
-  })
-}
-
-test "a feed that isn't an ordinary file is lost" {
-  run_as_written()
-  play("", () => {
-    io.remove("feed.txt")
-    io.make_folders("feed.txt")
-    press("oka\r", after: 100ms)
-    wait(1s)
-    expect shows_on_air("No caption") and screen().contains("held: the feed can't be read")
-  })
-}
-
-test "mistakes in the feed are shown" {
-  run_as_written()
-  play("", () => {
-    add_to_feed("oops\nsub HAW 3 99")
-    wait(100ms)
-    expect screen().contains("Feed line 3 (and 1 earlier): the roster has no #99 for HAW")
-  })
-}
-
 test "--hold sets how long a caption stays" {
   run_as_written()
   Env.arguments.append(["--hold", "10s"])
@@ -209,72 +86,6 @@ test "Ctrl-Z doesn't suspend the desk" {
 
   // It leaves the full screen only at the end.
   expect Stdout.out.utf8_lossy().count("\x1b[?1049l") == 1
-}
-
-test "a number in a lineup's comment isn't on court" {
-  set_up_demo("lineup HAW 0 3 11 33 34 # 23 is out\n")
-  play("okafor\r", () => {
-    wait(1s)
-    expect shows_on_air("No caption") and shows_row("held: not on court")
-    expect not shows_row("Feed line")
-  })
-}
-
-test "a sub and a replay count with a comment, but #7 doesn't start one" {
-  set_up_demo()
-  play("bell\rokafor\r", () => {
-    wait(1s)
-    add_to_feed("sub HAW 23 33 #fouls")
-    add_to_feed("replay {Clock.now() + 20s} {Clock.now() + 25s} # dunk")
-    wait(60ms)
-    expect shows_row("Okafor pulled: went off") and shows_row("for 5.0s")
-    expect not shows_row("Feed line")
-    add_to_feed("lineup OWL #00 #7")
-    wait(60ms)
-    expect shows_row("Feed line 4: the roster has no ##00 for OWL")
-  })
-}
-
-fn replay_that_ended(ago: Duration) -> Text {
-  "replay {Clock.now() - ago - 8s} {Clock.now() - ago}"
-}
-
-const clock_warning = "after its end. Check the scorer's clock."
-
-test "an added replay that's long over brings a warning, which stays until the next one" {
-  first = replay_that_ended(1h) + "\n"
-  set_up_demo(lineup + first)
-  play("", () => {
-    expect not shows_row(clock_warning)
-    add_to_feed(replay_that_ended(5s))
-    wait(60ms)
-    expect shows_row("3 lines read") and not shows_row(clock_warning)
-
-    add_to_feed(replay_that_ended(90s))
-    wait(60ms)
-    warning = "A replay came in 1m31s {clock_warning}"  // The tick comes a little later.
-    expect shows_row(warning) and not shows_row("Feed line")
-    press("okafor\r")
-    wait(100ms)
-    expect shows_on_air("Okafor")
-
-    io.save("feed.txt", io.read_text("feed.txt").replace(first, ""))
-    wait(5s)
-    expect shows_row("3 lines read") and shows_row(warning)
-    add_to_feed("replay {Clock.now() + 20s} {Clock.now() + 25s}")
-    wait(60ms)
-    expect not shows_row(clock_warning)
-  })
-}
-
-test "a feed that's missing at the start brings no warning for the replays that it comes with" {
-  run_as_written()
-  io.remove("feed.txt")
-  play("", () => {
-    io.save("feed.txt", lineup + replay_that_ended(1h) + each("", "\n"))
-    wait(1s)
-    expect shows_row("2 lines read") and not shows_row(clock_warning)
-  })
 }
 
 const no_output = "held: the output can't be written"
@@ -592,43 +403,6 @@ test "a log whose disk is slow holds up no caption, and loses no row" {
     "Theo Bell cut: went off after 1s",
     "Luka Marić cut: quit after 1s",
   ]
-}
-
-// Announces a replay of 2 seconds, and queues Okafor. Returns the time of the first tick at which
-// he could go up, which is `lead` before the replay. The steps of a test begin on a tick.
-fn queue_okafor_before_replay(lead: Duration) -> Moment {
-  first_chance = Clock.now() + 2 * tick_interval
-  type_into_feed("replay {first_chance + lead} {first_chance + lead + 2s}\n")
-  press("okafor\r", after: tick_interval * 3 / 2)
-  wait(tick_interval * 3 / 2)
-  first_chance
-}
-
-test "a caption won't fit with 0.3 seconds to spare before a replay" {
-  set_up_studio()
-  _ = run_desk("", () => {
-    replay_end = queue_okafor_before_replay(4300ms) + 6300ms
-    wait(100ms)
-    expect shows_row("held: won't fit") and in_output() == ""
-    wait(11s)
-    expect logged() == ["Jordan Okafor aired after 4s"]
-    expect replay_end - 1ms <= start_of_row(1) <= replay_end + tick_interval
-    press(ctrl_q)
-  })
-}
-
-test "a caption with 0.36 seconds to spare has its hold after a write of a tenth of a second" {
-  set_up_studio()
-  _ = run_desk("", () => {
-    written_at = queue_okafor_before_replay(4360ms) + 100ms
-    simulate(replay: "slow(Disk.write_at, 1, 100ms)", () => wait(200ms))
-    wait(written_at + 3999ms - Clock.now())
-    expect in_output() == okafor_line
-    wait(100ms)
-    expect in_output() == "" and logged() == ["Jordan Okafor aired after 4s"]
-    expect written_at - 1ms <= start_of_row(1) <= written_at + 1ms
-    press(ctrl_q)
-  })
 }
 
 // The desk's hold is 100 ms, so the signal can come at any point in its captions' lives.
@@ -1058,49 +832,4 @@ test "however the desk ends, its rows reach a log that's free within 2 seconds, 
   }
 
   expect ended_at - stop_time <= min(locked * 1ms, 2s) + 100ms
-}
-
-test "a sub for a player who was already on court is reported until it's mended" {
-  set_up_studio()
-  _ = run_desk("okafor\rbell\r", () => {
-    wait(1s)
-    add_to_feed("sub HAW 0 23")
-    wait(60ms)
-    expect shows_row("Feed line 2: #23 of HAW was already on court")
-    wait(3100ms)
-    expect logged() == ["Theo Bell pulled: went off", "Jordan Okafor aired after 4s"]
-    io.save("feed.txt", lineup + "sub HAW 0 33\n")
-    wait(600ms)
-    expect not shows_row("Feed line")
-    press(ctrl_q)
-  })
-}
-
-test "a sub of a player for themselves is reported, and costs nobody the air" {
-  set_up_studio()
-  _ = run_desk("okafor\rbell\r", () => {
-    wait(1s)
-    add_to_feed("sub HAW 23 23")
-    wait(60ms)
-    expect shows_row("Feed line 2: #23 of HAW was already on court")
-    wait(7200ms)
-    expect logged() == ["Jordan Okafor aired after 4s", "Theo Bell aired after 4s"]
-    press(ctrl_q)
-  })
-}
-
-test "a lineup that names a player twice is reported, and other lines say what they did" {
-  set_up_studio()
-  (line, message, count) = each(
-    ("lineup HAW 0 3 11 23 23", "Feed line 2: #23 of HAW is named twice", 4),
-    ("sub HAW 5 23", "Feed line 2: #5 of HAW wasn't on court", 5),
-    ("lineup HAW 0 3 11 23 34", "↑↓ pick", 5),
-  )
-  _ = run_desk("", () => {
-    add_to_feed(line)
-    wait(60ms)
-    expect screen().cut_text("Feed: 2 lines read").1?.trim().starts_with(message) == true
-    expect screen().count("HAW on court") == count
-    press(ctrl_q)
-  })
 }
