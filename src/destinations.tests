@@ -1,13 +1,67 @@
-// These tests run several desks, each as a process of its own, on one simulated disk.
+// Which outputs and logs a desk refuses at the start, whether it's alone or beside other desks.
 import sim
-import tasks
 import server/scenarios { HostProcess, main_host, read_file, start_command }
-import ./end_to_end/studio { Ending, wait }
+import ./end_to_end/studio { Ending, press, run_desk, set_up_studio, log_path, wait }
 import ./main
-import ./samples { bell_line, demo_roster, header_line, lineup, okafor_line }
+import ./samples { bell_line, ctrl_q, demo_roster, header_line, lineup, okafor_line }
+
+test "the desk refuses a path that it can't write or might spoil, and changes no file" with main {
+  set_up_studio()
+  Fs.write_file("logs/asrun.csv", header_line + ",2027-01-07T20:15:30.000Z,HAW,0,Theo Bell,removed")
+  Fs.write_file("gfx/caption.txt", bell_line)
+  Fs.write_file("hello.txt", "hello")
+  Fs.write_file("wider.csv", "start,end,team,number,name,outcome,notes\n")
+  Fs.write_file("locked.txt", "")
+  file_details.chmod("locked.txt", 0o444)
+  file_details.make_symlink("feed.txt", "link")
+  file_details.make_symlink("new.txt", "link_to_new")
+  file_details.make_hard_link("feed.txt", "twin")
+  is_feed = "the output is the same file as the feed"
+  is_output = "the log is the same file as the output"
+  no_header = "the log doesn't begin with its header"
+  (arguments, reason) = each(
+    ("feed.txt --out ./feed.txt", is_feed),
+    ("feed.txt --out link", is_feed),
+    ("feed.txt --out twin", is_feed),
+    ("new.txt --out gfx/../new.txt", is_feed),
+    ("new.txt --out link_to_new", is_feed),
+    ("link_to_new --out new.txt", is_feed),
+    ("new.txt --log new.txt", "the log is the same file as the feed"),
+    ("feed.txt --log roster.csv", "the log is the same file as the roster"),
+    ("feed.txt --out new.txt --log ./new.txt", is_output),
+    ("feed.txt --out link_to_new --log new.txt", is_output),
+    ("feed.txt --out nowhere/caption.txt --log new.txt", "can't write the output"),
+    ("feed.txt --out gfx", `can't write the output: "gfx": it's a folder`),
+    ("feed.txt --out locked.txt", "can't write the output"),
+    ("feed.txt --out gfx/caption.txt --log nowhere/asrun.csv", "can't write the log"),
+    ("feed.txt --out new.txt --log locked.txt", "can't write the log"),
+    ("feed.txt --out logs/asrun.csv", "the output has more than one line"),
+    ("feed.txt --out gfx/caption.txt --log hello.txt", no_header),
+    ("feed.txt --log wider.csv", no_header),
+  )
+  Env.arguments = ["roster.csv"]
+  for word in arguments.words() { Env.arguments.push(word) }
+  before = copy Fs.files
+  expect main.main() == 1 and Log.lines.size == 1 and Log.lines[0].starts_with("cuedesk: {reason}")
+  expect io.exists("link") and not io.exists("nowhere")
+
+  // The fake disk lists a removed file until the call after it's closed, so this comes last.
+  expect Fs.files == before
+}
+
+test "the desk starts with an empty log, or one that a spreadsheet has saved" with main {
+  set_up_studio()
+  bare = header_line.trim_end()
+  old_log = each("", bare, "\u{feff}{bare}\r\n")
+  Fs.write_file("logs/asrun.csv", old_log)
+  expect run_desk("sam johnson\r", () => press(ctrl_q)) == 0
+  text = io.read_text(log_path)
+  expect text.starts_with(old_log) and text.lines().size == 2 and text.lines()[0].ends_with(bare)
+}
 
 const in_use = "cuedesk: another desk is using the output"
 
+// Lets a test run several desks, each as a process of its own, on one simulated disk.
 fn with_shared_disk(scene: fn()) {
   files: List<(Str, [u8])> = [("roster.csv", demo_roster), ("feed.txt", lineup), ("gfx/readme", "")]
   scenarios.run(main.main, autostart: false, files: files, () => {

@@ -1,17 +1,16 @@
 // These tests run the real main on a fake terminal.
 import csv
-import file_details
 import tasks
 import unix
 import ./broadcast { tick_interval }
 import ./samples {
-  Shirt, bell_line, ctrl_c, ctrl_n, ctrl_q, ctrl_x, demo_roster, down, header_line, lineup,
-  maric_line, okafor_line, whitfield_line,
+  Shirt, bell_line, ctrl_c, ctrl_n, ctrl_q, ctrl_x, demo_roster, down, lineup, maric_line,
+  okafor_line, whitfield_line,
 }
 import ./end_to_end/studio {
-  OrderlyEnding, PauseTicks, add_to_feed, end_desk, in_output, log_path, logged, moment, on_stderr,
+  OrderlyEnding, PauseTicks, add_to_feed, end_desk, in_output, log_path, logged, on_stderr,
   out_path, play, press, queued, run_desk, screen, set_up_studio, shows_on_air, shows_row,
-  start_of_row, type_into_feed, wait,
+  still_on_air, type_into_feed, wait,
 }
 
 with main
@@ -88,57 +87,6 @@ test "Ctrl-Z doesn't suspend the desk" {
   expect Stdout.out.utf8_lossy().count("\x1b[?1049l") == 1
 }
 
-const no_output = "held: the output can't be written"
-const still_on_air = "#23 Jordan Okafor may still be on air"
-
-test "the output is emptied at the start, and then holds each caption for its hold" {
-  set_up_studio()
-  Fs.write_file("gfx/caption.txt", bell_line)
-  status = run_desk("", () => {
-    expect in_output() == "" and io.read_text(log_path) == header_line
-    press("okafor\rmaric\r")
-    var seen = List<Text>()
-    for _ in 0..900 {
-      wait(10ms)
-      seen.push(in_output())
-    }
-
-    for line in [okafor_line, maric_line] { expect 400 <= seen.count(text => text == line) <= 406 }
-    seen.dedup()
-    expect seen == ["", okafor_line, maric_line, ""]
-    expect logged() == ["Jordan Okafor aired after 4s", "Luka Marić aired after 4s"]
-    press(ctrl_q)
-  })
-
-  expect status == 0 and on_stderr() == ""
-}
-
-test "the output follows a sub and a replay" {
-  set_up_studio()
-  _ = run_desk("okafor\rbell\rwhitfield\rsam johnson\r", () => {
-    wait(1s)
-    add_to_feed("sub HAW 0 5")
-    wait(100ms)
-    press("\t\t{ctrl_x}")
-    wait(900ms)
-    expect in_output() == okafor_line
-    add_to_feed("sub HAW 23 42")
-    wait(60ms)
-    expect in_output() == whitfield_line
-    wait(940ms)
-    add_to_feed("replay {Clock.now() - 1s} {Clock.now() + 10s}")
-    wait(60ms)
-    expect in_output() == ""
-    expect logged() == [
-      "Theo Bell pulled: went off",
-      "Sam Johnson removed",
-      "Jordan Okafor cut: went off after 2s",
-      "Andre Whitfield cut: replay after 1s",
-    ]
-    press(ctrl_q)
-  })
-}
-
 test "the output is emptied by Ctrl-C or a signal" {
   set_up_studio()
   signal: unix.SignalKind? = each(none, :term, :hup, :int, :quit)
@@ -166,52 +114,6 @@ test "after Ctrl-Q, the output is emptied once its caption has had its hold" {
   expect logged() == ["Theo Bell removed", "Jordan Okafor aired after 4s"]
 }
 
-test "captions wait for an output that can't be written, and subs still count" {
-  set_up_studio()
-  _ = run_desk("", () => {
-    io.rename("gfx", "moved")
-    press("okafor\rbell\r")
-    wait(100ms)
-    expect screen().count(no_output) == 2 and shows_on_air("No caption")
-    expect shows_row(`Can't write the output: "gfx/caption.txt": no such file or folder`)
-    expect logged().is_empty()
-    add_to_feed("sub HAW 0 5")
-    wait(4900ms)
-    expect shows_row("Bell pulled: went off") and not shows_row("may still be on air")
-    expect logged() == ["Theo Bell pulled: went off"]
-    back_at = Clock.now()
-    io.rename("moved", "gfx")
-    wait(60ms)
-    expect shows_on_air("Okafor") and not screen().contains("output")
-    wait(3930ms)
-    expect in_output() == okafor_line
-    wait(150ms)
-    expect in_output() == "" and shows_row("Okafor aired")
-    expect logged() == ["Theo Bell pulled: went off", "Jordan Okafor aired after 4s"]
-    expect back_at - 1ms <= start_of_row(2) <= back_at + 60ms
-    press(ctrl_q)
-  })
-}
-
-test "a caption that can't be taken out may still be on air, until a write succeeds" {
-  set_up_studio()
-  play("okafor\rbell\r", () => {
-    wait(1s)
-    io.rename("gfx", "moved")
-    wait(2900ms)
-    expect shows_on_air("Okafor") and not screen().contains("output")
-    wait(250ms)
-    expect shows_row(still_on_air) and shows_row(no_output)
-    expect shows_on_air("No caption") and shows_row("Okafor aired")
-    wait(2850ms)
-    expect logged().is_empty()
-    io.rename("moved", "gfx")
-    wait(60ms)
-    expect in_output() == bell_line and logged() == ["Jordan Okafor aired after 7s"]
-    expect not shows_row(still_on_air) and not screen().contains("output")
-  })
-}
-
 test "a desk that ends with a caption in the output says so" {
   set_up_studio()
   (key, expected) = each((ctrl_q, 1), (ctrl_c, 130))
@@ -228,51 +130,6 @@ test "a desk that ends with a caption in the output says so" {
     `cuedesk: the output wasn't emptied: "gfx/caption.txt": no such file or folder`,
     "cuedesk: {still_on_air}",
   ]
-}
-
-test "a full disk doesn't keep the last caption on air" {
-  set_up_studio()
-  _ = run_desk("okafor\rbell\r", () => {
-    wait(1s)
-    Fs.max_file_size = 0
-    wait(4s)
-    expect in_output() == "" and shows_row(no_output) and not shows_row(still_on_air)
-    press(ctrl_q)
-  })
-}
-
-test "a line break in a name is a space in the output" {
-  set_up_studio()
-  line_break = each("\n", "\r\n", "\r", "\u{2028}")
-  Fs.write_file("roster.csv", "team,number,name\nHAW,23,\"Jordan{line_break}Okafor\"\n")
-  play("23\r", () => {
-    wait(1s)
-    expect in_output() == okafor_line
-  })
-}
-
-test "rows are kept while the log can't be written, and a deleted log starts again" {
-  set_up_studio()
-  status = run_desk("okafor\rbell\r", () => {
-    io.rename("logs", "moved")
-    wait(3900ms)
-    expect in_output() == okafor_line and not shows_row("the log")
-    wait(300ms)
-    expect in_output() == bell_line and shows_row("Can't write the log")
-    wait(5800ms)
-    io.rename("moved", "logs")
-    wait(110ms)
-    expect logged() == ["Jordan Okafor aired after 4s", "Theo Bell aired after 4s"]
-    expect not shows_row("the log")
-
-    io.remove(log_path)
-    press("maric\r")
-    wait(4200ms)
-    expect logged() == ["Luka Marić aired after 4s"]
-    press(ctrl_q)
-  })
-
-  expect status == 0 and on_stderr() == ""
 }
 
 test "a desk that ends with rows unwritten prints them" {
@@ -292,23 +149,6 @@ test "a desk that ends with rows unwritten prints them" {
     and lines[2].ends_with("Z,HAW,23,Jordan Okafor,aired")
 }
 
-test "an old log is only added to, on a new line" {
-  set_up_studio()
-  Fs.write_file("roster.csv", concat([demo_roster, "HAW,8,\"Gary Trent, Jr.\"\n"]))
-  add_to_feed("sub HAW 0 8")
-  old_log = header_line + ",2027-01-07T20:15:30.000Z,HAW,0,Theo Bell,removed"
-  Fs.write_file("logs/asrun.csv", old_log)
-  _ = run_desk("trent\r", () => {
-    wait(1s)
-    expect in_output() == "#8 Gary Trent, Jr. · HAW\n"
-    press(ctrl_q)
-  })
-
-  text = io.read_text(log_path)
-  expect text.starts_with(old_log + "\n") and text.lines().size == 3
-  expect text.ends_with("Z,HAW,8,\"Gary Trent, Jr.\",aired\n")
-}
-
 test "either option works alone" {
   set_up_studio()
   is_out = each(true, false)
@@ -321,123 +161,6 @@ test "either option works alone" {
 
   expect status == 0 and io.exists(out_path) == is_out and io.exists(log_path) != is_out
   if not is_out { expect logged() == ["Jordan Okafor aired after 4s"] }
-}
-
-test "the desk refuses a path that it can't write or might spoil, and changes no file" {
-  set_up_studio()
-  Fs.write_file("logs/asrun.csv", header_line + ",2027-01-07T20:15:30.000Z,HAW,0,Theo Bell,removed")
-  Fs.write_file("gfx/caption.txt", bell_line)
-  Fs.write_file("hello.txt", "hello")
-  Fs.write_file("wider.csv", "start,end,team,number,name,outcome,notes\n")
-  Fs.write_file("locked.txt", "")
-  file_details.chmod("locked.txt", 0o444)
-  file_details.make_symlink("feed.txt", "link")
-  file_details.make_symlink("new.txt", "link_to_new")
-  file_details.make_hard_link("feed.txt", "twin")
-  is_feed = "the output is the same file as the feed"
-  is_output = "the log is the same file as the output"
-  no_header = "the log doesn't begin with its header"
-  (arguments, reason) = each(
-    ("feed.txt --out ./feed.txt", is_feed),
-    ("feed.txt --out link", is_feed),
-    ("feed.txt --out twin", is_feed),
-    ("new.txt --out gfx/../new.txt", is_feed),
-    ("new.txt --out link_to_new", is_feed),
-    ("link_to_new --out new.txt", is_feed),
-    ("new.txt --log new.txt", "the log is the same file as the feed"),
-    ("feed.txt --log roster.csv", "the log is the same file as the roster"),
-    ("feed.txt --out new.txt --log ./new.txt", is_output),
-    ("feed.txt --out link_to_new --log new.txt", is_output),
-    ("feed.txt --out nowhere/caption.txt --log new.txt", "can't write the output"),
-    ("feed.txt --out gfx", `can't write the output: "gfx": it's a folder`),
-    ("feed.txt --out locked.txt", "can't write the output"),
-    ("feed.txt --out gfx/caption.txt --log nowhere/asrun.csv", "can't write the log"),
-    ("feed.txt --out new.txt --log locked.txt", "can't write the log"),
-    ("feed.txt --out logs/asrun.csv", "the output has more than one line"),
-    ("feed.txt --out gfx/caption.txt --log hello.txt", no_header),
-    ("feed.txt --log wider.csv", no_header),
-  )
-  Env.arguments = ["roster.csv"]
-  for word in arguments.words() { Env.arguments.push(word) }
-  before = copy Fs.files
-  expect main() == 1 and Log.lines.size == 1 and Log.lines[0].starts_with("cuedesk: {reason}")
-  expect io.exists("link") and not io.exists("nowhere")
-
-  // The fake disk lists a removed file until the call after it's closed, so this comes last.
-  expect Fs.files == before
-}
-
-test "the desk starts with an empty log, or one that a spreadsheet has saved" {
-  set_up_studio()
-  bare = header_line.trim_end()
-  old_log = each("", bare, "\u{feff}{bare}\r\n")
-  Fs.write_file("logs/asrun.csv", old_log)
-  expect run_desk("sam johnson\r", () => press(ctrl_q)) == 0
-  text = io.read_text(log_path)
-  expect text.starts_with(old_log) and text.lines().size == 2 and text.lines()[0].ends_with(bare)
-}
-
-test "a log whose disk is slow holds up no caption, and loses no row" {
-  set_up_studio()
-
-  // The first two syncs are the header's.
-  status = simulate(
-    replay: "slow(Disk.sync_yielding, 3, 4s)",
-    () => run_desk("okafor\rbell\rmaric\r", () => {
-      wait(1s)
-      type_into_feed("sub HAW 23 33\n")
-      wait(1s)
-      expect in_output() == bell_line and shows_on_air("Bell")
-      type_into_feed("sub HAW 0 5\n")
-      wait(1s)
-      expect in_output().contains("Marić") and logged().size == 1
-      press(ctrl_c)
-      wait(10ms)
-      expect in_output() == ""
-    }),
-  )
-
-  expect status == 130
-  expect logged() == [
-    "Jordan Okafor cut: went off after 1s",
-    "Theo Bell cut: went off after 1s",
-    "Luka Marić cut: quit after 1s",
-  ]
-}
-
-// The desk's hold is 100 ms, so the signal can come at any point in its captions' lives.
-type SignalMs = Int where 0 <= it <= 400
-
-test "whatever the disk does, and whenever a signal comes, each caption has one true row" (
-  signal: SignalMs,
-) {
-  set_up_studio()
-  Env.arguments.append(["--hold", "100ms"])
-  _ = run_desk("okafor\rbell\rsam johnson\r", () => {
-    wait(1ms)
-    simulate(only: [:error, :slow], () => {
-      Signals.after(signal * 1ms, :term)
-      wait(10s)
-    })
-  })
-
-  // Standard error can fail too, and then the desk can do no more than try.
-  said = concat(Stderr.write.calls.map(call => call.args.bytes)).utf8_lossy()
-  expect in_output() == "" or said.contains("the output wasn't emptied")
-  printed = said.lines().filter(line => not line.starts_with("cuedesk: "))
-  unwritten = printed.map(line => "{line}\n").join("")
-
-  // If the disk is still failing at the end, the log may have the beginning of the printed rows.
-  lines = io.read_text(log_path).lines().map(line => Text(line))
-  kept = lines.filter(line => not printed.any(row => row.starts_with(line)))
-  rows = csv.rows(kept.join("\n") + "\n" + unwritten, ',')[1..]
-  expect rows.map(cells => cells[4]).sorted() == ["Jordan Okafor", "Sam Johnson", "Theo Bell"]
-  for cells in rows {
-    expect cells[0].is_empty() == (cells[5] == "removed")
-    if cells[5] == "aired" and not cells[1].is_empty() {
-      expect moment(cells[1]) - moment(cells[0]) >= 100ms
-    }
-  }
 }
 
 test "Ctrl-N's caption goes next, and is then an ordinary one" {

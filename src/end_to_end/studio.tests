@@ -17,6 +17,8 @@ with main
 pub const out_path: Path = "gfx/caption.txt"
 pub const log_path: Path = "logs/asrun.csv"
 
+pub const still_on_air = "#23 Jordan Okafor may still be on air"
+
 // Gives the desk the demo roster and this feed.
 pub fn set_up_demo(feed: Str = lineup) {
   run_as_written()
