@@ -1,7 +1,7 @@
 // Which outputs and logs a desk refuses at the start, whether it's alone or beside other desks.
 import sim
 import server/scenarios { HostProcess, main_host, read_file, start_command }
-import ./end_to_end/studio { Ending, press, run_desk, set_up_studio, log_path, wait }
+import ./end_to_end/studio { Ending, log_path, press, run_desk, set_up_studio, wait }
 import ./main
 import ./samples { bell_line, ctrl_q, demo_roster, header_line, lineup, okafor_line }
 
@@ -47,6 +47,25 @@ test "the desk refuses a path that it can't write or might spoil, and changes no
 
   // The fake disk lists a removed file until the call after it's closed, so this comes last.
   expect Fs.files == before
+}
+
+test "a log that's locked refuses the start at once, and no lock's file is left" with main {
+  set_up_studio()
+  Fs.write_file("logs/asrun.csv", header_line)
+  _lock = io.lock(log_path)
+  started_at = Clock.now()
+  expect main.main() == 1 and Clock.now() - started_at < 10ms
+  expect Log.lines == [`cuedesk: can't write the log: "logs/asrun.csv": it's busy`]
+  expect io.read_text(log_path) == header_line and io.list_names("gfx").is_empty()
+}
+
+test "an output that can't be locked refuses the start, and neither file is created" with main {
+  set_up_studio()
+  io.make_folders("gfx/caption.txt.desk-lock")
+  expect main.main() == 1
+  expect Log.lines
+    == [`cuedesk: can't write the output: "gfx/caption.txt.desk-lock": it's a folder`]
+  expect io.list_names("gfx") == ["caption.txt.desk-lock"] and io.list_names("logs").is_empty()
 }
 
 test "the desk starts with an empty log, or one that a spreadsheet has saved" with main {

@@ -1,14 +1,23 @@
 // Starting the desk: its options, its roster and its terminal. The rest is in end_to_end/.
-import ./samples { ctrl_q, okafor_line }
 import ./end_to_end/studio {
   in_output, log_path, logged, out_path, play, press, run_desk, set_up_studio, shows_on_air, wait,
 }
+import ./samples { bell_line, ctrl_q, header_line, okafor_line }
 
 with main
 
 test "it says so if there's no terminal" {
   Terminal.attached = false
   expect main() == 1 and Log.lines.any(line => line.contains("can't use the terminal"))
+}
+
+test "a desk with no terminal has still emptied the output and begun the log, and leaves no lock" {
+  set_up_studio()
+  Fs.write_file("gfx/caption.txt", bell_line)
+  Terminal.attached = false
+  expect main() == 1 and Log.lines.size == 1 and Log.lines[0].contains("can't use the terminal")
+  expect in_output() == "" and io.read_text(log_path) == header_line
+  expect io.list_names("gfx") == ["caption.txt"]
 }
 
 test "a mistake in the roster is reported with its line" {

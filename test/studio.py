@@ -22,8 +22,10 @@ LOG = Path("logs/asrun.csv")
 
 class Desk:
     def __init__(self, hold, old_log=""):
-        OUT.write_text("#3 From an earlier run\n")
-        LOG.write_text(old_log)
+        """If `old_log` is None, the desk starts on the files as they are."""
+        if old_log is not None:
+            OUT.write_text("#3 From an earlier run\n")
+            LOG.write_text(old_log)
         self.terminal, line = pty.openpty()
         self.line_name = os.ttyname(line)
         self.pid = os.fork()
@@ -85,6 +87,15 @@ class Desk:
 
 def in_output():
     return OUT.read_text(encoding="utf-8")
+
+
+def is_locked(path):
+    with path.open() as file:
+        try:
+            fcntl.flock(file, fcntl.LOCK_EX | fcntl.LOCK_NB)
+        except BlockingIOError:
+            return True
+    return False
 
 
 def outcomes(lines):
@@ -159,16 +170,20 @@ def a_frozen_screen_catches_up(freeze):
     assert desk.status() == 130
 
 
+def a_start_is_refused(out):
+    command = [PROGRAM, "roster.csv", "feed.txt", "--out", out, "--log", LOG]
+    refused = subprocess.run(command, stdin=subprocess.DEVNULL, capture_output=True, timeout=30)
+    assert refused.returncode == 1
+    assert refused.stderr == b"cuedesk: another desk is using the output\n", refused.stderr
+
+
 def a_second_desk_is_refused():
     desk = Desk("1h")
     desk.press(b"oka\r")
     desk.wait_for(lambda: in_output() == OKAFOR)
     os.symlink(OUT, "link")
     for out in [OUT, OUT.resolve(), "link"]:
-        command = [PROGRAM, "roster.csv", "feed.txt", "--out", out, "--log", LOG]
-        second = subprocess.run(command, stdin=subprocess.DEVNULL, capture_output=True, timeout=30)
-        assert second.returncode == 1
-        assert second.stderr == b"cuedesk: another desk is using the output\n", second.stderr
+        a_start_is_refused(out)
         assert in_output() == OKAFOR and LOG.read_text() == HEADER
 
     os.kill(desk.pid, signal.SIGKILL)
@@ -177,6 +192,26 @@ def a_second_desk_is_refused():
     assert in_output() == ""
     ctrl_c(desk)
     assert desk.status() == 130 and list(OUT.parent.iterdir()) == [OUT]
+
+
+def a_desk_whose_exit_waits_leaves_the_next_one_alone():
+    first = Desk("1h")
+    first.press(b"oka\r")
+    first.wait_for(lambda: in_output() == OKAFOR)
+    first.stop_output()
+    ctrl_c(first)
+    first.wait_for(lambda: "cut: quit" in LOG.read_text() and not is_locked(LOG))
+
+    second = Desk("4s", old_log=None)
+    second.press(b"bell\r")
+    second.wait_for(lambda: in_output() == BELL)
+    first.recover()
+    assert first.status() == 130 and in_output() == BELL
+    a_start_is_refused(OUT)
+    second.press(b"\x11")
+    assert second.status() == 0
+    rows = outcomes(LOG.read_text().splitlines()[1:])
+    assert rows == ["Jordan Okafor,cut: quit", "Theo Bell,aired"], rows
 
 
 def ctrl_c(desk):
@@ -199,6 +234,7 @@ with tempfile.TemporaryDirectory() as folder:
         a_stop_cuts_the_caption(stop, status)
         a_stop_cuts_the_caption(while_the_log_is_locked(stop), status)
     a_second_desk_is_refused()
+    a_desk_whose_exit_waits_leaves_the_next_one_alone()
     for freeze in [Desk.stop_output, Desk.fill_buffer]:
         a_stop_cuts_the_caption(while_frozen(freeze, ctrl_c), 130)
         a_stop_cuts_the_caption(while_frozen(freeze, terminate), -signal.SIGTERM)

@@ -42,7 +42,7 @@ test "the output is emptied by Ctrl-C or a signal" {
   })
 
   expect status == 130 and Signals.exit_signal == signal
-  expect in_output() == "" and on_stderr() == ""
+  expect in_output() == "" and on_stderr() == "" and io.list_names("gfx") == ["caption.txt"]
   expect logged() == ["Jordan Okafor cut: quit after 1s", "Theo Bell removed"]
 }
 
@@ -92,6 +92,24 @@ test "a desk that ends with rows unwritten prints them" {
     and lines[0].starts_with("cuedesk: these rows weren't written to the log: ")
   expect lines[1].ends_with("Z,HAW,0,Theo Bell,removed")
     and lines[2].ends_with("Z,HAW,23,Jordan Okafor,aired")
+}
+
+test "a desk that can write neither file reports the output first, and then the rows" {
+  set_up_studio()
+  status = run_desk("okafor\rbell\r", () => {
+    wait(1s)
+    io.rename("gfx", "moved_gfx")
+    io.rename("logs", "moved_logs")
+    press(ctrl_c)
+  })
+
+  lines = on_stderr().lines().map(line => Text(line))
+  expect status == 130 and lines.size == 5
+  expect lines[0].starts_with("cuedesk: the output wasn't emptied: ")
+  expect lines[1] == "cuedesk: {still_on_air}"
+  expect lines[2].starts_with("cuedesk: these rows weren't written to the log: ")
+  expect lines[3].ends_with("Z,,HAW,23,Jordan Okafor,cut: quit")
+  expect lines[4].starts_with(",") and lines[4].ends_with("Z,HAW,0,Theo Bell,removed")
 }
 
 test "the desk empties the output, and then waits for a log that's locked for a moment" {

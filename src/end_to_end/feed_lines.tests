@@ -3,7 +3,7 @@ import io
 import ../broadcast { tick }
 import ../desk
 import ../main
-import ../samples { ctrl_q, jersey, lineup, sample_roster }
+import ../samples { ctrl_q, demo_roster, jersey, lineup, sample_roster }
 import ./studio {
   add_to_feed, logged, play, press, queue_every_shirt, run_desk, screen, set_up_demo, set_up_studio,
   shows_on_air, shows_row, wait,
@@ -45,6 +45,16 @@ test "a sub and a replay count with a comment, but #7 doesn't start one" {
     add_to_feed("lineup OWL #00 #7")
     wait(60ms)
     expect shows_row("Feed line 4: the roster has no ##00 for OWL")
+  })
+}
+
+test "the feed can't name a team that would start a comment" {
+  set_up_demo(lineup + "lineup #A 1\n")
+  Fs.write_file("roster.csv", concat([demo_roster, "#A,1,Ann Lee\n"]))
+  play("ann lee\r", () => {
+    wait(100ms)
+    expect shows_row("Feed line 2: expected lineup TEAM N..., sub TEAM OFF ON or replay START END")
+    expect shows_row("1. #1 Ann Lee") and shows_row("held: not on court")
   })
 }
 

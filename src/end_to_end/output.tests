@@ -5,13 +5,12 @@ import ../samples {
   bell_line, ctrl_q, ctrl_x, header_line, maric_line, okafor_line, whitfield_line,
 }
 import ./studio {
-  add_to_feed, in_output, log_path, logged, on_stderr, play, press, run_desk, screen, set_up_studio,
-  shows_on_air, shows_row, start_of_row, still_on_air, wait,
+  add_to_feed, clock_warning, in_output, log_path, logged, no_output, on_stderr, play, press,
+  replay_that_ended, run_desk, screen, set_up_studio, shows_on_air, shows_row, start_of_row,
+  still_on_air, wait,
 }
 
 with main
-
-const no_output = "held: the output can't be written"
 
 test "the output is emptied at the start, and then holds each caption for its hold" {
   set_up_studio()
@@ -125,5 +124,32 @@ test "a full disk doesn't keep the last caption on air" {
     wait(4s)
     expect in_output() == "" and shows_row(no_output) and not shows_row(still_on_air)
     press(ctrl_q)
+  })
+}
+
+test "the output's warnings stand above every other" {
+  set_up_studio()
+  Terminal.columns = 100
+  play("okafor\rbell\rmaric\r", () => {
+    wait(1s)
+    io.rename("logs", "moved_logs")
+    press("\t{ctrl_x}")
+    io.rename("gfx", "moved_gfx")
+    add_to_feed("oops\n{replay_that_ended(1h)}")
+    wait(3500ms)
+    press("maric\r")
+    wait(100ms)
+    expect shows_row("1. #3 Luka Marić") and shows_row(no_output)
+    bottom = [
+      still_on_air,
+      "Can't write the output",
+      "Can't write the log",
+      "Feed: 3 lines read",
+      "Feed line 2: expected lineup",
+      clock_warning,
+      "#3 Luka Marić is already queued.",
+      "↑↓ pick",
+    ]
+    for row, text in bottom { expect screen().lines()[16 + row].contains(text) }
   })
 }

@@ -2,15 +2,12 @@
 import io
 import ../main
 import ../samples { lineup }
-import ./studio { add_to_feed, play, press, set_up_demo, shows_on_air, shows_row, wait }
+import ./studio {
+  add_to_feed, clock_warning, play, press, replay_that_ended, set_up_demo, shows_on_air, shows_row,
+  wait,
+}
 
 with main
-
-const clock_warning = "after its end. Check the scorer's clock."
-
-fn replay_that_ended(ago: Duration) -> Text {
-  "replay {Clock.now() - ago - 8s} {Clock.now() - ago}"
-}
 
 test "an added replay that's long over brings a warning, which stays until the next one" {
   first = replay_that_ended(1h) + "\n"

@@ -17,6 +17,8 @@ with main
 pub const out_path: Path = "gfx/caption.txt"
 pub const log_path: Path = "logs/asrun.csv"
 
+pub const clock_warning = "after its end. Check the scorer's clock."
+pub const no_output = "held: the output can't be written"
 pub const still_on_air = "#23 Jordan Okafor may still be on air"
 
 // Gives the desk the demo roster and this feed.
@@ -98,8 +100,12 @@ pub fn add_to_feed(line: Str) { io.append_lines("feed.txt", "{line}\n") }
 // This adds no newline, and doesn't wait for the disk.
 pub fn type_into_feed(text: Str) { io.open_to_write("feed.txt", durable: false).add(text) }
 
+pub fn replay_that_ended(ago: Duration) -> Text {
+  "replay {Clock.now() - ago - 8s} {Clock.now() - ago}"
+}
+
 pub fn screen() -> Text {
-  var pane = tui.Pane.new(80, 24, 0)
+  var pane = tui.Pane.new(Terminal.columns, Terminal.rows, 0)
   _ = pane.push(Stdout.out)
   pane.frame(0).text()
 }
