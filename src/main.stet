@@ -12,9 +12,9 @@ import terminal
 import extra/term_ui as ui
 import ./broadcast { State }
 import ./desk
-import ./destinations
+import ./destinations { Paths }
 import ./log_file { Backlog }
-import ./output_lock
+import ./output_lock { Lease }
 import ./roster { Roster }
 import ./spool { Spool }
 
@@ -35,7 +35,7 @@ const time_to_stop = 5s
 // With `uses_alt`, Esc and the first letter of the next search would be read as one key.
 const screen_options = ui.Options { uses_mouse: false, uses_alt: false }
 
-fn run_to_the_end(edit state: State, feed_path: Path) -> ui.Ending {
+fn run_to_the_end(edit state: State, feed_path: Path, take lease: Lease?) -> ui.Ending {
   ending = ui.run(
     edit state,
     screen_options,
@@ -47,17 +47,17 @@ fn run_to_the_end(edit state: State, feed_path: Path) -> ui.Ending {
   broadcast.finish(edit state)
 
   // The exit may still wait for the log or the terminal, but a new desk needn't.
-  output_lock.release()
+  _ = take lease
   ending
 }
 
 // Takes over the terminal, runs the desk until it ends, and then puts the terminal back. The files
 // are finished before that, while a second signal can't kill the program.
-fn run_on_screen(edit state: State, feed_path: Path, log_path: Path?) -> ui.Ending {
+fn run_on_screen(edit state: State, paths: Paths, take lease: Lease?) -> ui.Ending {
   (ending, received) = with Spool = spool.Unsent.new(), Stdout = spool.SpooledWrites {} {
     terminal.full_screen(time_to_stop, screen => with ScreenIo = screen.io() {
       spool.with_sender(() => with ScreenIo = spool.SpooledFrames {} {
-        log_file.with_writer(log_path, () => run_to_the_end(edit state, feed_path))
+        log_file.with_writer(paths.log, () => run_to_the_end(edit state, paths.feed, lease.take()))
       })
     })
   }
@@ -91,14 +91,16 @@ fn main() -> u8 {
     return io.report(1, "cuedesk: can't read the roster: {e}")
   }
 
-  (feed_path, out_path, log_path) = (options.feed.path(), options.out?.path(), options.log?.path())
-  destinations.prepare(options.roster.path(), feed_path, out_path, log_path) catch e {
-    return io.report(1, "cuedesk: {e}")
+  paths = Paths {
+    roster: options.roster.path(),
+    feed: options.feed.path(),
+    out: options.out?.path(),
+    log: options.log?.path(),
   }
 
-  var state = broadcast.start(players, options.hold, feed_path, out_path, log_path is not none)
-  ending = run_on_screen(edit state, feed_path, log_path) catch e {
-    output_lock.release()
+  lease = destinations.prepare(paths) catch e { return io.report(1, "cuedesk: {e}") }
+  var state = broadcast.start(players, options.hold, paths.feed, paths.out, paths.log is not none)
+  ending = run_on_screen(edit state, paths, lease) catch e {
     _ = report_loose_ends(state)
     return io.report(1, "cuedesk: can't use the terminal: {e}")
   }

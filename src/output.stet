@@ -44,14 +44,7 @@ pub fn Output.show(edit self, due: PlayerId?, players: Roster) {
   claim (save called) == (old @error is not none or old @caption != due)
   claim (@error is not none) == (save failed _)
 
-  if @error is none and @caption == due {
-    // This replaces a lock whose file has been deleted. If it can't, the next write says why.
-    if @path is some(file) {
-      output_lock.hold(file) catch _ {}
-    }
-
-    return
-  }
+  if @error is none and @caption == due { return @keep_locked() }
 
   player = due else return @clear()
   save(@path, line_for(players.player(player))) catch e {
@@ -61,6 +54,12 @@ pub fn Output.show(edit self, due: PlayerId?, players: Roster) {
   }
 
   (@caption, @error) = (player, none)
+}
+
+// Replaces a lock whose file has been deleted. If it can't, the next write says why.
+fn Output.keep_locked(self) {
+  file = @path else return
+  output_lock.renew(file) catch _ {}
 }
 
 // Empties the file, whatever it holds.
@@ -90,11 +89,11 @@ pub fn save(path: Path?, text: Str) {
   }
 
   // A desk never writes an output without its lock.
-  claim before io.save(saved_path, _, _) { last output_lock.hold(out_path: saved_path) returned _ }
+  claim before io.save(saved_path, _, _) { last output_lock.renew(out_path: saved_path) returned _ }
 
   file = path else return
   as_cleanup(() => {
-    output_lock.hold(file)
+    output_lock.renew(file)
     io.save(file, text, durable: false)
   })
 }

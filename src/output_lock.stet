@@ -1,8 +1,11 @@
 // Keeps other desks away from the output. Each write replaces the output, so the lock is on a file
-// beside it. The system lets go of the lock if the desk is killed.
+// beside it. A Lease owns the lock, and the system lets go of it if the desk is killed.
 import file_details
 import io
 import unix
+
+// The desk has the lock from `acquire` until this is dropped.
+pub unique type Lease {} cleanup release()
 
 pub data InUse {}
 
@@ -15,6 +18,7 @@ pub data FileId { device: Int, inode: Int }
 
 pub data LockFile { path: Path, id: FileId }
 
+// The open file is kept behind a port, since the interface copies the rest of the state.
 pub type Holder { locked: (io.File, LockFile)? = none }
 
 pub shared port OutputLock = Holder { current, keep, let_go }
@@ -29,12 +33,19 @@ pub fn Holder.keep(edit self, take file: io.File, take lock_file: LockFile) {
 
 pub fn Holder.let_go(edit self) { @locked = none }
 
-// Takes the lock, unless this desk has it. It may need taking again, since its file can be deleted,
-// its folder replaced, or a link to the output changed.
-pub fn hold(out_path: Path) {
-  path = lock_path(out_path)
-  if is_held_at(path) { return }
+pub fn acquire(out_path: Path) -> Lease {
+  lock(lock_path(out_path), out_path)
+  Lease {}
+}
 
+// Makes sure that the Lease still locks the output, since the lock's file can be deleted, its
+// folder replaced, or a link to the output changed.
+pub fn renew(out_path: Path) {
+  path = lock_path(out_path)
+  if not is_held_at(path) { lock(path, out_path) }
+}
+
+fn lock(path: Path, out_path: Path) {
   // Whoever may write the output may open this file too, if it's left behind.
   file = io.create_new(path, replacing: out_path) catch e {
     // Any other failure here is one that a write of the output would have too.
@@ -51,7 +62,7 @@ pub fn hold(out_path: Path) {
 }
 
 // Removes the lock's file and lets go. If the file has to stay, it keeps nobody out.
-pub fn release() {
+fn release() {
   if OutputLock.current() is some(held) {
     as_cleanup(() => if is_held_at(held.path) { io.remove(held.path, durable: false) }) catch _ {}
   }
