@@ -1,6 +1,6 @@
-// The lines of the scorer's feed, and what each does to the desk.
-import time
+// Follows the scorer's feed as it grows or is saved over, and decides when its lines count.
 import ./desk { Desk, Replay }
+import ./feed_line { Problem, apply_line }
 import ./feed_meaning as meaning
 import ./roster { PlayerId }
 
@@ -9,29 +9,6 @@ pub const settle_time = 500ms
 
 // A replay that comes in longer than this after its end suggests that the scorer's clock is wrong.
 const max_lateness = 10s
-
-pub type Problem =
-  | unreadable
-  | bad_time
-  | ends_too_early
-  | unknown_team(Text)
-  | unknown_player(team: Text, number: Text)
-  | was_not_on_court(team: Text, number: Text)
-  | was_already_on_court(team: Text, number: Text)
-  | named_twice(team: Text, number: Text)
-
-pub fn Problem.message(self) -> Text {
-  match self {
-    :unreadable => "expected lineup TEAM N..., sub TEAM OFF ON or replay START END"
-    :bad_time => "a replay's times look like 2027-01-07T20:15:30Z"
-    :ends_too_early => "a replay has to end after it starts"
-    :unknown_team(team) => "the roster has no team {team}"
-    :unknown_player(team, number) => "the roster has no #{number} for {team}"
-    :was_not_on_court(team, number) => "#{number} of {team} wasn't on court"
-    :was_already_on_court(team, number) => "#{number} of {team} was already on court"
-    :named_twice(team, number) => "#{number} of {team} is named twice"
-  }
-}
 
 pub data BadLine { number: Int, problem: Problem }
 
@@ -138,7 +115,7 @@ pub fn Feed.catch_up(edit self, edit desk: Desk, take contents: List<u8>, read_a
   replay_count = desk.replays.size
   @apply_new_lines(edit desk, contents)
   if is_first_read {
-    @replay_at_start = replay_in(contents[@applied.value.size..], desk)
+    @replay_at_start = feed_line.replay_in(contents[@applied.value.size..])
   } else {
     @check_clock(desk.replays[replay_count..], desk.now.wall)
   }
@@ -153,13 +130,6 @@ fn Feed.check_clock(edit self, added: [Replay], now: Moment) {
   latest = added.last() else return
   if @replay_at_start.take() == latest and added.size == 1 { return }
   @lateness = if now - latest.end > max_lateness { now - latest.end } else { none }
-}
-
-// Returns the replay that this line would announce.
-fn replay_in(line: [u8], desk: Desk) -> Replay? {
-  var spare = Desk.new(desk.roster, desk.hold, desk.now)
-  _ = apply_line(edit spare, line)
-  spare.replays.first()
 }
 
 fn ends_mid_line(text: [u8]) -> Bool { text.last() is some(last) and last != '\n' }
@@ -309,131 +279,4 @@ fn Feed.apply_new_lines(edit self, edit desk: Desk, contents: [u8]) {
   proof parts_one(rest, '\n')
   proof meaning.lines_of_joined(contents[..contents.size - rest.size], rest)
   @applied.edit_value(applied => applied.extend(contents[applied.size..contents.size - rest.size]))
-}
-
-// Does what the line says, and returns what was wrong with it, if anything. A line that names an
-// unknown player still counts for the others, because whoever went off mustn't be captioned.
-fn apply_line(edit desk: Desk, line: [u8]) -> Problem? {
-  spec said = meaning.words_in(line)
-  claim every id: PlayerId {
-    if (old desk).roster.has(id) {
-      desk.on_court.has(id) == meaning.is_on_court_after(
-        said,
-        (old desk).roster.player(id),
-        (old desk).on_court.has(id),
-      )
-    }
-  }
-
-  claim desk.queue == (old desk).queue.filter(
-    id => not meaning.takes_off(said, (old desk).roster.player(id), (old desk).on_court.has(id))
-  )
-  claim meaning.spans_of(desk.replays)
-    == meaning.spans_of(old desk.replays) + meaning.announced_by(said)
-  claim desk.is_cut_only_if_needed(old desk)
-  claim if (old desk).is_near_replay() { desk.is_near_replay() }
-
-  words = words_of(line) else return :unreadable
-  if words.is_empty() { return none }
-
-  match words {
-    ["lineup", team, ..] => set_lineup(edit desk, team, words[2..])
-    ["sub", team, off, on] => substitute(edit desk, team, off, on)
-    ["replay", start, end] => announce(edit desk, start, end)
-    else => :unreadable
-  }
-}
-
-// Returns the words before any comment, or none if they aren't UTF-8. The comment needn't be.
-fn words_of(line: [u8]) -> List<Str>? {
-  claim if result is some(words) {
-    words == meaning.words_in(line)
-  } else {
-    meaning.words_in(line).is_empty()
-  }
-
-  text = line.strip_prefix("\u{feff}") else line
-  var words = List<Str>()
-  for word in text.words() {
-    invariant text.word_list() == words + _rest.remaining()
-    invariant every taken in words { is_utf8(taken) and not meaning.starts_comment(taken) }
-    invariant words.is_empty() or not words[0].starts_with("#")
-
-    is_number = word.get(1) is some(second) and second.is_digit()
-    if word.starts_with("#") and (words.is_empty() or not is_number) { break }
-    words.push(try word.utf8())
-  }
-
-  words
-}
-
-fn set_lineup(edit desk: Desk, team: Str, numbers: [Str]) -> Problem? {
-  spec players = old desk.roster
-  claim every id: PlayerId {
-    if players.has(id) {
-      desk.on_court.has(id)
-        == if players.player(id).plays_for(team) {
-          numbers.has(players.player(id).number)
-        } else {
-          (old desk.on_court).has(id)
-        }
-    }
-  }
-
-  claim desk.has_pulled_those_who_left(old desk)
-  claim desk.replays == old desk.replays and desk.is_cut_only_if_needed(old desk)
-
-  on = numbers.filter_map(number => desk.roster.find(team, number))
-  code = roster.team_code(team)
-  off = desk.on_court.keys().filter(id => desk.roster.player(id).team == code and not on.has(id))
-  desk.substitute(off, on)
-  proof meaning.pulls_those_who_left(old desk, desk, off)
-  if unknown_name(desk.roster, team, numbers) is some(problem) { return problem }
-  :named_twice(code, try first_repeated(numbers))
-}
-
-fn first_repeated(numbers: [Str]) -> Text? {
-  var seen = Set<Text>()
-  for number in numbers {
-    if not seen.add(number) { return number }
-  }
-
-  none
-}
-
-fn substitute(edit desk: Desk, team: Str, off_number: Str, on_number: Str) -> Problem? {
-  spec players = old desk.roster
-  claim every id: PlayerId {
-    if players.has(id) {
-      desk.on_court.has(id)
-        == (players.player(id).wears(team, on_number)
-          or ((old desk.on_court).has(id) and not players.player(id).wears(team, off_number)))
-    }
-  }
-
-  claim desk.queue == (old desk.queue).filter(id => not players.player(id).wears(team, off_number))
-  claim desk.replays == old desk.replays and desk.is_cut_only_if_needed(old desk)
-
-  off = [off_number].filter_map(number => desk.roster.find(team, number))
-  on = [on_number].filter_map(number => desk.roster.find(team, number))
-  was_on_court = off.all(id => desk.on_court.has(id))
-  was_already_on = on.any(id => desk.on_court.has(id))
-  desk.substitute(off, on)
-  if not was_on_court { return :was_not_on_court(roster.team_code(team), off_number) }
-  if unknown_name(desk.roster, team, [off_number, on_number]) is some(problem) { return problem }
-  if was_already_on { :was_already_on_court(roster.team_code(team), on_number) } else { none }
-}
-
-fn unknown_name(players: roster.Roster, team: Str, numbers: [Str]) -> Problem? {
-  if not players.has_team(team) { return :unknown_team(roster.team_code(team)) }
-  unknown = try numbers.first_where(number => players.find(team, number) is none)
-  :unknown_player(roster.team_code(team), unknown)
-}
-
-fn announce(edit desk: Desk, start_text: Str, end_text: Str) -> Problem? {
-  start = time.parse(start_text) else return :bad_time
-  end = time.parse(end_text) else return :bad_time
-  if end <= start { return :ends_too_early }
-  desk.announce(Replay { start, end })
-  none
 }

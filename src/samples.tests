@@ -1,5 +1,5 @@
 // The rosters, lines and keys that the tests of several modules share.
-import ./desk { Now, Replay }
+import ./desk { Desk, Now, Replay }
 import ./roster { PlayerId, Roster }
 
 pub const roster_csv = """
@@ -53,4 +53,11 @@ pub fn at(elapsed: Duration) -> Now {
 
 pub fn replay_between(start: Duration, end: Duration) -> Replay {
   Replay { start: at(start).wall, end: at(end).wall }
+}
+
+pub fn empty_desk() -> Desk { Desk.new(sample_roster(), 4s, at(0s)) }
+
+// Returns the names of those on court, sorted.
+pub fn court(desk: Desk) -> List<Text> {
+  desk.on_court.map(id => desk.roster.player(id).name).sorted()
 }
