@@ -1,14 +1,12 @@
 // Follows the scorer's feed as it grows or is saved over, and decides when its lines count.
-import ./desk { Desk, Replay }
+import ./desk { Desk }
 import ./feed_line { Problem, apply_line }
 import ./feed_meaning as meaning
 import ./roster { PlayerId }
+import ./scorer_clock { ScorerClock }
 
 // A save or a line can't be seen to finish, so it counts once the feed has rested this long.
 pub const settle_time = 500ms
-
-// A replay that comes in longer than this after its end suggests that the scorer's clock is wrong.
-const max_lateness = 10s
 
 pub data BadLine { number: Int, problem: Problem }
 
@@ -29,11 +27,7 @@ pub type Feed {
   pub readonly line_count: Int = 0,
   pub readonly bad_line_count: Size = 0,
   pub readonly last_bad_line: BadLine? = none,
-  // How long after its end the latest added replay came in, if that was too long.
-  pub readonly lateness: Duration? = none,
-  has_been_read: Bool = false,
-  // A replay that the first read found in an unfinished line. It counts later, but wasn't added.
-  replay_at_start: Replay? = none,
+  pub readonly scorer_clock: ScorerClock = ScorerClock.new(),
 }
   // An unfinished line comes after whole lines that have counted.
   claim if @pending is some(waiting) and not waiting.is_rewrite {
@@ -41,23 +35,17 @@ pub type Feed {
   }
 
   // There's only one first read, and nothing but taking in lines touches the clock's warning.
-  claim every method { @has_been_read or not old @has_been_read }
-  claim every method except [catch_up, settle, check_clock] { @lateness == old @lateness }
+  claim every method {
+    @scorer_clock.has_had_first_read() or not (old @scorer_clock).has_had_first_read()
+  }
+
+  claim every method except [catch_up, settle] {
+    @scorer_clock.lateness == old @scorer_clock.lateness
+  }
 
 // Returns the text and the lines that the desk has been told.
 pub spec fn Feed.text(self) -> [u8] { @applied.value }
 pub spec fn Feed.lines(self) -> [[u8]] { meaning.lines_in(@applied.value) }
-
-// The warning goes by the latest new replay, unless that was there at the start, and stays as it
-// was if there's none.
-spec fn Feed.has_checked_clock(self, earlier: Feed, before: Desk, after: Desk) -> Bool {
-  if after.replays.size <= before.replays.size { return @lateness == earlier.lateness }
-  latest = after.replays[after.replays.size - 1]
-  earlier.replay_at_start == latest or match @lateness {
-    some(late) => late > 10s and late == after.now.wall - latest.end
-    none => after.now.wall - latest.end <= 10s
-  }
-}
 
 pub fn Feed.new() -> Feed { Feed {} }
 
@@ -92,16 +80,34 @@ pub fn Feed.catch_up(edit self, edit desk: Desk, take contents: List<u8>, read_a
       and old contents != (old self).text())
 
   // The scorer's clock isn't judged by the first read.
-  claim if not old @has_been_read { @lateness == old @lateness }
-  claim if old @has_been_read { @has_checked_clock(old self, old desk, desk) }
-  claim @has_been_read
+  claim if (old @scorer_clock).has_had_first_read() {
+    @scorer_clock.has_judged(old @scorer_clock, old desk, desk)
+  } else {
+    @scorer_clock.lateness == old @scorer_clock.lateness
+  }
+
+  claim @scorer_clock.has_had_first_read()
 
   // The wait starts again at each write.
   claim if @pending is some(waiting) {
     waiting.read_at == read_at and waiting.contents.value == old contents
   }
 
-  is_first_read = not replace(edit @has_been_read, true)
+  replay_count = desk.replays.size
+  @follow(edit desk, contents, read_at)
+  unfinished_line: [u8] = if @pending is some(waiting) and not waiting.is_rewrite {
+    waiting.contents.value[@applied.value.size..]
+  } else {
+    []
+  }
+
+  @scorer_clock.note_read(desk.replays[replay_count..], unfinished_line, desk.now.wall)
+}
+
+// Applies the finished lines that were added, and starts a wait if the feed needs one.
+fn Feed.follow(edit self, edit desk: Desk, take contents: List<u8>, read_at: MonotonicTime) {
+  proved require meaning.is_true_to(desk, @lines())
+
   @pending = none
   if contents == @applied.value { return }
 
@@ -112,24 +118,10 @@ pub fn Feed.catch_up(edit self, edit desk: Desk, take contents: List<u8>, read_a
 
   proof meaning.ending_changes_nothing(desk, @applied.value, contents[..start])
   @applied.edit_value(applied => applied.extend(contents[applied.size..start]))
-  replay_count = desk.replays.size
   @apply_new_lines(edit desk, contents)
-  if is_first_read {
-    @replay_at_start = feed_line.replay_in(contents[@applied.value.size..])
-  } else {
-    @check_clock(desk.replays[replay_count..], desk.now.wall)
-  }
-
   if ends_mid_line(contents) {
     @pending = Pending { contents: Frozen.of(contents), read_at, is_rewrite: false }
   }
-}
-
-// Raises or clears the warning about the scorer's clock, if any replays were added.
-fn Feed.check_clock(edit self, added: [Replay], now: Moment) {
-  latest = added.last() else return
-  if @replay_at_start.take() == latest and added.size == 1 { return }
-  @lateness = if now - latest.end > max_lateness { now - latest.end } else { none }
 }
 
 fn ends_mid_line(text: [u8]) -> Bool { text.last() is some(last) and last != '\n' }
@@ -168,9 +160,9 @@ pub fn Feed.settle(edit self, edit desk: Desk, unchanged_until: MonotonicTime) {
 
   // The scorer's clock isn't judged by a correction.
   claim if (old self).has_unfinished_line() {
-    @has_checked_clock(old self, old desk, desk)
+    @scorer_clock.has_judged(old @scorer_clock, old desk, desk)
   } else {
-    @lateness == old @lateness
+    @scorer_clock.lateness == old @scorer_clock.lateness
   }
 
   // The wait ends after half a second, and nothing happens before that.
@@ -186,10 +178,11 @@ pub fn Feed.settle(edit self, edit desk: Desk, unchanged_until: MonotonicTime) {
   @pending = none
   if pending.is_rewrite {
     @apply_correction(edit desk, pending.contents)
+    @scorer_clock.note_correction()
   } else {
     replay_count = desk.replays.size
     @apply_as_it_stands(edit desk, pending.contents)
-    @check_clock(desk.replays[replay_count..], desk.now.wall)
+    @scorer_clock.note_added(desk.replays[replay_count..], desk.now.wall)
   }
 }
 
@@ -201,7 +194,7 @@ fn Feed.apply_correction(edit self, edit desk: Desk, contents: Frozen<List<u8>>)
   // It's played on a spare desk, because its old substitutions would pull captions that were queued
   // after them.
   var spare = Desk.new(desk.roster, desk.hold, desk.now)
-  self = Feed { lateness: @lateness, has_been_read: true }
+  self = Feed { scorer_clock: @scorer_clock }
   @apply_as_it_stands(edit spare, contents)
   off = desk.on_court.difference(spare.on_court).keys()
   desk.substitute(off, spare.on_court.keys())

@@ -1,12 +1,13 @@
 import ./samples { at, court, empty_desk, jersey }
 
-fn Feed.see(edit self, edit desk: Desk, contents: [u8], time: Duration = 0s) {
-  @catch_up(edit desk, copy contents, at(time).steady)
+pub fn see(edit feed: Feed, edit desk: Desk, contents: [u8], time: Duration = 0s) {
+  feed.catch_up(edit desk, copy contents, at(time).steady)
 }
 
-fn Feed.correct(edit self, edit desk: Desk, contents: [u8]) {
-  @see(edit desk, contents)
-  @settle(edit desk, at(500ms).steady)
+// Shows the feed these contents, and then lets them rest.
+pub fn correct(edit feed: Feed, edit desk: Desk, contents: [u8]) {
+  see(edit feed, edit desk, contents)
+  feed.settle(edit desk, at(500ms).steady)
 }
 
 const replay_line = "replay 1970-01-01T00:01:00Z 1970-01-01T00:01:10Z\n"
@@ -14,9 +15,9 @@ const game = "lineup HAW 23 3\r\nsub HAW 23 33\n{replay_line}oops\nsub HAW 3 23\
 
 test "the feed has the same effect wherever a write is split" {
   var desk = empty_desk(), feed = Feed.new()
-  feed.see(edit desk, game[..each(0..=game.size)])
-  feed.see(edit desk, game)
-  feed.see(edit desk, game)
+  see(edit feed, edit desk, game[..each(0..=game.size)])
+  see(edit feed, edit desk, game)
+  see(edit feed, edit desk, game)
   expect court(desk) == ["Jordan Okafor", "Sam Johnson"] and desk.replays.size == 1
   expect feed.line_count == 5 and not feed.has_unfinished_line()
   expect feed.bad_line_count == 1
@@ -31,13 +32,13 @@ test "a feed that's left alone says the same with or without its last newline" (
   for (size, is_left_alone) in writes {
     text = game[..size % (game.size + 1)]
     if not is_left_alone {
-      feed.see(edit desk, text)
+      see(edit feed, edit desk, text)
       continue
     }
 
-    feed.correct(edit desk, text)
+    correct(edit feed, edit desk, text)
     var whole_desk = empty_desk(), whole = Feed.new()
-    whole.see(edit whole_desk, text.lines().map(line => "{line}\n").join(""))
+    see(edit whole, edit whole_desk, text.lines().map(line => "{line}\n").join(""))
     expect court(desk) == court(whole_desk) and desk.replays == whole_desk.replays
     expect feed.line_count == whole.line_count and feed.bad_line_count == whole.bad_line_count
     expect feed.last_bad_line == whole.last_bad_line and not feed.is_changing()
@@ -46,15 +47,15 @@ test "a feed that's left alone says the same with or without its last newline" (
 
 test "half a line does nothing yet" {
   var desk = empty_desk(), feed = Feed.new()
-  feed.see(edit desk, "lineup HAW 23\nsub HAW 23 3")
+  see(edit feed, edit desk, "lineup HAW 23\nsub HAW 23 3")
   expect court(desk) == ["Jordan Okafor"] and feed.has_unfinished_line()
 }
 
 test "finished lines count at once, even if an unfinished one follows" {
   var desk = empty_desk(), feed = Feed.new()
-  feed.see(edit desk, "lineup HAW 23\n")
+  see(edit feed, edit desk, "lineup HAW 23\n")
   desk.enqueue(jersey("HAW", "23"))
-  feed.see(edit desk, "lineup HAW 23\nsub HAW 23 3\nsub HAW 3 33")
+  see(edit feed, edit desk, "lineup HAW 23\nsub HAW 23 3\nsub HAW 3 33")
   expect court(desk) == ["Luka Marić"] and desk.queue.is_empty() and feed.is_changing()
 }
 
@@ -72,9 +73,9 @@ test "a line that has counted may gain its ending, and any other change is a cor
   ]
   for (gained, is_correction) in cases {
     var desk = empty_desk(), feed = Feed.new()
-    feed.correct(edit desk, "lineup HAW 23\nsub HAW 23 3")
+    correct(edit feed, edit desk, "lineup HAW 23\nsub HAW 23 3")
     desk.enqueue(jersey("HAW", "23"))
-    feed.see(edit desk, "lineup HAW 23\nsub HAW 23 3{gained}")
+    see(edit feed, edit desk, "lineup HAW 23\nsub HAW 23 3{gained}")
     expect feed.is_rewritten() == is_correction
     expect desk.queue == [jersey("HAW", "23")] and feed.last_bad_line is none
   }
@@ -82,91 +83,34 @@ test "a line that has counted may gain its ending, and any other change is a cor
 
 test "a player who goes off and on between two reads still loses their caption" {
   var desk = empty_desk(), feed = Feed.new()
-  feed.see(edit desk, "lineup HAW 23\n")
+  see(edit feed, edit desk, "lineup HAW 23\n")
   desk.enqueue(jersey("HAW", "23"))
-  feed.see(edit desk, "lineup HAW 23\nsub HAW 23 3\nsub HAW 3 23\n")
+  see(edit feed, edit desk, "lineup HAW 23\nsub HAW 23 3\nsub HAW 3 23\n")
   expect desk.queue.is_empty()
 }
 
 test "correcting the feed disturbs only what was corrected" {
   var desk = empty_desk(), feed = Feed.new()
-  feed.see(edit desk, game)
+  see(edit feed, edit desk, game)
   for number in ["23", "33"] { desk.enqueue(jersey("HAW", number)) }
   desk.advance(at(0s))
 
-  feed.correct(edit desk, game.replace("{replay_line}oops\n", ""))
+  correct(edit feed, edit desk, game.replace("{replay_line}oops\n", ""))
   expect desk.on_air?.player == jersey("HAW", "23") and desk.queue == [jersey("HAW", "33")]
   expect desk.replays.is_empty() and feed.last_bad_line is none and feed.line_count == 3
 
-  feed.correct(edit desk, "lineup HAW 3\n{replay_line}")
+  correct(edit feed, edit desk, "lineup HAW 3\n{replay_line}")
   expect desk.on_air is none and desk.queue.is_empty()
   expect court(desk) == ["Luka Marić"] and desk.replays.size == 1
 }
 
 test "a correction counts half a second after the last write, even one that changed no byte" {
   var desk = empty_desk(), feed = Feed.new()
-  feed.see(edit desk, "lineup HAW 23\n")
-  feed.see(edit desk, each("", "lineup HAW 3\n"), 1s)
-  feed.see(edit desk, "lineup HAW 3\n", 1400ms)
+  see(edit feed, edit desk, "lineup HAW 23\n")
+  see(edit feed, edit desk, each("", "lineup HAW 3\n"), 1s)
+  see(edit feed, edit desk, "lineup HAW 3\n", 1400ms)
   feed.settle(edit desk, at(1899ms).steady)
   expect court(desk) == ["Jordan Okafor"] and feed.is_changing()
   feed.settle(edit desk, at(1900ms).steady)
   expect court(desk) == ["Luka Marić"] and not feed.is_changing()
-}
-
-fn replay_ending(end: Duration) -> Text { "replay {at(end - 1s).wall} {at(end).wall}" }
-
-test "the latest added replay is late only if it ended more than 10 seconds ago" {
-  cases: List<(Text, Duration?)> = [
-    (replay_ending(-10s), none),
-    (replay_ending(-10s - 1ms), 10s + 1ms),
-    (replay_ending(1h), none),
-    ("{replay_ending(-1h)}\n{replay_ending(0s)}", none),
-    ("{replay_ending(0s)}\n{replay_ending(-1h)} # dunk\nsub HAW 23 3", 1h),
-    ("replay {at(0s).wall} {at(0s).wall}", 20s),
-  ]
-  for (lines, lateness) in cases {
-    var desk = empty_desk(), feed = Feed.new()
-    feed.see(edit desk, "")
-    feed.see(edit desk, "{replay_ending(-20s)}\n")
-    feed.see(edit desk, "{replay_ending(-20s)}\n{lines}\n")
-    expect feed.lateness == lateness
-  }
-}
-
-test "a replay that was there at the first read isn't late, however its line is finished" {
-  var desk = empty_desk(), feed = Feed.new()
-  first = each("", "{replay_ending(-2h)}\n") + replay_ending(-1h)
-  feed.see(edit desk, first)
-  if each(true, false) { feed.forget_pending() }
-  feed.correct(edit desk, first + each("", "\n", "\r\n", " # dunk\n"))
-  expect desk.replays.last()?.end == at(-1h).wall and feed.lateness is none
-}
-
-test "a replay that's finished or repeated after the first read is an added one" {
-  var desk = empty_desk(), feed = Feed.new()
-  line = replay_ending(-1h)
-  (first, then) = each((line[..30], line), (line[..], "{line}\n{line}"))
-  feed.see(edit desk, first)
-  feed.correct(edit desk, then + each("", "\n"))
-  expect feed.lateness == 1h
-}
-
-test "a late replay isn't timed again when it gains its newline" {
-  var desk = empty_desk(), feed = Feed.new()
-  feed.see(edit desk, "")
-  feed.correct(edit desk, replay_ending(-1h))
-  desk.pass_time(at(1m))
-  feed.see(edit desk, replay_ending(-1h) + "\n")
-  expect feed.lateness == 1h
-}
-
-test "a replay in a correction neither raises nor clears the warning" {
-  var desk = empty_desk(), feed = Feed.new()
-  feed.see(edit desk, "lineup HAW 23\n")
-  feed.correct(edit desk, "{replay_ending(-2h)}\n")
-  expect feed.lateness is none
-  feed.see(edit desk, "{replay_ending(-2h)}\n{replay_ending(-1h)}\n")
-  feed.correct(edit desk, replay_ending(1m) + each("", "\n"))
-  expect feed.lateness == 1h and desk.replays.size == 1
 }

@@ -43,7 +43,7 @@ pub fn show(edit app: App) {
   }
 
   feed_status(app)
-  if app.feed.lateness is some(late) {
+  if app.feed.scorer_clock.lateness is some(late) {
     text = "A replay came in {countdown(late)} after its end. Check the scorer's clock."
     ui.label(text, style: warning)
   }
