@@ -79,7 +79,7 @@ pub fn App.pass_time(edit self, now: Now) {
 
 // Takes the whole of the feed's latest contents, each time that it has been written to.
 pub fn App.receive_feed(edit self, take contents: List<u8>, read_at: MonotonicTime) {
-  @feed.catch_up(edit @desk, contents, read_at)
+  @feed.receive(edit @desk, contents, read_at)
   @feed_error = none
 }
 

@@ -53,7 +53,7 @@ spec fn AsRun.has_given(self, rows: [Row], before: AsRun, history: [Entry]) -> B
 
 // Gives an end to each caption that has left. One that went up has its end only once it's out of
 // the output.
-pub fn AsRun.catch_up(edit self, history: [Entry], now: Moment, is_stuck: Bool) {
+pub fn AsRun.note_ends(edit self, history: [Entry], now: Moment, is_stuck: Bool) {
   require @given + @ends.size <= history.size
   claim @given == old @given and @seen() == history.size
 

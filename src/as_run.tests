@@ -5,7 +5,7 @@ const pulled = Entry { player: jersey("HAW", "0"), outcome: :pulled }
 const removed = Entry { player: jersey("HAW", "33"), outcome: :removed }
 
 fn AsRun.rows_at(edit self, time: Duration, history: [Entry], is_stuck: Bool) -> List<Row> {
-  @catch_up(history, at(time).wall, is_stuck)
+  @note_ends(history, at(time).wall, is_stuck)
   @take_ended(history)
 }
 

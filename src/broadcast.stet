@@ -207,7 +207,7 @@ pub fn tick(edit state: State, feed_path: Path) {
   written_at = send_to_air(edit state.app, edit state.output)
   if edit state.as_run is some(as_run) {
     desk = state.app.desk
-    as_run.catch_up(desk.history, written_at, is_stuck: state.output.stuck() is not none)
+    as_run.note_ends(desk.history, written_at, is_stuck: state.output.stuck() is not none)
     send_to_log(as_run.take_ended(desk.history), desk.roster)
     state.app.log_error = Backlog.last_error()
   }
@@ -287,7 +287,7 @@ pub fn finish(edit state: State) {
   state.app.note_output(state.output.error, state.output.stuck())
   if edit state.as_run is some(as_run) {
     desk = state.app.desk
-    as_run.catch_up(desk.history, Clock.now(), is_stuck: state.output.stuck() is not none)
+    as_run.note_ends(desk.history, Clock.now(), is_stuck: state.output.stuck() is not none)
     send_to_log(as_run.take_all(desk.history), desk.roster)
   }
 }

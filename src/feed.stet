@@ -39,7 +39,7 @@ pub type Feed {
     @scorer_clock.has_had_first_read() or not (old @scorer_clock).has_had_first_read()
   }
 
-  claim every method except [catch_up, settle] {
+  claim every method except [receive, settle] {
     @scorer_clock.lateness == old @scorer_clock.lateness
   }
 
@@ -58,7 +58,7 @@ pub fn Feed.has_unfinished_line(self) -> Bool { @pending?.is_rewrite == false }
 
 // Takes the whole feed, each time that it has been written to. Added lines that are finished count
 // at once, and anything else is left for `settle`.
-pub fn Feed.catch_up(edit self, edit desk: Desk, take contents: List<u8>, read_at: MonotonicTime) {
+pub fn Feed.receive(edit self, edit desk: Desk, take contents: List<u8>, read_at: MonotonicTime) {
   proved require meaning.is_true_to(desk, @lines())
   claim meaning.is_true_to(desk, @lines())
 

@@ -1,7 +1,7 @@
 import ./samples { at, court, empty_desk, jersey }
 
 pub fn see(edit feed: Feed, edit desk: Desk, contents: [u8], time: Duration = 0s) {
-  feed.catch_up(edit desk, copy contents, at(time).steady)
+  feed.receive(edit desk, copy contents, at(time).steady)
 }
 
 // Shows the feed these contents, and then lets them rest.
