@@ -89,7 +89,7 @@ pub fn App.settle_feed(edit self, unchanged_until: MonotonicTime) {
 }
 
 pub fn App.lose_feed(edit self, reason: Str) {
-  @feed.forget_pending()
+  @feed.stop_waiting()
   @feed_error = reason
 }
 

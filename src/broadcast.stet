@@ -107,9 +107,10 @@ pub fn tick(edit state: State, feed_path: Path) {
 
   // Whatever was read is taken in at once, or else is what the desk now waits on.
   claim if last FeedFile.read_if_changed returned some(contents) {
-    if state.app.feed.pending is some(waiting) {
-      waiting.contents.value == contents
-        and (waiting.is_rewrite or state.app.feed.lines() == meaning.finished_lines(contents))
+    if state.app.feed.draft() is some(draft) {
+      draft.contents.value == contents
+        and (state.app.feed.is_rewritten()
+          or state.app.feed.lines() == meaning.finished_lines(contents))
     } else {
       state.app.feed.lines() == meaning.lines_in(contents)
     }
@@ -117,8 +118,8 @@ pub fn tick(edit state: State, feed_path: Path) {
 
   // If nothing new was read, the lines change only to those of a feed that has been waited for.
   claim if last FeedFile.read_if_changed returned none {
-    if (old state).app.feed.pending is some(waiting) and not state.app.feed.is_changing() {
-      state.app.feed.lines() == meaning.lines_in(waiting.contents.value)
+    if (old state).app.feed.draft() is some(draft) and not state.app.feed.is_changing() {
+      state.app.feed.lines() == meaning.lines_in(draft.contents.value)
     } else {
       identical(state.app.feed, old state.app.feed)
     }
@@ -294,8 +295,8 @@ pub fn finish(edit state: State) {
 
 // A wait for the feed ends between two ticks, so it has a timer, which each new name starts again.
 fn is_wait_over(app: App) -> Bool {
-  pending = app.feed.pending else return false
-  stamp = (pending.read_at - MonotonicTime.distant_past()).micros()
+  draft = app.feed.draft() else return false
+  stamp = (draft.read_at - MonotonicTime.distant_past()).micros()
   ui.after("wait {stamp}", feed.settle_time)
 }
 

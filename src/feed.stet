@@ -10,28 +10,31 @@ pub const settle_time = 500ms
 
 pub data BadLine { number: Int, problem: Problem }
 
-// A feed that may be only partly written. Either it has been rewritten, so that it no longer begins
-// with the lines already read, or else it ends in an unfinished line that hasn't counted.
-pub type Pending {
-  pub readonly contents: Frozen<List<u8>>,
-  pub readonly read_at: MonotonicTime,
-  pub readonly is_rewrite: Bool,
-}
+// The whole feed as it was last read, which may be only partly written.
+pub type Draft { pub readonly contents: Frozen<List<u8>>, pub readonly read_at: MonotonicTime }
+
+pub type Status =
+  // Nothing that was read is waiting to count.
+  | settled
+  // The feed ends in a line that has no newline, and that hasn't counted.
+  | unfinished_line(Draft)
+  // The feed no longer begins with the lines that have counted.
+  | rewritten(Draft)
 
 // How much of the feed the desk has been told.
 pub type Feed {
   // The text that has counted, whose last line may have no newline. This is Frozen because the
   // whole state is copied for every key.
   applied: Frozen<List<u8>> = Frozen.of([]),
-  pub readonly pending: Pending? = none,
+  pub readonly status: Status = :settled,
   pub readonly line_count: Int = 0,
   pub readonly bad_line_count: Size = 0,
   pub readonly last_bad_line: BadLine? = none,
   pub readonly scorer_clock: ScorerClock = ScorerClock.new(),
 }
   // An unfinished line comes after whole lines that have counted.
-  claim if @pending is some(waiting) and not waiting.is_rewrite {
-    waiting.contents.value.starts_with(@applied.value) and not meaning.ends_mid_line(@applied.value)
+  claim if @status is :unfinished_line(draft) {
+    draft.contents.value.starts_with(@applied.value) and not meaning.ends_mid_line(@applied.value)
   }
 
   // There's only one first read, and nothing but taking in lines touches the clock's warning.
@@ -50,11 +53,19 @@ pub spec fn Feed.lines(self) -> [[u8]] { meaning.lines_in(@applied.value) }
 pub fn Feed.new() -> Feed { Feed {} }
 
 // Returns true while the desk has to wait for a save or a line to be finished.
-pub fn Feed.is_changing(self) -> Bool { @pending is not none }
+pub fn Feed.is_changing(self) -> Bool { @status is not :settled }
 
-pub fn Feed.is_rewritten(self) -> Bool { @pending?.is_rewrite == true }
+pub fn Feed.is_rewritten(self) -> Bool { @status is :rewritten(_) }
 
-pub fn Feed.has_unfinished_line(self) -> Bool { @pending?.is_rewrite == false }
+pub fn Feed.has_unfinished_line(self) -> Bool { @status is :unfinished_line(_) }
+
+// Returns what the desk is waiting on, for either reason.
+pub fn Feed.draft(self) -> Draft? {
+  match @status {
+    :settled => none
+    :unfinished_line(draft) | :rewritten(draft) => draft
+  }
+}
 
 // Takes the whole feed, each time that it has been written to. Added lines that are finished count
 // at once, and anything else is left for `settle`.
@@ -89,16 +100,15 @@ pub fn Feed.receive(edit self, edit desk: Desk, take contents: List<u8>, read_at
   claim @scorer_clock.has_had_first_read()
 
   // The wait starts again at each write.
-  claim if @pending is some(waiting) {
-    waiting.read_at == read_at and waiting.contents.value == old contents
+  claim if @draft() is some(draft) {
+    draft.read_at == read_at and draft.contents.value == old contents
   }
 
   replay_count = desk.replays.size
   @follow(edit desk, contents, read_at)
-  unfinished_line: [u8] = if @pending is some(waiting) and not waiting.is_rewrite {
-    waiting.contents.value[@applied.value.size..]
-  } else {
-    []
+  unfinished_line: [u8] = match @status {
+    :unfinished_line(draft) => draft.contents.value[@applied.value.size..]
+    :settled | :rewritten(_) => []
   }
 
   @scorer_clock.note_read(desk.replays[replay_count..], unfinished_line, desk.now.wall)
@@ -108,11 +118,11 @@ pub fn Feed.receive(edit self, edit desk: Desk, take contents: List<u8>, read_at
 fn Feed.follow(edit self, edit desk: Desk, take contents: List<u8>, read_at: MonotonicTime) {
   proved require meaning.is_true_to(desk, @lines())
 
-  @pending = none
+  @status = :settled
   if contents == @applied.value { return }
 
   start = added_from(contents, @applied.value) else {
-    @pending = Pending { contents: Frozen.of(contents), read_at, is_rewrite: true }
+    @status = :rewritten(Draft { contents: Frozen.of(contents), read_at })
     return
   }
 
@@ -120,7 +130,7 @@ fn Feed.follow(edit self, edit desk: Desk, take contents: List<u8>, read_at: Mon
   @applied.edit_value(applied => applied.extend(contents[applied.size..start]))
   @apply_new_lines(edit desk, contents)
   if ends_mid_line(contents) {
-    @pending = Pending { contents: Frozen.of(contents), read_at, is_rewrite: false }
+    @status = :unfinished_line(Draft { contents: Frozen.of(contents), read_at })
   }
 }
 
@@ -135,8 +145,8 @@ fn added_from(contents: [u8], applied: [u8]) -> Size? {
   if rest.starts_with("\r\n") { applied.size + 2 } else { none }
 }
 
-// Stops waiting, for when the file has gone and so can't be seen to stay unchanged.
-pub fn Feed.forget_pending(edit self) { @pending = none }
+// This is for when the file has gone, and so can't be seen to stay unchanged.
+pub fn Feed.stop_waiting(edit self) { @status = :settled }
 
 // Takes the feed as it stands, if it has stayed unchanged for long enough.
 pub fn Feed.settle(edit self, edit desk: Desk, unchanged_until: MonotonicTime) {
@@ -144,8 +154,8 @@ pub fn Feed.settle(edit self, edit desk: Desk, unchanged_until: MonotonicTime) {
   claim meaning.is_true_to(desk, @lines())
 
   // The court and the replays become what the text says, with or without its last newline.
-  claim if old @pending is some(waiting) and not @is_changing() {
-    @lines() == meaning.lines_in(waiting.contents.value)
+  claim if (old self).draft() is some(draft) and not @is_changing() {
+    @lines() == meaning.lines_in(draft.contents.value)
   }
 
   // An unfinished line costs what any added line would. A correction costs only the captions of
@@ -166,22 +176,23 @@ pub fn Feed.settle(edit self, edit desk: Desk, unchanged_until: MonotonicTime) {
   }
 
   // The wait ends after half a second, and nothing happens before that.
-  claim if old @pending is some(waiting) and unchanged_until >= waiting.read_at + 500ms {
+  claim if (old self).draft() is some(draft) and unchanged_until >= draft.read_at + 500ms {
     not @is_changing()
   } else {
     identical(self, old self) and identical(desk, old desk)
   }
 
-  pending = @pending else return
-  if unchanged_until < pending.read_at + settle_time { return }
+  draft = @draft() else return
+  if unchanged_until < draft.read_at + settle_time { return }
 
-  @pending = none
-  if pending.is_rewrite {
-    @apply_correction(edit desk, pending.contents)
+  is_correction = @is_rewritten()
+  @status = :settled
+  if is_correction {
+    @apply_correction(edit desk, draft.contents)
     @scorer_clock.note_correction()
   } else {
     replay_count = desk.replays.size
-    @apply_as_it_stands(edit desk, pending.contents)
+    @apply_as_it_stands(edit desk, draft.contents)
     @scorer_clock.note_added(desk.replays[replay_count..], desk.now.wall)
   }
 }
@@ -242,7 +253,7 @@ fn Feed.apply_new_lines(edit self, edit desk: Desk, contents: [u8]) {
   var rest = contents[@applied.value.size..]
   proof meaning.lines_of_joined(@applied.value, rest)
   while rest.cut('\n') is (line, some(after)) {
-    invariant @applied == old @applied and @pending is none and done.size >= known
+    invariant @applied == old @applied and @status is :settled and done.size >= known
     invariant @applied.value.size <= contents.size - rest.size
       and rest == contents[contents.size - rest.size..]
     invariant rest.size == contents.size or contents[contents.size - rest.size - 1] == '\n'

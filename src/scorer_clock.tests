@@ -26,7 +26,7 @@ test "a replay that was there at the first read isn't late, however its line is 
   var desk = empty_desk(), feed = Feed.new()
   first = each("", "{replay_ending(-2h)}\n") + replay_ending(-1h)
   see(edit feed, edit desk, first)
-  if each(true, false) { feed.forget_pending() }
+  if each(true, false) { feed.stop_waiting() }
   correct(edit feed, edit desk, first + each("", "\n", "\r\n", " # dunk\n"))
   expect desk.replays.last()?.end == at(-1h).wall and feed.scorer_clock.lateness is none
 }
