@@ -47,7 +47,7 @@ pub type App {
   claim every method except [close, stop] { @is_closing == old @is_closing }
 
   // No key puts a caption up, and only Ctrl-C takes one down.
-  claim every method except [pass_time, receive_feed, settle_feed, advance, stop] {
+  claim every method except [pass_time, receive_feed, settle_feed, air_due, stop] {
     @desk.on_air == old @desk.on_air
   }
 
@@ -60,7 +60,7 @@ pub type App {
     receive_feed,
     settle_feed,
     note_output,
-    advance,
+    air_due,
     queue_selected,
     remove_marked,
     close,
@@ -106,10 +106,11 @@ pub fn App.note_output(edit self, take error: Text?, stuck_caption: PlayerId?) {
   @stuck_caption = stuck_caption
 }
 
-// Moves the desk to a new time, once it knows how far to trust the feed.
-pub fn App.advance(edit self, now: Now, delay: Delay = 0s) {
-  @desk.set_feed_state(@feed_state())
-  @desk.advance(now, delay)
+pub fn App.air_due(edit self, delay: Delay = 0s) {
+  // The desk has been told how far to trust the feed.
+  proved require @desk.feed_state == @feed_state()
+
+  @desk.air_due(delay)
 }
 
 pub fn App.search_for(edit self, typed: Str) {

@@ -253,7 +253,7 @@ fn send_to_air(edit app: App, edit output: Output) -> Moment {
   output.show(app.desk.due(), app.desk.roster)
   delay = time_since(app.desk.now)
   app.note_output(output.error, output.stuck())
-  app.advance(app.desk.now, delay)
+  app.air_due(delay)
   app.desk.now.wall + delay
 }
 

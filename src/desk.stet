@@ -148,13 +148,13 @@ pub type Desk {
   }
 
   // Only a tick puts a caption up, and a new method has to say what it does to the queue's order.
-  claim every method except [advance] { @on_air is none or @on_air == old @on_air }
-  claim every method except [enqueue, put_first, remove, substitute, advance] {
+  claim every method except [air_due] { @on_air is none or @on_air == old @on_air }
+  claim every method except [enqueue, put_first, remove, substitute, air_due] {
     @queue == old @queue
   }
 
   // The record is only added to, and only by the methods that say what they add.
-  claim every method except [remove, substitute, announce, pass_time, advance, cut_for_quit] {
+  claim every method except [remove, substitute, announce, pass_time, cut_for_quit] {
     @history == old @history
   }
 
@@ -182,7 +182,7 @@ pub type Desk {
   claim every method except [announce, forget_replays] { @replays == old @replays }
   claim every method except [set_feed_state] { @feed_state == old @feed_state }
   claim every method except [set_output_lost] { @is_output_lost == old @is_output_lost }
-  claim every method except [pass_time, advance] { @now == old @now }
+  claim every method except [pass_time] { @now == old @now }
   claim every method { @hold == old @hold and identical(@roster, old @roster) }
 
 pub spec fn Desk.has_caption_for(self, player: PlayerId) -> Bool {
@@ -423,47 +423,33 @@ pub fn Desk.pass_time(edit self, now: Now) {
   }
 }
 
-// Moves to a new time, and puts up the next caption if nothing holds it back. Its hold begins
-// when the output got it, which was `delay` after `now`.
-pub fn Desk.advance(edit self, now: Now, delay: Delay = 0s) {
+// Puts up the caption that's due, if it isn't up already. Its hold begins when the output got it,
+// which was `delay` after the desk's own time.
+pub fn Desk.air_due(edit self, delay: Delay = 0s) {
   // Every caption that's still queued has a reason to wait.
   claim every player in @queue { @wait_of(player) is not none }
 
   // The only caption that leaves the queue is the one that goes on air.
   claim @queue == (old @queue).filter(player => @on_air?.player != player)
-  claim @now == now
 
   // A slow write doesn't use up a caption's hold.
   claim if @on_air is some(airing) and old @on_air != airing {
-    airing.since == now.wall + delay and airing.until == now.steady + delay + @hold
+    airing.since == @now.wall + delay and airing.until == @now.steady + delay + @hold
   }
 
   // After a write of up to a tenth of a second, no replay that's known now will cut it short.
   claim if @on_air != old @on_air and delay <= 100ms { @is_safe_from_replays() }
 
-  // No caption outstays its hold, so those behind it get their turn.
-  claim if old @on_air is some(airing) and now.steady >= airing.until {
-    @on_air?.player != airing.player
+  // Nothing comes down, and what goes up is the caption that was due.
+  claim if old @on_air is not none or @is_output_lost {
+    @on_air == old @on_air
+  } else {
+    @on_air?.player == (old self).due()
   }
 
-  // One that comes down has aired if it has had its hold, and otherwise a replay has cut it.
-  spec has_aired = old @on_air is some(airing) and now.steady >= airing.until
-  claim @history
-    == old @history + @entry_since(old self, if has_aired { :aired } else { :cut_by_replay })
-
-  // If no time has passed, nothing comes down, and what goes up is the caption that was due.
-  claim if now == old @now and not has_aired {
-    if old @on_air is not none or @is_output_lost {
-      @on_air == old @on_air
-    } else {
-      @on_air?.player == (old self).due()
-    }
-  }
-
-  @pass_time(now)
   if @next_up() is some(next) and @wait_of(next) is none {
     @queue.retain(player => player != next)
-    @on_air = Airing { player: next, since: now.wall + delay, until: now.steady + delay + @hold }
+    @on_air = Airing { player: next, since: @now.wall + delay, until: @now.steady + delay + @hold }
   }
 }
 

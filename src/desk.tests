@@ -12,8 +12,13 @@ fn desk_with_queue(players: [PlayerId]) -> Desk {
   desk
 }
 
+fn Desk.tick(edit self, now: Now, delay: Delay = 0s) {
+  @pass_time(now)
+  @air_due(delay)
+}
+
 fn Desk.on_air_at(edit self, elapsed: Duration) -> PlayerId? {
-  @advance(at(elapsed))
+  @tick(at(elapsed))
   @on_air?.player
 }
 
@@ -32,9 +37,9 @@ test "captions air one at a time, in order, each for its hold" {
 test "a caption can't be queued again until it has come down" {
   var desk = desk_with_queue([okafor])
   expect desk.enqueue(okafor) fails :already_queued
-  desk.advance(at(0s))
+  desk.tick(at(0s))
   expect desk.enqueue(okafor) fails :already_on_air
-  desk.advance(at(4s))
+  desk.tick(at(4s))
   desk.enqueue(okafor)
   expect desk.queue == [okafor]
 }
@@ -55,7 +60,7 @@ test "a caption that's put first leaves the others in order, wherever it was" {
 
 test "the caption on air can't be put first" {
   var desk = desk_with_queue([okafor, maric])
-  desk.advance(at(0s))
+  desk.tick(at(0s))
   expect desk.put_first(okafor) fails :already_on_air
   expect desk.on_air?.player == okafor and desk.queue == [maric]
 }
@@ -77,7 +82,7 @@ test "a pulled caption doesn't return with its player" {
 
 test "a substitution cuts that player's caption, and nobody else's" {
   var desk = desk_with_queue([okafor])
-  desk.advance(at(0s))
+  desk.tick(at(0s))
   desk.substitute([maric], [johnson])
   expect desk.on_air?.player == okafor
   desk.substitute([okafor], [maric])
@@ -86,7 +91,7 @@ test "a substitution cuts that player's caption, and nobody else's" {
 
 test "the operator can remove a queued caption, but not the one on air" {
   var desk = desk_with_queue([okafor, maric])
-  desk.advance(at(0s))
+  desk.tick(at(0s))
   desk.remove(okafor)
   desk.remove(maric)
   expect desk.on_air?.player == okafor and desk.queue.is_empty() and desk.outcomes() == [:removed]
@@ -94,8 +99,8 @@ test "the operator can remove a queued caption, but not the one on air" {
 
 test "setting the computer's clock doesn't shorten a hold" {
   var desk = desk_with_queue([okafor])
-  desk.advance(at(0s))
-  desk.advance(Now { wall: at(1h).wall, steady: at(1s).steady })
+  desk.tick(at(0s))
+  desk.tick(Now { wall: at(1h).wall, steady: at(1s).steady })
   expect desk.on_air?.player == okafor
 }
 
@@ -122,9 +127,9 @@ test "a known replay never cuts a caption after a write of up to a tenth of a se
 ) {
   var desk = desk_with_queue([okafor])
   desk.announce(replay_between(start * 1ms, 10s))
-  desk.advance(at(0s), delay: write * 1ms)
+  desk.tick(at(0s), delay: write * 1ms)
   expect (desk.on_air is not none) == (start > 350 + 4000)
-  for time in 3900..=4500 { desk.advance(at(time * 1ms)) }
+  for time in 3900..=4500 { desk.tick(at(time * 1ms)) }
   expect desk.outcomes().all(outcome => outcome is :aired) and desk.on_air is none
 }
 
@@ -132,7 +137,7 @@ test "a known replay wins after a write of over a tenth of a second" {
   var desk = desk_with_queue([okafor])
   desk.announce(replay_between(4351ms, 10s))
   (delay, outcome) = each((100ms, Outcome.aired), (102ms, Outcome.cut_by_replay))
-  desk.advance(at(0s), delay)
+  desk.tick(at(0s), delay)
   expect desk.on_air_at(4099ms) == okafor
   expect desk.on_air_at(4101ms) is none and desk.outcomes() == [outcome]
 }
@@ -140,8 +145,8 @@ test "a known replay wins after a write of over a tenth of a second" {
 test "a known replay wins if the computer's clock is set forward into it" {
   var desk = desk_with_queue([okafor])
   desk.announce(replay_between(60s, 70s))
-  desk.advance(at(0s))
-  desk.advance(Now { wall: at(61s).wall, steady: at(1s).steady })
+  desk.tick(at(0s))
+  desk.tick(Now { wall: at(61s).wall, steady: at(1s).steady })
   expect desk.on_air is none and desk.outcomes() == [:cut_by_replay]
 }
 
@@ -157,7 +162,7 @@ test "replays may overlap, come in any order, and leave gaps that are too short"
 
 test "a replay that's announced late cuts a caption just before it starts" {
   var desk = desk_with_queue([okafor])
-  desk.advance(at(0s))
+  desk.tick(at(0s))
   desk.announce(replay_between(2s, 5s))
   expect desk.on_air_at(1749ms) == okafor
   expect desk.on_air_at(1750ms) is none and desk.outcomes() == [:cut_by_replay]
@@ -165,7 +170,7 @@ test "a replay that's announced late cuts a caption just before it starts" {
 
 test "a replay that has begun cuts a caption at once, and one that's over doesn't" {
   var desk = desk_with_queue([okafor])
-  desk.advance(at(10s))
+  desk.tick(at(10s))
   desk.announce(replay_between(5s, 10s))
   expect desk.on_air?.player == okafor
   desk.announce(replay_between(9s, 11s))
@@ -185,6 +190,6 @@ test "captions keep their places while the output is lost, and that's the first 
 
 test "a hold begins when the output gets the caption" {
   var desk = desk_with_queue([okafor])
-  desk.advance(at(0s), delay: 1s)
+  desk.tick(at(0s), delay: 1s)
   expect desk.on_air_at(4999ms) == okafor and desk.on_air_at(5s) is none
 }

@@ -93,7 +93,7 @@ test "correcting the feed disturbs only what was corrected" {
   var desk = empty_desk(), feed = Feed.new()
   see(edit feed, edit desk, game)
   for number in ["23", "33"] { desk.enqueue(jersey("HAW", number)) }
-  desk.advance(at(0s))
+  desk.air_due()
 
   correct(edit feed, edit desk, game.replace("{replay_line}oops\n", ""))
   expect desk.on_air?.player == jersey("HAW", "23") and desk.queue == [jersey("HAW", "33")]

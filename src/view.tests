@@ -15,6 +15,11 @@ fn Rig.add_to_feed(edit self, text: Str) {
   @app.receive_feed(copy @feed.bytes, @app.desk.now.steady)
 }
 
+fn Rig.tick(edit self, elapsed: Duration, delay: desk.Delay = 0s) {
+  @app.pass_time(at(elapsed))
+  @app.air_due(delay)
+}
+
 fn Rig.announce(edit self, start: Duration, end: Duration) {
   @add_to_feed("replay {at(start).wall} {at(end).wall}\n")
 }
@@ -56,7 +61,7 @@ test "a substitution doesn't move the selection to another player" {
 test "the screen says why a caption wasn't queued again" {
   var rig = Rig()
   expect rig.press("oka\roka\r").contains("#23 Jordan Okafor is already queued.")
-  rig.app.advance(at(0s))
+  rig.tick(0s)
   expect rig.press("oka\r").contains("#23 Jordan Okafor is already on air.")
 }
 
@@ -70,7 +75,7 @@ test "Ctrl-N moves a caption that's already queued, and clears the search and th
 test "Ctrl-N for the player on air is refused, as Enter is" {
   var rig = Rig()
   _ = rig.press("oka\rmaric\r")
-  rig.app.advance(at(0s))
+  rig.tick(0s)
   expect rig.press("\toka{ctrl_n}").contains("#23 Jordan Okafor is already on air.")
   expect rig.queued() == ["Luka Marić"] and rig.app.typed == "" and rig.app.marked_row() is none
 }
@@ -78,7 +83,7 @@ test "Ctrl-N for the player on air is refused, as Enter is" {
 test "Ctrl-N changes nothing with nothing typed, with no match or after Ctrl-Q" {
   var rig = Rig()
   _ = rig.press("oka\rmaric\r")
-  rig.app.advance(at(0s))
+  rig.tick(0s)
   screen = rig.press(each("\t", "\t ", "\tzzzz", "{ctrl_q}jones"))
   marked = rig.app.marked_row()
   expect rig.press(ctrl_n) == screen and rig.app.marked_row() == marked
@@ -87,14 +92,14 @@ test "Ctrl-N changes nothing with nothing typed, with no match or after Ctrl-Q" 
 test "the queue says why each caption is held" {
   var rig = Rig()
   _ = rig.press("oka\rjohns\rmaric\rjones\r")
-  rig.app.advance(at(0s))
+  rig.tick(0s)
   reasons = ["not on court", "another caption is on air", "after #3 Luka Marić"]
   for reason in reasons { expect rig.press("").contains("held: {reason}") }
 
   rig.announce(6s, 80s)
-  rig.app.advance(at(4s))
+  rig.tick(4s)
   expect rig.press("").contains("held: won't fit, replay in 2.0s")
-  rig.app.advance(at(6s))
+  rig.tick(6s)
   expect rig.press("").contains("held: replay ends in 1m14s")
 }
 
@@ -107,7 +112,7 @@ test "Tab marks a caption, and Ctrl-X removes it" {
 test "Ctrl-X removes nothing once the marked caption has gone on air" {
   var rig = Rig()
   _ = rig.press("oka\rmaric\r\t")
-  rig.app.advance(at(0s))
+  rig.tick(0s)
   expect rig.press(ctrl_x).contains("No queued caption is marked")
   expect rig.queued() == ["Luka Marić"]
 }
@@ -122,9 +127,9 @@ test "a long queue scrolls to the mark" {
 test "the screen says why a caption was pulled or cut" {
   var rig = Rig()
   _ = rig.press("oka\rmaric\rjones\r")
-  rig.app.advance(at(0s))
+  rig.tick(0s)
   rig.add_to_feed("lineup HAW\n")
-  rig.app.advance(at(1s))
+  rig.tick(1s)
   rig.announce(1s, 5s)
 
   rows = rig.press("").lines().map(line => line.words().list().join(" "))
@@ -163,7 +168,7 @@ test "a replay that's thousands of years long or away doesn't break the screen" 
   var rig = Rig()
   _ = rig.press("oka\r")
   rig.add_to_feed("replay 9999-12-31T23:59:58Z 9999-12-31T23:59:59Z\n")
-  rig.app.advance(at(0s))
+  rig.tick(0s)
   expect rig.press("").contains("Replay in 4223371679m58s, for 1.0s")
   expect rig.app.desk.on_air is not none
   rig.add_to_feed("replay 0000-01-01T00:00:00Z 9999-12-31T23:59:59Z\n")
@@ -174,7 +179,7 @@ test "the clock's warning hides no bad line, and stays while the feed is lost" {
   var rig = Rig()
   rig.add_to_feed("oops\n")
   rig.announce(-1h, -3570s)
-  rig.app.advance(at(1m))
+  rig.tick(1m)
   late = "A replay came in 59m30s after its end. Check the scorer's clock."
   expect rig.press("").contains(late) and rig.press("").contains("Feed line 3: expected")
   rig.app.lose_feed("it's missing")
@@ -184,9 +189,9 @@ test "the clock's warning hides no bad line, and stays while the feed is lost" {
 test "Ctrl-Q lets the caption on air finish, and airs no more" {
   var rig = Rig()
   _ = rig.press("oka\rmaric\r")
-  rig.app.advance(at(0s))
+  rig.tick(0s)
   expect rig.press("{ctrl_q}jones\r").contains("Quitting") and not rig.session.has_quit()
-  rig.app.advance(at(4s))
+  rig.tick(4s)
   _ = rig.press("")
   expect rig.session.has_quit() and rig.app.desk.on_air is none
 }
@@ -199,7 +204,7 @@ test "no keys break the screen, at any size" (choices: Choices, columns: u8, row
   var rig = Rig((columns, rows))
   for step, choice in choices {
     _ = rig.press(keys[choice % keys.size])
-    rig.app.advance(at(step * 300ms))
+    rig.tick(step * 300ms)
     expect rig.app.matches.is_empty() or rig.app.selected < rig.app.matches.size
   }
 }
@@ -207,7 +212,7 @@ test "no keys break the screen, at any size" (choices: Choices, columns: u8, row
 test "on a short screen, recent captions leave room for the queue's reason" {
   var rig = Rig((80, 14))
   _ = rig.press("oka\rmaric\rjones\rjohns\r")
-  for time in [0s, 4s, 8s, 12s] { rig.app.advance(at(time)) }
+  for time in [0s, 4s, 8s, 12s] { rig.tick(time) }
   expect rig.press("").contains("aired") and rig.press("").contains("held: not on court")
 }
 
@@ -230,7 +235,7 @@ test "a key that sticks doesn't stall the desk" {
 test "a stop cuts the caption on air unless it has had its hold, and then removes the others" {
   var rig = Rig()
   _ = rig.press("oka\rmaric\rjones\r")
-  rig.app.advance(at(1s), delay: 5ms)
+  rig.tick(1s, delay: 5ms)
   (time, outcome) = each((5004ms, "cut: quit"), (5005ms, "aired"))
   rig.app.stop(at(time))
   history = rig.app.desk.history
