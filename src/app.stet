@@ -15,9 +15,6 @@ pub type App {
   pub readonly desk: Desk,
   pub readonly feed: Feed = Feed.new(),
   pub readonly feed_error: Text? = none,
-  pub readonly output_error: Text? = none,
-  // A caption that has ended on the desk, but couldn't be taken out of the output.
-  pub readonly stuck_caption: PlayerId? = none,
   pub log_error: Text? = none,
   pub readonly typed: Text = "",
   // These are ranked only when the search changes, so that a substitution can't move another player
@@ -35,9 +32,6 @@ pub type App {
 
   // Only a player on the roster can be picked.
   claim every found in @matches { @desk.roster.has(found.player) }
-
-  // A stuck caption's name can always be shown.
-  claim if @stuck_caption is some(player) { @desk.roster.has(player) }
 
   // Every key works through the whole search, so a long one would hold up the ticks.
   claim @typed.size <= max_search_bytes
@@ -59,7 +53,6 @@ pub type App {
     pass_time,
     receive_feed,
     settle_feed,
-    note_output,
     air_due,
     queue_selected,
     remove_marked,
@@ -95,15 +88,6 @@ pub fn App.lose_feed(edit self, reason: Str) {
 
 pub fn App.feed_state(self) -> FeedState {
   if @feed_error is not none { :lost } else if @feed.is_changing() { :changing } else { :current }
-}
-
-// Records how the latest write to the output went.
-pub fn App.note_output(edit self, take error: Text?, stuck_caption: PlayerId?) {
-  require if stuck_caption is some(player) { @desk.roster.has(player) }
-
-  @desk.set_output_lost(error is not none)
-  @output_error = error
-  @stuck_caption = stuck_caption
 }
 
 pub fn App.air_due(edit self, delay: Delay = 0s) {

@@ -23,22 +23,17 @@ pub type State {
   // A lost feed is read as soon as it's back, even if it looks as it did.
   claim if @app.feed_error is not none { @feed_file.is_unread() }
 
-  // Unless the desk is warning about it, the output holds just the caption on air. If it is,
-  // nothing is on air, queued captions are held, and the warning names any caption that's left in
-  // the output.
-  claim is_in_step(@app, @output)
+  // Unless the output has failed, it holds just the caption on air. If it has, nothing is on air.
+  claim airs_only_through(@output, @app.desk)
+
+  // A stuck caption's name can always be shown.
+  claim if @output.caption is some(player) { @app.desk.roster.has(player) }
 
   // The log's place is within the history.
   claim if @as_run is some(as_run) { as_run.seen() <= @app.desk.history.size }
 
-spec fn is_in_step(app: App, output: Output) -> Bool {
-  app.output_error == output.error
-    and app.desk.is_output_lost == (output.error is not none)
-    and if output.error is none {
-      app.desk.on_air?.player == output.caption and app.stuck_caption is none
-    } else {
-      app.desk.on_air is none and app.stuck_caption == output.caption
-    }
+spec fn airs_only_through(output: Output, desk: Desk) -> Bool {
+  if output.error is none { desk.on_air?.player == output.caption } else { desk.on_air is none }
 }
 
 fn now() -> Now { Now { wall: Clock.now(), steady: Clock.monotonic() } }
@@ -158,7 +153,9 @@ pub fn tick(edit state: State, feed_path: Path) {
     }
   }
 
-  claim every id in state.app.desk.queue { state.app.desk.wait_of(id) is not none }
+  claim every id in state.app.desk.queue {
+    state.app.desk.wait_of(id, state.output.has_failed()) is not none
+  }
 
   // Only the operator moves a caption to the front.
   claim Desk.put_first never called
@@ -180,7 +177,7 @@ pub fn tick(edit state: State, feed_path: Path) {
       and send_to_log.calls.size == 1
       and last send_to_log(rows, _) returned _
       and are_rows_for(rows, state.app.desk.history, earlier.given, as_run.given)
-      and (as_run.given == state.app.desk.history.size or state.app.stuck_caption is not none)
+      and (as_run.given == state.app.desk.history.size or state.output.stuck() is not none)
   }
 
   // A feed counts as unchanged from after one read until before a later look, so that a stall here
@@ -223,8 +220,9 @@ fn send_to_air(edit app: App, edit output: Output) -> Moment {
     app.desk.now.steady < airing.until and output.caption == airing.player and output.error is none
   }
 
-  claim Output.show called and is_in_step(app, output)
-  claim every id in app.desk.queue { app.desk.wait_of(id) is not none }
+  claim Output.show called and airs_only_through(output, app.desk)
+  claim if output.caption is some(player) { app.desk.roster.has(player) }
+  claim every id in app.desk.queue { app.desk.wait_of(id, output.has_failed()) is not none }
 
   // A caption's hold and its start are counted from after the write.
   claim before time_since(_) { Output.show returned _ }
@@ -252,8 +250,7 @@ fn send_to_air(edit app: App, edit output: Output) -> Moment {
 
   output.show(app.desk.due(), app.desk.roster)
   delay = time_since(app.desk.now)
-  app.note_output(output.error, output.stuck())
-  app.air_due(delay)
+  if not output.has_failed() { app.air_due(delay) }
   app.desk.now.wall + delay
 }
 
@@ -285,7 +282,6 @@ pub fn finish(edit state: State) {
 
   state.app.stop(now())
   state.output.clear()
-  state.app.note_output(state.output.error, state.output.stuck())
   if edit state.as_run is some(as_run) {
     desk = state.app.desk
     as_run.note_ends(desk.history, Clock.now(), is_stuck: state.output.stuck() is not none)
@@ -304,7 +300,7 @@ fn is_wait_over(app: App) -> Bool {
 pub fn handle_event(edit state: State, feed_path: Path) {
   // A caption that's drawn is clear of every known replay for five ticks, so it's down in time
   // even if the next tick is four late.
-  claim before view.show(app) {
+  claim before view.show(app, _) {
     last ui.every(_, period) returned _
       and if app.desk.on_air is not none {
         every replay in app.desk.replays {
@@ -315,11 +311,11 @@ pub fn handle_event(edit state: State, feed_path: Path) {
 
   // No tick is skipped, and the screen is drawn after it.
   claim view.show called
-  claim before view.show(_) {
+  claim before view.show(_, _) {
     if ui.every returned true { tick returned _ }
   }
 
   if ui.every("tick", tick_interval) { tick(edit state, feed_path) }
   if is_wait_over(state.app) { tick(edit state, feed_path) }
-  view.show(edit state.app)
+  view.show(edit state.app, state.output)
 }

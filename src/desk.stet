@@ -58,7 +58,6 @@ pub type Desk {
   pub readonly hold: Hold,
   pub readonly now: Now,
   pub readonly feed_state: FeedState = :current,
-  pub readonly is_output_lost: Bool = false,
   pub readonly on_court: Set<PlayerId> = Set(),
   pub readonly replays: List<Replay> = [],
   pub readonly queue: List<PlayerId> = [],
@@ -122,11 +121,6 @@ pub type Desk {
     if @on_air is not none and @on_air != old @on_air { @feed_state is :current }
   }
 
-  // Nor does a caption go up while the output can't be written.
-  claim every method {
-    if @on_air is not none and @on_air != old @on_air { not @is_output_lost }
-  }
-
   // Nobody jumps the queue: a caption goes up only if all those ahead of it are for the bench.
   claim every method {
     if @on_air is some(airing) and old @on_air != airing {
@@ -181,7 +175,6 @@ pub type Desk {
   claim every method except [substitute] { @on_court == old @on_court }
   claim every method except [announce, forget_replays] { @replays == old @replays }
   claim every method except [set_feed_state] { @feed_state == old @feed_state }
-  claim every method except [set_output_lost] { @is_output_lost == old @is_output_lost }
   claim every method except [pass_time] { @now == old @now }
   claim every method { @hold == old @hold and identical(@roster, old @roster) }
 
@@ -238,13 +231,6 @@ pub fn Desk.set_feed_state(edit self, feed_state: FeedState) {
   claim if old @feed_state == feed_state { identical(self, old self) }
 
   @feed_state = feed_state
-}
-
-pub fn Desk.set_output_lost(edit self, is_lost: Bool) {
-  claim identical(self, Desk { ..old self, is_output_lost: is_lost })
-  claim @due() == (old self).due()
-
-  @is_output_lost = is_lost
 }
 
 // Puts a caption at the end of the queue. A player on the bench may be about to come on, so their
@@ -350,13 +336,13 @@ pub fn Desk.next_replay(self) -> Replay? {
 }
 
 // Returns why this queued caption has to wait, or none if it can go on air now. If there are
-// several reasons, it returns a lost output, or else the one that's likely to last longest.
-pub fn Desk.wait_of(self, player: PlayerId) -> Wait? {
+// several reasons, it returns a failed output, or else the one that's likely to last longest.
+pub fn Desk.wait_of(self, player: PlayerId, has_output_failed: Bool) -> Wait? {
   require @queue.has(player)
 
   // The reason is true.
   claim match result {
-    some(:no_output) => @is_output_lost
+    some(:no_output) => has_output_failed
     some(:no_feed) => @feed_state is :lost
     some(:feed_is_changing) => @feed_state is :changing
     some(:off_court) => not @on_court.has(player)
@@ -369,9 +355,9 @@ pub fn Desk.wait_of(self, player: PlayerId) -> Wait? {
     none => true
   }
 
-  claim if @is_output_lost { result == :no_output }
+  claim if has_output_failed { result == :no_output }
 
-  if @is_output_lost { :no_output } else { @wait_apart_from_output(player) }
+  if has_output_failed { :no_output } else { @wait_apart_from_output(player) }
 }
 
 fn Desk.wait_apart_from_output(self, player: PlayerId) -> Wait? {
@@ -423,11 +409,11 @@ pub fn Desk.pass_time(edit self, now: Now) {
   }
 }
 
-// Puts up the caption that's due, if it isn't up already. Its hold begins when the output got it,
+// Puts up the caption that's due, once the output has it. Its hold begins when the output got it,
 // which was `delay` after the desk's own time.
 pub fn Desk.air_due(edit self, delay: Delay = 0s) {
   // Every caption that's still queued has a reason to wait.
-  claim every player in @queue { @wait_of(player) is not none }
+  claim every player in @queue { @wait_of(player, has_output_failed: false) is not none }
 
   // The only caption that leaves the queue is the one that goes on air.
   claim @queue == (old @queue).filter(player => @on_air?.player != player)
@@ -441,13 +427,13 @@ pub fn Desk.air_due(edit self, delay: Delay = 0s) {
   claim if @on_air != old @on_air and delay <= 100ms { @is_safe_from_replays() }
 
   // Nothing comes down, and what goes up is the caption that was due.
-  claim if old @on_air is not none or @is_output_lost {
+  claim if old @on_air is not none {
     @on_air == old @on_air
   } else {
     @on_air?.player == (old self).due()
   }
 
-  if @next_up() is some(next) and @wait_of(next) is none {
+  if @next_up() is some(next) and @wait_apart_from_output(next) is none {
     @queue.retain(player => player != next)
     @on_air = Airing { player: next, since: @now.wall + delay, until: @now.steady + delay + @hold }
   }

@@ -26,8 +26,9 @@ fn Desk.outcomes(self) -> List<Outcome> { @history.map(entry => entry.outcome) }
 
 test "captions air one at a time, in order, each for its hold" {
   var desk = desk_with_queue([maric, okafor])
-  expect desk.wait_of(okafor) == :behind(maric)
-  expect desk.on_air_at(1s) == maric and desk.wait_of(okafor) == :air_is_taken
+  expect desk.wait_of(okafor, has_output_failed: false) == :behind(maric)
+  expect desk.on_air_at(1s) == maric
+    and desk.wait_of(okafor, has_output_failed: false) == :air_is_taken
   expect desk.on_air_at(4999ms) == maric
   expect desk.on_air_at(5s) == okafor
   expect desk.on_air_at(9s) is none
@@ -68,7 +69,8 @@ test "the caption on air can't be put first" {
 test "a caption for the bench waits for its player, and lets others pass" {
   var desk = desk_with_queue([johnson, okafor])
   expect desk.on_air_at(0s) == okafor
-  expect desk.on_air_at(60s) is none and desk.wait_of(johnson) == :off_court
+  expect desk.on_air_at(60s) is none
+    and desk.wait_of(johnson, has_output_failed: false) == :off_court
   desk.substitute([maric], [johnson])
   expect desk.on_air_at(61s) == johnson
 }
@@ -113,7 +115,7 @@ test "a caption airs before a replay only if its whole hold fits" {
   var tight = desk_with_queue([okafor])
   tight.announce(replay_between(4350ms, 10s))
   expect tight.on_air_at(0s) is none
-  expect tight.wait_of(okafor) == :replay(replay_between(4350ms, 10s))
+  expect tight.wait_of(okafor, has_output_failed: false) == :replay(replay_between(4350ms, 10s))
   expect tight.on_air_at(9999ms) is none and tight.on_air_at(10s) == okafor
 }
 
@@ -177,15 +179,12 @@ test "a replay that has begun cuts a caption at once, and one that's over doesn'
   expect desk.on_air is none and desk.outcomes() == [:cut_by_replay]
 }
 
-test "captions keep their places while the output is lost, and that's the first reason" {
+test "a failed output is the first reason to wait, and doesn't change which caption is due" {
   var desk = desk_with_queue([johnson, okafor, maric])
-  desk.set_output_lost(true)
-  expect desk.on_air_at(1s) is none and desk.due() == okafor
+  expect desk.wait_of(okafor, has_output_failed: true) == :no_output and desk.due() == okafor
   desk.set_feed_state(:lost)
-  expect desk.queue.all(player => desk.wait_of(player) == :no_output) and desk.due() is none
-  desk.set_feed_state(:current)
-  desk.set_output_lost(false)
-  expect desk.on_air_at(2s) == okafor and desk.queue == [johnson, maric]
+  expect desk.queue.all(player => desk.wait_of(player, has_output_failed: true) == :no_output)
+  expect desk.due() is none
 }
 
 test "a hold begins when the output gets the caption" {

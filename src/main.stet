@@ -82,7 +82,7 @@ fn report_loose_ends(state: State) -> Bool {
     for row in Backlog.kept_rows() { io.print_error(row.trim_suffix("\n")) }
   }
 
-  state.output.error is not none or Backlog.last_error() is not none
+  state.output.has_failed() or Backlog.last_error() is not none
 }
 
 fn main() -> u8 {

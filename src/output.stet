@@ -5,7 +5,8 @@ import ./roster { Player, PlayerId, Roster }
 
 const line_breaks = ["\r\n", "\n", "\r", "\u{b}", "\u{c}", "\u{85}", "\u{2028}", "\u{2029}"]
 
-// With no path, every write succeeds at once.
+// This is the one record of what the file holds, and of whether its last write failed. With no
+// path, every write succeeds at once.
 pub type Output {
   path: Path?,
   // What the last successful write left in the file.
@@ -17,9 +18,11 @@ pub type Output {
 // The file has to be empty already.
 pub fn Output.new(path: Path?) -> Output { Output { path } }
 
+pub fn Output.has_failed(self) -> Bool { @error is not none }
+
 // Returns the caption that should have come out of the file, but hasn't.
 pub fn Output.stuck(self) -> PlayerId? {
-  if @error is none { none } else { @caption }
+  if @has_failed() { @caption } else { none }
 }
 
 // Makes the file hold just this caption, unless it does already.
@@ -44,7 +47,7 @@ pub fn Output.show(edit self, due: PlayerId?, players: Roster) {
   claim (save called) == (old @error is not none or old @caption != due)
   claim (@error is not none) == (save failed _)
 
-  if @error is none and @caption == due { return @keep_locked() }
+  if not @has_failed() and @caption == due { return @keep_locked() }
 
   player = due else return @clear()
   save(@path, line_for(players.player(player))) catch e {

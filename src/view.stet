@@ -4,6 +4,7 @@ import extra/term_ui as ui
 import extra/tui { Run, Style }
 import ./app { App, max_search_bytes }
 import ./desk { Desk, Outcome, Wait }
+import ./output { Output }
 import ./roster { PlayerId }
 import ./search { Match }
 
@@ -14,7 +15,9 @@ const alarm = Style { color: :red, bold: true }
 
 // This runs again after every key or timer, so change the state only inside a handler. The search
 // is the only control, so typing always goes there.
-pub fn show(edit app: App) {
+pub fn show(edit app: App, output: Output) {
+  require if output.stuck() is some(player) { app.desk.roster.has(player) }
+
   // Quitting never cuts a caption short.
   claim if ui.quit called { app.is_closing and app.desk.on_air is none }
   claim app.desk.on_air == old app.desk.on_air
@@ -23,21 +26,19 @@ pub fn show(edit app: App) {
   claim app.desk.now == old app.desk.now and app.desk.feed_state == old app.desk.feed_state
   claim identical(app.feed, old app.feed)
 
-  // So does the output, and the history is only added to.
-  claim app.output_error == old app.output_error and app.stuck_caption == old app.stuck_caption
-  claim app.desk.is_output_lost == old app.desk.is_output_lost
+  // The history is only added to.
   claim (old app.desk.history).is_prefix_of(app.desk.history)
 
   air_panel(app.desk)
   ui.row(height: :fill, () => {
     search_panel(edit app)
     ui.with_size((_, rows) => {
-      queue_panel(edit app)
+      queue_panel(edit app, output)
       history_panel(app.desk, max_entries: max(rows / 5, 1))
     })
   })
 
-  output_status(app)
+  output_status(output, app.desk)
   if app.log_error is some(reason) {
     ui.text("Can't write the log, so its rows are being kept: {reason}", style: alarm)
   }
@@ -96,12 +97,14 @@ fn replay_status(desk: Desk) {
   }
 }
 
-fn output_status(app: App) {
-  if app.stuck_caption is some(player) {
-    ui.text("{app.desk.roster.player(player).title()} may still be on air", style: alarm)
+fn output_status(output: Output, desk: Desk) {
+  require if output.stuck() is some(player) { desk.roster.has(player) }
+
+  if output.stuck() is some(player) {
+    ui.text("{desk.roster.player(player).title()} may still be on air", style: alarm)
   }
 
-  if app.output_error is some(reason) { ui.text("Can't write the output: {reason}", style: alarm) }
+  if output.error is some(reason) { ui.text("Can't write the output: {reason}", style: alarm) }
 }
 
 fn feed_status(app: App) {
@@ -177,10 +180,10 @@ fn with_matches_underlined(title: Str, offsets: [Size]) -> List<Run> {
   runs
 }
 
-fn queue_panel(edit app: App) {
+fn queue_panel(edit app: App, output: Output) {
   ui.panel("Queue ({app.desk.queue.size})", width: :fill, height: :fill, () => {
     ui.scroll_list("queue", app.desk.queue.size, takes_focus: false, row => {
-      queue_item(app.desk, row, is_marked: app.marked_row() == row)
+      queue_item(app.desk, output, row, is_marked: app.marked_row() == row)
     })
 
     if ui.is_pressed(:char('x'), mods: :ctrl) { app.remove_marked() }
@@ -191,13 +194,18 @@ fn queue_panel(edit app: App) {
   })
 }
 
-fn queue_item(desk: Desk, row: Size, is_marked: Bool) {
+fn queue_item(desk: Desk, output: Output, row: Size, is_marked: Bool) {
   require row < desk.queue.size
 
   player = desk.queue[row]
   ui.label("{row + 1}. {desk.roster.player(player).caption()}", style: Style { reverse: is_marked })
 
-  reason = if desk.wait_of(player) is some(wait) { wait_text(desk, wait) } else { "going on air" }
+  reason = if desk.wait_of(player, output.has_failed()) is some(wait) {
+    wait_text(desk, wait)
+  } else {
+    "going on air"
+  }
+
   ui.label("   {reason}", style: warning)
 }
 

@@ -27,7 +27,9 @@ fn Rig.announce(edit self, start: Duration, end: Duration) {
 // Returns the text on the screen after these keys are typed.
 fn Rig.press(edit self, keys: Str) -> Text {
   @session.send_keys(keys, uses_alt: false)
-  @session.render((edit provider) => with ui.View = edit provider { show(edit @app) }).text()
+  @session
+    .render((edit provider) => with ui.View = edit provider { show(edit @app, Output.new(none)) })
+    .text()
 }
 
 fn Rig.queued(self) -> List<Text> { @app.desk.queue.map(id => @app.desk.roster.player(id).name) }

@@ -6,7 +6,7 @@ import ../samples {
 }
 import ./studio {
   add_to_feed, clock_warning, in_output, log_path, logged, no_output, on_stderr, play, press,
-  replay_that_ended, run_desk, screen, set_up_studio, shows_on_air, shows_row, start_of_row,
+  queued, replay_that_ended, run_desk, screen, set_up_studio, shows_on_air, shows_row, start_of_row,
   still_on_air, wait,
 }
 
@@ -94,6 +94,23 @@ test "captions wait for an output that can't be written, and subs still count" {
     expect logged() == ["Theo Bell pulled: went off", "Jordan Okafor aired after 4s"]
     expect back_at - 1ms <= start_of_row(2) <= back_at + 60ms
     press(ctrl_q)
+  })
+}
+
+test "captions keep their places while the output is lost, and that's the first reason" {
+  set_up_studio()
+  play("", () => {
+    io.rename("gfx", "moved")
+    press("sam johnson\rokafor\rmaric\r")
+    wait(1s)
+    expect shows_on_air("No caption")
+    io.rename("feed.txt", "moved.txt")
+    wait(1s)
+    expect screen().count(no_output) == 3 and shows_row("Feed lost")
+    io.rename("moved.txt", "feed.txt")
+    io.rename("moved", "gfx")
+    wait(60ms)
+    expect in_output() == okafor_line and queued() == ["Sam Johnson", "Luka Marić"]
   })
 }
 
