@@ -203,12 +203,9 @@ pub fn tick(edit state: State, feed_path: Path) {
 
   state.app.pass_time(now())
   written_at = send_to_air(edit state.app, edit state.output)
-  if edit state.as_run is some(as_run) {
-    desk = state.app.desk
-    as_run.note_ends(desk.history, written_at, is_stuck: state.output.stuck() is not none)
-    send_to_log(as_run.take_ended(desk.history), desk.roster)
-    state.app.log_error = Backlog.last_error()
-  }
+  prove airs_only_through(state.output, state.app.desk)
+  hand_over_rows(edit state.as_run, state.app.desk, state.output, written_at, is_last: false)
+  state.app.log_error = Backlog.last_error()
 }
 
 // Gives the output the caption that's due, and only then puts that up on the desk. Returns the
@@ -220,7 +217,8 @@ fn send_to_air(edit app: App, edit output: Output) -> Moment {
     app.desk.now.steady < airing.until and output.caption == airing.player and output.error is none
   }
 
-  claim Output.show called and airs_only_through(output, app.desk)
+  claim Output.show called
+  claim airs_only_through(output, app.desk)
   claim if output.caption is some(player) { app.desk.roster.has(player) }
   claim every id in app.desk.queue { app.desk.wait_of(id, output.has_failed()) is not none }
 
@@ -254,6 +252,17 @@ fn send_to_air(edit app: App, edit output: Output) -> Moment {
   app.desk.now.wall + delay
 }
 
+// Gives the log, if there is one, a row for each caption that has left. The output was last written
+// at `written_at`. Rows wait behind a caption that's stuck there, unless this is their last chance.
+fn hand_over_rows(edit log: AsRun?, desk: Desk, output: Output, written_at: Moment, is_last: Bool) {
+  proved require if log is some(as_run) { as_run.seen() <= desk.history.size }
+
+  edit as_run = log else return
+  as_run.note_ends(desk.history, written_at, is_stuck: output.stuck() is not none)
+  rows = if is_last { as_run.take_all(desk.history) } else { as_run.take_ended(desk.history) }
+  send_to_log(rows, desk.roster)
+}
+
 fn send_to_log(rows: [Row], players: Roster) {
   require every row in rows { players.has(row.entry.player) }
   claim Backlog.add.calls.size == 1
@@ -282,11 +291,7 @@ pub fn finish(edit state: State) {
 
   state.app.stop(now())
   state.output.clear()
-  if edit state.as_run is some(as_run) {
-    desk = state.app.desk
-    as_run.note_ends(desk.history, Clock.now(), is_stuck: state.output.stuck() is not none)
-    send_to_log(as_run.take_all(desk.history), desk.roster)
-  }
+  hand_over_rows(edit state.as_run, state.app.desk, state.output, Clock.now(), is_last: true)
 }
 
 // A wait for the feed ends between two ticks, so it has a timer, which each new name starts again.
