@@ -51,14 +51,22 @@ fn run_to_the_end(edit state: State, feed_path: Path, take lease: Lease?) -> ui.
   ending
 }
 
+// Runs the desk beside the tasks that write the log and draw the screen. The log's writer is the
+// inner one, so that its last rows are written before the sender waits for a frozen terminal.
+fn run_with_tasks(edit state: State, paths: Paths, take lease: Lease?) -> ui.Ending {
+  // The sender draws on the real screen, so only its work gets SpooledFrames.
+  spool.with_sender(() => with ScreenIo = spool.SpooledFrames {} {
+    log_file.with_writer(paths.log, () => run_to_the_end(edit state, paths.feed, lease.take()))
+  })
+}
+
 // Takes over the terminal, runs the desk until it ends, and then puts the terminal back. The files
-// are finished before that, while a second signal can't kill the program.
+// are finished inside `full_screen`, where a second SIGTERM or hangup can't kill the program.
 fn run_on_screen(edit state: State, paths: Paths, take lease: Lease?) -> ui.Ending {
+  // The spool comes first, since even entering the screen would block on a frozen terminal.
   (ending, received) = with Spool = spool.Unsent.new(), Stdout = spool.SpooledWrites {} {
     terminal.full_screen(time_to_stop, screen => with ScreenIo = screen.io() {
-      spool.with_sender(() => with ScreenIo = spool.SpooledFrames {} {
-        log_file.with_writer(paths.log, () => run_to_the_end(edit state, paths.feed, lease.take()))
-      })
+      run_with_tasks(edit state, paths, lease.take())
     })
   }
 
