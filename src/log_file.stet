@@ -80,43 +80,53 @@ fn write_backlog(path: Path, wait: Duration = 0s) {
   rows = Backlog.take_rows()
   if rows.is_empty() { return }
 
-  lines = rows.join("")
-  is_retry = Backlog.last_error() is not none
-  deadline = Clock.monotonic() + wait
-
   // A signal mustn't interrupt this, or the last rows would be lost.
-  as_cleanup(() => if not (is_retry and resume(path, lines, wait)) {
-    append(path, lines, wait: max(deadline - Clock.monotonic(), 0s))
-  }) catch e {
+  is_retry = Backlog.last_error() is not none
+  as_cleanup(() => write_lines(path, rows.join(""), is_retry, wait)) catch e {
     return Backlog.put_back(rows, "{e}")
   }
 
   Backlog.note_written()
 }
 
-// A write that fails is undone, but that can fail too, as when a network disk goes away. If the log
-// ends with the beginning of these lines, this adds the rest and returns true.
+// A write that fails is undone, but that can fail too, as when a network disk goes away. So a retry
+// may have to finish lines that are already partly in the log.
+fn write_lines(path: Path, lines: Str, is_retry: Bool, wait: Duration) {
+  deadline = Clock.monotonic() + wait
+  if is_retry {
+    was_resumed = resume(path, lines, wait)
+    if was_resumed { return }
+  }
+
+  append(path, lines, wait: max(deadline - Clock.monotonic(), 0s))
+}
+
+// If the log ends with the beginning of these lines, this adds the rest and returns true.
 fn resume(path: Path, lines: Str, wait: Duration) -> Bool {
   var log = io.open_appender(path, wait: wait)
-  new_log = "{header}\n{lines}"
-  from = max(log.size - new_log.size, 0)
+  from = max(log.size - with_header(lines).size, 0)
   tail = log.file.read_exact(from, log.size - from) else fail io.error(path, :changed)
-  rest = (if from == 0 { new_log.bytes.strip_prefix(tail) } else { none })
-    else rest_after(tail, lines)
-    else return false
+  rest = unwritten_part(lines, tail, is_whole_log: from == 0) else return false
   log.add(rest)
   log.sync()
   true
 }
 
-// Returns the rest of `lines`, if the last lines of `tail` are their beginning.
-fn rest_after(tail: [u8], lines: [u8]) -> [u8]? {
+// Returns what's left to write if the log's `tail` has the beginning of `lines`, and otherwise
+// none.
+fn unwritten_part(lines: Str, tail: [u8], is_whole_log: Bool) -> List<u8>? {
+  // The failed write may have been the log's first, which begins with the header.
+  if is_whole_log and with_header(lines).bytes.strip_prefix(tail) is some(rest) { return rest }
+
+  // Any other began just after a newline.
   for at in 1..tail.size {
-    if tail[at - 1] == '\n' and lines.strip_prefix(tail[at..]) is some(rest) { return rest }
+    if tail[at - 1] == '\n' and lines.bytes.strip_prefix(tail[at..]) is some(rest) { return rest }
   }
 
   none
 }
+
+fn with_header(lines: Str) -> Text { "{header}\n{lines}" }
 
 // A log that's missing or empty gets the header first. It's opened by name each time, so it may be
 // moved or deleted.
