@@ -10,10 +10,22 @@ pub data Match { player: PlayerId, offsets: List<Size> }
 // Preparing a search costs much more than trying it, so it isn't done again for each player.
 type Pattern { query: fuzzy.Query, numbers: Set<Text>, has_team: Bool }
 
-// How much of a player's name was typed as whole words, in any order.
-type NameFit { is_full: Bool, is_full_and_alone: Bool, whole_words: Size }
+// How well a player matches. Two are compared a field at a time from the top, and the greater wins.
+type Standing {
+  // This comes first so that the van of "Keith Van Horn" doesn't stand for the team VAN.
+  is_just_full_name: Bool,
+  has_number: Bool,
+  has_team: Bool,
+  has_full_name: Bool,
+  fuzzy_score: Int,
+  is_on_court: Bool,
+  // How many of the typed words are whole words of the name.
+  whole_words: Size,
+}
 
-type Fit { has_number: Bool, has_team: Bool, score: Int, offsets: List<Size> }
+Standing is Ordered
+
+type Candidate { found: Match, standing: Standing }
 
 // Returns the players that match every typed word, with the best first. Nobody matches a blank.
 pub fn rank(players: Roster, on_court: Set<PlayerId>, typed: Str) -> List<Match> {
@@ -31,25 +43,16 @@ pub fn rank(players: Roster, on_court: Set<PlayerId>, typed: Str) -> List<Match>
   team_patterns = Map.of(named_teams, team => (team, Pattern.new(words, folded(team))))
 
   typed_words = name_words(typed)
-  var fits = players.ids().filter_map(id => {
+  var candidates = players.ids().filter_map(id => {
     player = players.player(id)
-    fit = try (team_patterns.get(player.team) else pattern).fit(player)
-    (id, fit, NameFit.new(name_words(player.name), typed_words))
+    own_pattern = team_patterns.get(player.team) else pattern
+    (standing, offsets) = try own_pattern.fit(player, typed_words, on_court.has(id))
+    Candidate { found: Match { player: id, offsets }, standing }
   })
 
-  // A word of a name that's typed alone, as in "Keith Van Horn", doesn't stand for the team VAN.
-  fits.sort_by(
-    ((id, fit, name)) => (
-      not name.is_full_and_alone,
-      not fit.has_number,
-      not fit.has_team,
-      not name.is_full,
-      -i128(fit.score),
-      not on_court.has(id),
-      -name.whole_words,
-    )
-  )
-  fits.map(((player, fit, _)) => Match { player, offsets: fit.offsets })
+  // The sort is stable, so players who stand equal keep the roster's order.
+  candidates.sort_with((one, other) => one.standing > other.standing)
+  candidates.map(candidate => candidate.found)
 }
 
 // For the players of a team that was typed, the word that named it doesn't have to match again.
@@ -62,27 +65,29 @@ fn Pattern.new(words: [Str], team: Str?) -> Pattern {
   }
 }
 
-fn Pattern.fit(self, player: Player) -> Fit? {
+// Returns how well the player matches, and where in their title, or none if they don't.
+fn Pattern.fit(self, player: Player, typed: [Text], is_on_court: Bool) -> (Standing, List<Size>)? {
   title = player.title()
   plain = unicode.graphemes(title).map(letter => plain_letter(letter)).join("")
-  score = try @query.score(plain)
-  Fit {
+  fuzzy_score = try @query.score(plain)
+  name = name_words(player.name)
+  has_full_name = has_every_word(typed, name)
+  standing = Standing {
+    is_just_full_name: has_full_name and typed.size == name.size,
     has_number: @numbers.has(player.number),
     has_team: @has_team,
-    score,
-    offsets: offsets_in(title, @query.match_offsets(plain)),
+    has_full_name,
+    fuzzy_score,
+    is_on_court,
+    whole_words: typed.count(word => name.has(word)),
   }
+
+  (standing, offsets_in(title, @query.match_offsets(plain)))
 }
 
 // A word that the name has twice, as in Bol Bol, has to be typed twice.
-fn NameFit.new(name: [Text], typed: [Text]) -> NameFit {
-  is_full =
-    name.all(word => typed.count(other => other == word) >= name.count(other => other == word))
-  NameFit {
-    is_full,
-    is_full_and_alone: is_full and typed.size == name.size,
-    whole_words: typed.count(word => name.has(word)),
-  }
+fn has_every_word(typed: [Text], name: [Text]) -> Bool {
+  name.all(word => typed.count(other => other == word) >= name.count(other => other == word))
 }
 
 // Commas and periods are left out, so that "gary trent jr" is all of Gary Trent, Jr.
