@@ -25,7 +25,7 @@ pub type App {
   marked: PlayerId? = none,
   // Why the last key did nothing.
   pub readonly notice: Text = "",
-  pub readonly is_closing: Bool = false,
+  pub readonly is_quitting: Bool = false,
 }
   // The court and the replays are always just what the feed's lines say.
   claim feed_meaning.is_true_to(@desk, @feed.lines())
@@ -37,11 +37,11 @@ pub type App {
   claim @typed.size <= max_search_bytes
 
   // After Ctrl-Q nothing is queued, so nothing more can go on air.
-  claim if @is_closing { @desk.queue.is_empty() }
-  claim every method except [close, stop] { @is_closing == old @is_closing }
+  claim if @is_quitting { @desk.queue.is_empty() }
+  claim every method except [quit_after_caption, quit_now] { @is_quitting == old @is_quitting }
 
   // No key puts a caption up, and only Ctrl-C takes one down.
-  claim every method except [pass_time, receive_feed, settle_feed, air_due, stop] {
+  claim every method except [pass_time, receive_feed, settle_feed, air_due, quit_now] {
     @desk.on_air == old @desk.on_air
   }
 
@@ -56,8 +56,8 @@ pub type App {
     air_due,
     queue_selected,
     remove_marked,
-    close,
-    stop,
+    quit_after_caption,
+    quit_now,
   ] { identical(@desk, old @desk) }
 
 pub fn App.new(take players: Roster, hold: Hold, now: Now) -> App {
@@ -109,7 +109,7 @@ pub fn App.search_for(edit self, typed: Str) {
 // Clears the search even if the caption is refused, so that the next call can be typed at once.
 pub fn App.queue_selected(edit self, place: Place) {
   claim @desk.queue
-    == if not @is_closing and (old @matches).get(old @selected) is some(picked) {
+    == if not @is_quitting and (old @matches).get(old @selected) is some(picked) {
       match place {
         :front if old @desk.on_air?.player != picked.player =>
           [picked.player] + (old @desk.queue).filter(other => other != picked.player)
@@ -123,7 +123,7 @@ pub fn App.queue_selected(edit self, place: Place) {
   // Moving a caption doesn't count as removing it.
   claim @desk.history == old @desk.history
 
-  if @is_closing { return }
+  if @is_quitting { return }
 
   player = @matches.get(@selected)?.player else return
   @search_for("")
@@ -163,9 +163,10 @@ pub fn App.remove_marked(edit self) {
   @marked = none
 }
 
-// Empties the queue, so that the program can end once the caption on air has had its hold.
-pub fn App.close(edit self) {
-  claim @is_closing
+// This is Ctrl-Q. It empties the queue, so that the program can end once the caption on air has had
+// its hold.
+pub fn App.quit_after_caption(edit self) {
+  claim @is_quitting
 
   queued = copy @desk.queue
   for row, player in queued {
@@ -174,16 +175,17 @@ pub fn App.close(edit self) {
     @desk.remove(player)
   }
 
-  @is_closing = true
+  @is_quitting = true
 }
 
-// Takes every caption off the desk at once, beginning with the one on air.
-pub fn App.stop(edit self, now: Now) {
-  claim @has_closed()
+// This is Ctrl-C or a signal, and also the last step after Ctrl-Q. It takes every caption off the
+// desk at once, beginning with the one on air.
+pub fn App.quit_now(edit self, now: Now) {
+  claim @has_quit()
 
   @desk.pass_time(now)
   @desk.cut_for_quit()
-  @close()
+  @quit_after_caption()
 }
 
-pub fn App.has_closed(self) -> Bool { @is_closing and @desk.on_air is none }
+pub fn App.has_quit(self) -> Bool { @is_quitting and @desk.on_air is none }

@@ -277,7 +277,7 @@ fn time_since(earlier: Now) -> Delay {
 
 // Ends the broadcast, however the desk was stopped.
 pub fn finish(edit state: State) {
-  claim state.app.has_closed() and (state.output.caption is none or state.output.error is not none)
+  claim state.app.has_quit() and (state.output.caption is none or state.output.error is not none)
   claim Output.clear called
 
   // Every caption that's left gets its row.
@@ -289,7 +289,7 @@ pub fn finish(edit state: State) {
       and are_rows_for(rows, state.app.desk.history, earlier.given, as_run.given)
   }
 
-  state.app.stop(now())
+  state.app.quit_now(now())
   state.output.clear()
   hand_over_rows(edit state.as_run, state.app.desk, state.output, Clock.now(), is_last: true)
 }

@@ -19,7 +19,7 @@ pub fn show(edit app: App, output: Output) {
   require if output.stuck() is some(player) { app.desk.roster.has(player) }
 
   // Quitting never cuts a caption short.
-  claim if ui.quit called { app.is_closing and app.desk.on_air is none }
+  claim if ui.quit called { app.is_quitting and app.desk.on_air is none }
   claim app.desk.on_air == old app.desk.on_air
 
   // The time and the feed move only in a tick, so its claims cover all that they do.
@@ -50,12 +50,12 @@ pub fn show(edit app: App, output: Output) {
   }
 
   if not app.notice.is_empty() { ui.label(app.notice, style: alarm) }
-  if app.is_closing {
+  if app.is_quitting {
     ui.label("Quitting after this caption. Ctrl-C quits now.", style: warning)
   }
 
-  if ui.is_pressed(:char('q'), mods: :ctrl) { app.close() }
-  if app.has_closed() { ui.quit() }
+  if ui.is_pressed(:char('q'), mods: :ctrl) { app.quit_after_caption() }
+  if app.has_quit() { ui.quit() }
 
   // Ctrl-Z is swallowed, since a suspended desk couldn't take its caption down.
   _ = ui.is_pressed(:char('z'), mods: :ctrl)

@@ -239,7 +239,7 @@ test "a stop cuts the caption on air unless it has had its hold, and then remove
   _ = rig.press("oka\rmaric\rjones\r")
   rig.tick(1s, delay: 5ms)
   (time, outcome) = each((5004ms, "cut: quit"), (5005ms, "aired"))
-  rig.app.stop(at(time))
+  rig.app.quit_now(at(time))
   history = rig.app.desk.history
   expect history.map(entry => entry.outcome.text) == [outcome, "removed", "removed"]
   expect history.map(entry => entry.start) == [some(at(1005ms).wall), none, none]
