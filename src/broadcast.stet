@@ -303,8 +303,8 @@ fn is_wait_over(app: App) -> Bool {
 
 // Runs a tick if one is due, and then takes any key and draws the screen.
 pub fn handle_event(edit state: State, feed_path: Path) {
-  // A caption that's drawn is clear of every known replay for five ticks, so it's down in time
-  // even if the next tick is four late.
+  // A caption that's left on air is clear of every known replay for five ticks. So even if the next
+  // tick is four late, it begins to empty the output before the replay starts.
   claim before view.show(app, _) {
     last ui.every(_, period) returned _
       and if app.desk.on_air is not none {
@@ -314,7 +314,7 @@ pub fn handle_event(edit state: State, feed_path: Path) {
       }
   }
 
-  // No tick is skipped, and the screen is drawn after it.
+  // No tick is skipped, and the operator's screen is drawn after it.
   claim view.show called
   claim before view.show(_, _) {
     if ui.every returned true { tick returned _ }

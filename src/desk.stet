@@ -2,7 +2,8 @@
 // here, so the caller says what time it is.
 import ./roster { PlayerId, Roster }
 
-// The screen is redrawn at intervals, so a caption is down this long before a replay starts.
+// The output is emptied only at a tick, which may be late, so a caption comes down this long before
+// a replay starts.
 pub const replay_margin = 250ms
 
 // A hold begins only when the output has the caption, so this much is left for the write.

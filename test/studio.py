@@ -1,5 +1,10 @@
 #!/usr/bin/env python3
-"""Runs the built program, PROGRAM, with a real output and log, and stops it in each way."""
+"""Runs the built program, PROGRAM, with a real terminal, output and log.
+
+It watches the output during play, with a log of a million rows. It ends the desk by a key, a signal
+and a closed terminal, also while the log is locked or the terminal is frozen. It lets a frozen
+screen catch up, and starts other desks on the same output.
+"""
 import fcntl
 import os
 import pty

@@ -1,4 +1,5 @@
-// Types into the built program, PROGRAM, on a terminal of its own, and checks what it draws.
+// Runs large inputs through the built program, PROGRAM, on a terminal of its own: a paste of ten
+// pages, and then a league's roster with a season's feed.
 import exec
 import io
 import net
