@@ -154,7 +154,7 @@ pub fn tick(edit state: State, feed_path: Path) {
   }
 
   claim every id in state.app.desk.queue {
-    state.app.desk.wait_of(id, state.output.has_failed()) is not none
+    state.app.desk.wait_of(id, state.output.error is not none) is not none
   }
 
   // Only the operator moves a caption to the front.
@@ -220,7 +220,7 @@ fn send_to_air(edit app: App, edit output: Output) -> Moment {
   claim Output.show called
   claim airs_only_through(output, app.desk)
   claim if output.caption is some(player) { app.desk.roster.has(player) }
-  claim every id in app.desk.queue { app.desk.wait_of(id, output.has_failed()) is not none }
+  claim every id in app.desk.queue { app.desk.wait_of(id, output.error is not none) is not none }
 
   // A caption's hold and its start are counted from after the write.
   claim before time_since(_) { Output.show returned _ }

@@ -61,6 +61,8 @@ pub fn Feed.has_unfinished_line(self) -> Bool { @status is :unfinished_line(_) }
 
 // Returns what the desk is waiting on, for either reason.
 pub fn Feed.draft(self) -> Draft? {
+  claim (result is not none) == @is_changing()
+
   match @status {
     :settled => none
     :unfinished_line(draft) | :rewritten(draft) => draft

@@ -22,6 +22,8 @@ pub fn Output.has_failed(self) -> Bool { @error is not none }
 
 // Returns the caption that should have come out of the file, but hasn't.
 pub fn Output.stuck(self) -> PlayerId? {
+  claim if @error is none { result is none } else { result == @caption }
+
   if @has_failed() { @caption } else { none }
 }
 
