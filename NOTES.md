@@ -43,8 +43,8 @@ None.
 - Enter and Ctrl-N clear the search and the mark even if the caption is refused. With nothing typed,
   with no match or after Ctrl-Q, they do nothing.
 - Ctrl-Z does nothing, since a suspended desk couldn't end a caption.
-- Ctrl-Q empties the queue. A second SIGINT kills the desk outright, but Ctrl-C is only a key.
-- With nothing typed, the desk lists who is on court. A search holds 100 bytes, and drops the rest.
+- Ctrl-C is only a key, so a second one doesn't kill the desk as a second SIGINT does.
+- With nothing typed, the desk lists who is on court.
 
 ### The search and the roster
 - A tie between matches goes to a player on court, and then to the name that has more of the typed
